@@ -1,0 +1,37 @@
+import ./sketch { at, edge, hall_like, layout_of }
+
+fn doorways(symbol: Str) -> List<Side> {
+  Side.all.filter(side => hall_like(symbol).has_doorway(side))
+}
+
+test "each shape has its doorways, whichever way it faces" {
+  expect doorways("╴") == [:left]
+  expect doorways("─") == [:right, :left]
+  expect doorways("┌") == [:right, :down]
+  expect doorways("┘") == [:up, :left]
+  expect doorways("├") == [:up, :right, :down]
+  expect doorways("┼") == [:up, :right, :down, :left]
+}
+
+test "one doorway is enough to join two halls, from either side" {
+  expect layout_of("D2╵").passages() == [edge("D1", "D2")]
+  expect layout_of("C1│").passages() == [edge("C1", "D1")]
+}
+
+test "two walls that touch stay walls" {
+  layout = layout_of("C1┌ C2│ D2╵")
+  expect layout.are_joined(at("C1"), at("C2")) and not layout.are_joined(at("C2"), at("D2"))
+}
+
+test "a hall can't be built on another, or where nobody could reach it" {
+  var layout = Layout()
+  expect not layout.build(hall_like("┼"), at("D1"))
+  expect not layout.build(hall_like("┼"), at("C2"))
+  expect not layout.build(hall_like("─"), at("D2"))
+  expect layout.halls.size == 1
+}
+
+test "the plot doesn't wrap round at its edges" {
+  expect at("A2").neighbor(:left) is none and at("G5").neighbor(:down) is none
+  expect at("G2").neighbor(:left) == at("F2")
+}

@@ -1,0 +1,46 @@
+// Helpers that let a test draw the dungeon that it needs.
+import ./grid { Cell, Edge, Side, all_cells }
+import ./hall { Hall, Shape }
+import ./layout { Layout }
+
+pub fn at(name: Str) -> Cell {
+  all_cells().first_where(cell => cell.name() == name) else panic("no cell is called {name}")
+}
+
+pub fn edge(a: Str, b: Str) -> Edge { Edge.between(at(a), at(b)) }
+
+pub fn names(cells: [Cell]) -> Text { cells.map(cell => cell.name()).join(" ") }
+
+table shape_of(symbol: Str) -> (Shape, Side) {
+  "╵"  => (:nook, :up)
+  "╶"  => (:nook, :right)
+  "╷"  => (:nook, :down)
+  "╴"  => (:nook, :left)
+  "│"  => (:straight, :up)
+  "─"  => (:straight, :right)
+  "└"  => (:bend, :up)
+  "┌"  => (:bend, :right)
+  "┐"  => (:bend, :down)
+  "┘"  => (:bend, :left)
+  "┴"  => (:fork, :up)
+  "├"  => (:fork, :right)
+  "┬"  => (:fork, :down)
+  "┤"  => (:fork, :left)
+  else => (:crossing, :up)
+}
+
+// A symbol such as "┌" shows a hall's doorways, and a "*" after it adds a drain.
+pub fn hall_like(symbol: Str) -> Hall {
+  (shape, facing) = shape_of(symbol.strip_suffix("*") else symbol)
+  Hall { shape, facing, theme: :cellar, has_drain: symbol.ends_with("*") }
+}
+
+// Builds halls in order around the lobby at D1, from words such as "C1┌ C2╵*".
+pub fn layout_of(words: Str) -> Layout {
+  var layout = Layout()
+  for word in words.words() {
+    if not layout.build(hall_like(word[2..]), at(word[..2])) { panic("{word} doesn't fit") }
+  }
+
+  layout
+}
