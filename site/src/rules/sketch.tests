@@ -44,3 +44,17 @@ pub fn layout_of(words: Str) -> Layout {
 
   layout
 }
+
+// A hall to try building. Generated lists of these grow into layouts of every shape.
+pub data Digging { spot: u8, shape: Shape, facing: Side, has_drain: Bool }
+
+pub fn grown(diggings: [Digging]) -> Layout {
+  var layout = Layout()
+  for Digging { spot, shape, facing, has_drain } in diggings {
+    hall = Hall { shape, facing, theme: :cellar, has_drain }
+    cells = all_cells().filter(cell => layout.can_build(hall, cell))
+    if not cells.is_empty() { _ = layout.build(hall, cells[Int(spot) % cells.size]) }
+  }
+
+  layout
+}
