@@ -1,6 +1,8 @@
 // Helpers that let a test draw the dungeon that it needs.
+import ./dungeon { Dungeon }
 import ./grid { Cell, Edge, Side, all_cells }
 import ./hall { Hall, Shape }
+import ./keys { Emblem }
 import ./layout { Layout }
 
 pub fn at(name: Str) -> Cell {
@@ -57,4 +59,21 @@ pub fn grown(diggings: [Digging]) -> Layout {
   }
 
   layout
+}
+
+// Furnishes a layout from words such as "sun:D1-E1" for a door, "sun:C2" for a key and "chest:E1".
+pub fn dungeon_of(halls: Str, furniture: Str = "") -> Dungeon {
+  var dungeon = Dungeon(layout_of(halls))
+  for word in furniture.words() {
+    (thing, some(place)) = word.cut(':') else panic("{word} has no place")
+    does_fit = match (Emblem.from_name(thing), place.cut('-')) {
+      (some(emblem), (a, some(b))) => dungeon.hang_door(emblem, edge(a, b))
+      (some(emblem), (_, none)) => dungeon.leave_key(emblem, at(place))
+      (none, _) => dungeon.leave_chest(at(place))
+    }
+
+    if not does_fit { panic("{word} doesn't fit") }
+  }
+
+  dungeon
 }

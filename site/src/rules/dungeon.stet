@@ -1,0 +1,85 @@
+// The dungeon as the landlord leaves it at dusk: its halls, and the doors, keys and chests in them.
+import ./grid { Cell, Edge, lobby }
+import ./hall { Hall }
+import ./keys { Emblem, Keys }
+import ./layout { Layout }
+
+pub type Dungeon {
+  pub readonly layout: Layout,
+  pub readonly doors: Map<Emblem, Edge>,
+  pub readonly keys: Keys,
+  pub readonly chests: List<Cell>,
+}
+  // A passage never has two doors.
+  claim every a, edge in @doors {
+    every b, other in @doors { a == b or edge != other }
+  }
+  // A key is either in one of the halls or still with the landlord.
+  claim every emblem: Emblem {
+    match @keys.place(emblem) {
+      :floor(cell) => @layout.halls.has(cell)
+      :slime => false
+      :pocket(holder) => holder == :landlord
+    }
+  }
+
+pub fn Dungeon.new(layout: Layout) -> Dungeon {
+  Dungeon { layout, doors: Map(), keys: Keys(), chests: [] }
+}
+
+pub fn Dungeon.door_on(self, edge: Edge) -> Emblem? {
+  claim every emblem: Emblem { (result == emblem) == (@doors.get(emblem) == edge) }
+
+  Emblem.all.first_where(emblem => @doors.get(emblem) == edge)
+}
+
+// A room holds one thing. So a key can't be left on a drain, and only the slime can take it there.
+pub fn Dungeon.has_space(self, cell: Cell) -> Bool {
+  @layout.halls.has(cell)
+    and cell != lobby
+    and not @layout.has_drain(cell)
+    and not @chests.has(cell)
+    and @keys.at(:floor(cell)).is_empty()
+}
+
+pub fn Dungeon.can_take_door(self, edge: Edge) -> Bool {
+  @layout.passages().has(edge) and @door_on(edge) is none
+}
+
+// Each of these changes returns false, and does nothing, if it isn't allowed.
+
+pub fn Dungeon.build(edit self, hall: Hall, cell: Cell) -> Bool { @layout.build(hall, cell) }
+
+pub fn Dungeon.hang_door(edit self, emblem: Emblem, edge: Edge) -> Bool {
+  if @doors.has(emblem) or not @can_take_door(edge) { return false }
+  @doors[emblem] = edge
+  true
+}
+
+pub fn Dungeon.leave_key(edit self, emblem: Emblem, cell: Cell) -> Bool {
+  if @keys.place(emblem) != :pocket(:landlord) or not @has_space(cell) { return false }
+  @keys.put(emblem, :floor(cell))
+  true
+}
+
+pub fn Dungeon.leave_chest(edit self, cell: Cell) -> Bool {
+  if not @has_space(cell) { return false }
+  @chests.push(cell)
+  true
+}
+
+pub fn Dungeon.lift_door(edit self, emblem: Emblem) -> Bool {
+  @doors.swap_remove(emblem) is not none
+}
+
+pub fn Dungeon.lift_key(edit self, emblem: Emblem) -> Bool {
+  if @keys.place(emblem) is not :floor(_) { return false }
+  @keys.put(emblem, :pocket(:landlord))
+  true
+}
+
+pub fn Dungeon.lift_chest(edit self, cell: Cell) -> Bool {
+  position = @chests.find(cell) else return false
+  _ = @chests.remove(position)
+  true
+}

@@ -1,0 +1,32 @@
+import ./sketch { at, dungeon_of, edge }
+
+const halls = "C1┌ C2╵* E1─ F1╴ D2╵"
+
+test "a door needs a passage of its own" {
+  var dungeon = dungeon_of(halls, "heart:D1-E1")
+  expect not dungeon.hang_door(:sun, edge("E1", "D1"))
+  expect not dungeon.hang_door(:sun, edge("C2", "D2"))
+  expect not dungeon.hang_door(:heart, edge("E1", "F1"))
+  expect dungeon.hang_door(:sun, edge("F1", "E1"))
+  expect dungeon.door_on(edge("E1", "F1")) == :sun
+}
+
+test "a key or a chest needs a room that has nothing else" {
+  taken = each("D1", "C2", "E1", "F1", "G5")
+  var dungeon = dungeon_of(halls, "heart:E1 chest:F1")
+  expect not dungeon.leave_key(:sun, at(taken)) and not dungeon.leave_chest(at(taken))
+}
+
+test "a key has to be picked up before it can be left somewhere else" {
+  var dungeon = dungeon_of(halls, "heart:E1")
+  expect not dungeon.leave_key(:heart, at("F1"))
+  expect dungeon.lift_key(:heart) and not dungeon.lift_key(:heart)
+  expect dungeon.leave_key(:heart, at("F1")) and dungeon.has_space(at("E1"))
+}
+
+test "doors and chests can be picked up, once" {
+  var dungeon = dungeon_of(halls, "heart:D1-E1 chest:F1 chest:D2")
+  expect dungeon.lift_door(:heart) and not dungeon.lift_door(:heart)
+  expect dungeon.lift_chest(at("F1")) and not dungeon.lift_chest(at("F1"))
+  expect dungeon.doors.is_empty() and dungeon.chests == [at("D2")]
+}
