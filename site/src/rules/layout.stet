@@ -66,3 +66,20 @@ pub fn Layout.build(edit self, hall: Hall, cell: Cell) -> Bool {
   @halls[cell] = hall
   true
 }
+
+// The rooms that can be reached from the lobby without crossing `barrier`.
+pub fn Layout.rooms_before(self, barrier: Edge) -> List<Cell> {
+  var rooms: List<Cell> = [lobby]
+  var done = 0
+  while done < rooms.size {
+    cell = rooms[done]
+    for side in Side.all {
+      next = @through(cell, side) else continue
+      if Edge.between(cell, next) != barrier and not rooms.has(next) { rooms.push(next) }
+    }
+
+    done += 1
+  }
+
+  rooms
+}

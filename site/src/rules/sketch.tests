@@ -77,3 +77,20 @@ pub fn dungeon_of(halls: Str, furniture: Str = "") -> Dungeon {
 
   dungeon
 }
+
+// Where to try hanging a door and leaving its key.
+pub data Lock { emblem: Emblem, door_spot: u8, key_spot: u8 }
+
+pub fn furnished(layout: Layout, locks: [Lock], chest_spots: [u8]) -> Dungeon {
+  var dungeon = Dungeon(layout)
+  passages = layout.passages()
+  rooms = layout.halls.keys()
+  if passages.is_empty() { return dungeon }
+  for Lock { emblem, door_spot, key_spot } in locks {
+    _ = dungeon.hang_door(emblem, passages[Int(door_spot) % passages.size])
+    _ = dungeon.leave_key(emblem, rooms[Int(key_spot) % rooms.size])
+  }
+
+  for spot in chest_spots { _ = dungeon.leave_chest(rooms[Int(spot) % rooms.size]) }
+  dungeon
+}

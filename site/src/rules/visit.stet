@@ -1,0 +1,114 @@
+// A whole visit, and what to blame if it gets stuck.
+import ./chart { Habit }
+import ./dungeon { Dungeon }
+import ./grid { Cell, Edge, Side, lobby }
+import ./keys { Emblem, Keys, Place }
+import ./walk { Walk, has_searched }
+
+// A locked door that kept the party in `near` from getting to `far`, and where its key was.
+pub data Snag { emblem: Emblem, near: Cell, far: Cell, key: Place }
+
+pub data Visit { walk: Walk, snag: Snag? }
+
+// Whether they've been in every room that's one passage away from a room that they've been in.
+spec fn has_been_everywhere(walk: Walk) -> Bool {
+  every cell, _ in walk.chart.rooms {
+    every side: Side {
+      if walk.dungeon.layout.through(cell, side) is some(next) { walk.chart.has_entered(next) }
+    }
+  }
+}
+
+// Whether each passage that they left unexplored has a door whose key they don't hold.
+spec fn has_tried_everything(walk: Walk) -> Bool {
+  every cell, _ in walk.chart.rooms {
+    every side: Side {
+      if walk.dungeon.layout.through(cell, side) is some(next)
+          and not walk.chart.has_entered(next) {
+        walk.dungeon.door_on(Edge.between(cell, next)) is some(emblem)
+          and not walk.latest().keys.guests_have(emblem)
+      }
+    }
+  }
+}
+
+proof fn nothing_is_left_untried(walk: Walk) {
+  require walk.is_over()
+  claim has_tried_everything(walk)
+
+  prove every _, ways in walk.chart.rooms {
+    every way in ways {
+      walk.chart.has_entered(way.to)
+        or (way.door is some(emblem) and not walk.latest().keys.guests_have(emblem))
+    }
+  }
+
+  prove every cell, ways in walk.chart.rooms {
+    every way in ways { way.door == walk.dungeon.door_on(Edge.between(cell, way.to)) }
+  }
+}
+
+// The door really stands between a room that they reached and one that they didn't, and its key
+// really is where the snag says, which is somewhere that they couldn't get it.
+spec fn is_to_blame(walk: Walk, snag: Snag) -> Bool {
+  walk.dungeon.doors.get(snag.emblem) == Edge.between(snag.near, snag.far)
+    and walk.dungeon.layout.are_joined(snag.near, snag.far)
+    and walk.chart.has_entered(snag.near)
+    and not walk.chart.has_entered(snag.far)
+    and walk.latest().keys.place(snag.emblem) == snag.key
+    and match snag.key {
+      :floor(cell) => not walk.chart.has_entered(cell)
+      :slime => true
+      :pocket(holder) => holder == :landlord
+    }
+}
+
+pub fn make_visit(dungeon: Dungeon, keys: Keys, habit: Habit) -> Visit {
+  claim identical(result.walk.dungeon, dungeon) and has_searched(keys, result.walk.steps[0])
+
+  // Stuck or not, they do all that they can, and then walk back to the stairs.
+  claim has_tried_everything(result.walk) and result.walk.latest().cell == lobby
+  claim (result.snag is none) == has_been_everywhere(result.walk)
+  claim if result.snag is some(snag) { is_to_blame(result.walk, snag) }
+
+  var walk = Walk(dungeon, keys)
+  while not walk.is_over() { walk.advance(habit) }
+  proof nothing_is_left_untried(walk)
+
+  // If one door's key lies behind another door, it's the other door that needs mending.
+  snag = snags(walk).min_by(snag => is_key_behind_another(dungeon, snag))
+  Visit { walk, snag }
+}
+
+fn snags(walk: Walk) -> List<Snag> {
+  proved require has_tried_everything(walk)
+  claim result.is_empty() == has_been_everywhere(walk)
+  claim every snag in result { is_to_blame(walk, snag) }
+
+  var found = List<Snag>()
+  for near, _ in walk.chart.rooms {
+    invariant every snag in found { is_to_blame(walk, snag) }
+    invariant every cell, _ in walk.chart.rooms {
+      every side: Side {
+        _rest.has(cell) or not found.is_empty() or snag_at(walk, cell, side) is none
+      }
+    }
+
+    found.append(Side.all.filter_map(side => snag_at(walk, near, side)))
+  }
+
+  found
+}
+
+fn snag_at(walk: Walk, near: Cell, side: Side) -> Snag? {
+  far = try walk.dungeon.layout.through(near, side)
+  if walk.chart.has_entered(far) { return none }
+  emblem = try walk.dungeon.door_on(Edge.between(near, far))
+  Snag { emblem, near, far, key: walk.latest().keys.place(emblem) }
+}
+
+// Whether the key could be fetched if every other door stood open.
+fn is_key_behind_another(dungeon: Dungeon, snag: Snag) -> Bool {
+  :floor(key_cell) = snag.key else return false
+  dungeon.layout.rooms_before(Edge.between(snag.near, snag.far)).has(key_cell)
+}
