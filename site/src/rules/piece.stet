@@ -1,0 +1,66 @@
+// The things that the landlord places, and the spots that they can go in.
+import json { Json }
+import ./dungeon { Dungeon }
+import ./grid { Cell, Edge, all_cells }
+import ./hall { Hall }
+import ./keys { Emblem }
+
+pub type Card = hall(Hall) | door(Emblem) | key(Emblem) | chest
+Card is Json
+
+pub type Spot = room(Cell) | passage(Edge)
+Spot is Json
+
+pub data Piece { card: Card, spot: Spot }
+Piece is Json
+
+// Returns false, and does nothing, if the card doesn't fit the spot.
+pub fn put_down(edit dungeon: Dungeon, piece: Piece) -> Bool {
+  match (piece.card, piece.spot) {
+    (:hall(hall), :room(cell)) => dungeon.build(hall, cell)
+    (:door(emblem), :passage(edge)) => dungeon.hang_door(emblem, edge)
+    (:key(emblem), :room(cell)) => dungeon.leave_key(emblem, cell)
+    (:chest, :room(cell)) => dungeon.leave_chest(cell)
+    else => false
+  }
+}
+
+// Returns false, and does nothing, if the piece isn't there or is a hall.
+pub fn pick_up(edit dungeon: Dungeon, piece: Piece) -> Bool {
+  if not movable_pieces(dungeon).has(piece) { return false }
+  match (piece.card, piece.spot) {
+    (:door(emblem), _) => dungeon.lift_door(emblem)
+    (:key(emblem), _) => dungeon.lift_key(emblem)
+    (:chest, :room(cell)) => dungeon.lift_chest(cell)
+    else => false
+  }
+}
+
+pub fn movable_pieces(dungeon: Dungeon) -> List<Piece> {
+  var pieces = dungeon.chests.map(cell => Piece { card: :chest, spot: :room(cell) })
+  for emblem in Emblem.all {
+    if dungeon.keys.place(emblem) is :floor(cell) {
+      pieces.push(Piece { card: :key(emblem), spot: :room(cell) })
+    }
+
+    if dungeon.doors.get(emblem) is some(edge) {
+      pieces.push(Piece { card: :door(emblem), spot: :passage(edge) })
+    }
+  }
+
+  pieces
+}
+
+pub fn spots_for(dungeon: Dungeon, card: Card) -> List<Spot> {
+  match card {
+    :hall(hall) => rooms_where(cell => dungeon.layout.can_build(hall, cell))
+    :key(_) | :chest => rooms_where(cell => dungeon.has_space(cell))
+    :door(_) => dungeon.layout.passages()
+      .filter(edge => dungeon.can_take_door(edge))
+      .map(edge => Spot.passage(edge))
+  }
+}
+
+fn rooms_where(is_wanted: fn(Cell) -> Bool) -> List<Spot> {
+  all_cells().filter(is_wanted).map(cell => Spot.room(cell))
+}

@@ -1,0 +1,124 @@
+// A game, from Monday's first hall to Sunday's review.
+import json { Json }
+import ./calendar { Day }
+import ./deck { DealNumber, shuffled_deck }
+import ./dungeon { Dungeon }
+import ./grid { Cell, Edge, lobby }
+import ./hall { Hall }
+import ./layout { Layout }
+import ./piece { Card, Piece, pick_up, put_down }
+import ./report { Report, open_up }
+
+const hand_size = 4
+
+// A review with this many stars brings in enough trade for one more hall in the next hand.
+pub const good_review = 11
+
+pub type Move = place(Piece) | lift(Piece) | open | move_on
+Move is Json
+
+pub type Stage = building | opened | over
+
+pub type Week {
+  pub readonly day: Day = :monday,
+  pub readonly stage: Stage = :building,
+  pub readonly dungeon: Dungeon,
+  pub readonly halls: List<Hall> = [],
+  pub readonly reports: List<Report> = [],
+  deck: List<Hall>,
+}
+  // Each day is reviewed once.
+  claim @reports.size == Int(@day) + if @stage == :building { 0 } else { 1 }
+
+pub fn Week.new(number: DealNumber) -> Week {
+  var week = Week { dungeon: inherited_dungeon(), deck: shuffled_deck(number) }
+  week.draw_up_to(hand_size)
+  week
+}
+
+// A horseshoe, two halls short of a loop. Its key is behind its own door, but the slime sees to
+// that.
+fn inherited_dungeon() -> Dungeon {
+  (east, southeast) = (Cell { column: 4, row: 0 }, Cell { column: 4, row: 1 })
+  var layout = Layout()
+  _ = layout.build(
+    Hall { shape: :bend, facing: :right, theme: :library },
+    Cell { column: 2, row: 0 },
+  )
+  _ = layout.build(Hall { shape: :fork, facing: :left, theme: :cellar }, Cell { column: 2, row: 1 })
+  _ = layout.build(
+    Hall { shape: :bend, facing: :up, theme: :grotto, has_drain: true },
+    Cell { column: 2, row: 2 },
+  )
+  _ = layout.build(Hall { shape: :bend, facing: :down, theme: :gallery }, east)
+  _ = layout.build(Hall { shape: :fork, facing: :right, theme: :crypt }, southeast)
+
+  var dungeon = Dungeon(layout)
+  _ = dungeon.hang_door(:heart, Edge.between(lobby, east))
+  _ = dungeon.leave_key(:heart, southeast)
+  _ = dungeon.leave_chest(east)
+  dungeon
+}
+
+fn Week.draw_up_to(edit self, size: Int) {
+  while @halls.size < size { @halls.push(@deck.pop() else return) }
+}
+
+// Doors, keys and chests are in the hand just when they've been dealt and aren't in the dungeon, so
+// none can be lost or doubled.
+pub fn Week.hand(self) -> List<Card> {
+  var cards = List<Card>()
+  for emblem in @day.emblems() {
+    if not @dungeon.doors.has(emblem) { cards.push(:door(emblem)) }
+    if @dungeon.keys.place(emblem) == :pocket(:landlord) { cards.push(:key(emblem)) }
+  }
+
+  for _ in @dungeon.chests.size..@day.chests { cards.push(:chest) }
+  @halls.map(hall => Card.hall(hall)) + cards
+}
+
+pub fn Week.stars(self) -> Int { @reports.sum(report => report.rating.total()) }
+
+// Returns false, and does nothing, if the move isn't allowed.
+pub fn Week.play(edit self, move: Move) -> Bool {
+  claim result or identical(self, old self)
+
+  // A hall stays where it's built, and a review stays as it's written.
+  claim every cell, hall in old @dungeon.layout.halls { @dungeon.layout.halls.get(cell) == hall }
+  claim every i in 0..(old @reports.size) { identical(@reports[i], (old @reports)[i]) }
+
+  match (@stage, move) {
+    (:building, :place(piece)) => return @place(piece)
+    (:building, :lift(piece)) => return pick_up(edit @dungeon, piece)
+    (:building, :open) => {
+      @reports.push(open_up(@dungeon, @day))
+      @stage = :opened
+    }
+    (:opened, :move_on) => @move_on()
+    else => return false
+  }
+
+  true
+}
+
+fn Week.place(edit self, piece: Piece) -> Bool {
+  :hall(hall) = piece.card else return @hand().has(piece.card) and put_down(edit @dungeon, piece)
+
+  position = @halls.find_where(held => held.turned_to(hall.facing) == hall) else return false
+  if not put_down(edit @dungeon, piece) { return false }
+  _ = @halls.remove(position)
+  true
+}
+
+fn Week.move_on(edit self) {
+  require @stage == :opened
+
+  tomorrow = @day.next() else {
+    @stage = :over
+    return
+  }
+
+  was_good = @reports[Int(@day)].rating.total() >= good_review
+  (@day, @stage) = (tomorrow, :building)
+  @draw_up_to(if was_good { hand_size + 1 } else { hand_size })
+}

@@ -1,0 +1,77 @@
+import ./grid { Side }
+import ./hall { Shape }
+import ./piece { Spot, movable_pieces, spots_for }
+import ./rating { Tally }
+import ./sketch { at, edge }
+
+fn build(edit week: Week, shape: Shape, facing: Side, cell: Str) -> Bool {
+  hall = week.halls.first_where(held => held.shape == shape) else return false
+  week.play(:place(Piece { card: :hall(hall.turned_to(facing)), spot: :room(at(cell)) }))
+}
+
+test "the inherited dungeon can be finished, but pleases nobody" {
+  var week = Week(1)
+  expect week.play(:open) and week.reports[0].visit.snag is none
+
+  // D1 C1 C2 C3 C2 C1 D1 E1 E2 E1 D1, with the door and the chest both reached on step seven.
+  expect week.reports[0].tally == Tally { anticipation: 14, steps: 10, retraced: 5 }
+  expect week.play(:move_on) and week.halls.size == 4
+}
+
+test "every deal can close Monday's loop, which earns a fifth hall" (number: DealNumber) {
+  var week = Week(number)
+  expect build(edit week, :straight, :right, "D3") and build(edit week, :bend, :left, "E3")
+  expect week.halls.size == 2 and week.play(:open) and week.stars() == 15
+  expect week.play(:move_on) and week.halls.size == 5
+}
+
+test "a card that hasn't been dealt can't be played" {
+  var week = Week(1)
+  expect not week.play(:place(Piece { card: :door(:sun), spot: :passage(edge("C1", "D1")) }))
+  expect not week.play(:place(Piece { card: :chest, spot: :room(at("C1")) }))
+  expect build(edit week, :straight, :up, "D2") and not build(edit week, :straight, :up, "D3")
+}
+
+test "nothing moves while guests are in, and the week ends after Sunday" {
+  var week = Week(1)
+  for day in Day.all {
+    expect week.day == day and not week.play(:move_on) and week.play(:open)
+    expect not week.play(:open) and not week.play(:lift(movable_pieces(week.dungeon)[0]))
+    expect week.play(:move_on)
+  }
+
+  expect week.stage == :over and not week.play(:open) and week.reports.size == 7
+}
+
+type Whim = place(card: u8, spot: u8, facing: Side) | lift(piece: u8) | end_day
+
+fn indulge(edit week: Week, whim: Whim) {
+  (hand, pieces) = (week.hand(), movable_pieces(week.dungeon))
+  match whim {
+    :place(position, spot, facing) if not hand.is_empty() => {
+      held = hand[Int(position) % hand.size]
+      card = if held is :hall(hall) { Card.hall(hall.turned_to(facing)) } else { held }
+      spots = spots_for(week.dungeon, card)
+      if spots.is_empty() { return }
+      expect week.play(:place(Piece { card, spot: spots[Int(spot) % spots.size] }))
+    }
+    :lift(piece) if not pieces.is_empty() =>
+      expect week.play(:lift(pieces[Int(piece) % pieces.size]))
+    else => expect week.play(:open) and week.play(:move_on)
+  }
+}
+
+test "whatever is played, each door, key and chest is in the hand or the dungeon" (
+  number: DealNumber,
+  whims: List<Whim>,
+) {
+  var week = Week(number)
+  for whim in whims {
+    if week.stage == :over { return }
+    indulge(edit week, whim)
+    cards = week.hand() + movable_pieces(week.dungeon).map(piece => piece.card)
+    expect cards.count(card => card == :chest) == week.day.chests
+    expect cards.count(card => card is :door(_)) == week.day.locks
+    for emblem in week.day.emblems() { expect cards.count(card => card == :key(emblem)) == 1 }
+  }
+}
