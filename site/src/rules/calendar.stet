@@ -3,14 +3,15 @@ import ./chart { Habit }
 import ./keys { Emblem }
 import ./rating { Hopes, Target }
 
+// The targets were set with a searching player, which met most of them, and seldom all.
 pub table Day | title: Str  | locks: Int | chests: Int | anticipation: Target | shortcuts: Target {
-  monday      | "Monday"    | 1          | 1           | 14                   | 12
-  tuesday     | "Tuesday"   | 2          | 1           | 24                   | 18
-  wednesday   | "Wednesday" | 2          | 2           | 34                   | 24
-  thursday    | "Thursday"  | 3          | 2           | 44                   | 32
-  friday      | "Friday"    | 3          | 3           | 52                   | 40
-  saturday    | "Saturday"  | 4          | 3           | 62                   | 48
-  sunday      | "Sunday"    | 4          | 4           | 72                   | 56
+  monday      | "Monday"    | 1          | 1           | 15                   | 12
+  tuesday     | "Tuesday"   | 2          | 1           | 22                   | 20
+  wednesday   | "Wednesday" | 2          | 2           | 30                   | 28
+  thursday    | "Thursday"  | 3          | 2           | 38                   | 38
+  friday      | "Friday"    | 3          | 3           | 46                   | 48
+  saturday    | "Saturday"  | 4          | 3           | 54                   | 56
+  sunday      | "Sunday"    | 4          | 4           | 60                   | 64
 }
 
 pub fn Day.next(self) -> Day? { Day.all.get(Int(self) + 1) }
