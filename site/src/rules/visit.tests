@@ -1,6 +1,5 @@
 import ./grid { all_cells }
 import ./hall { Hall }
-import ./layout { Layout }
 import ./sketch { Digging, Lock, at, dungeon_of, furnished, grown, names }
 import ./slime { spend_night }
 
