@@ -1,7 +1,8 @@
 import ./rules/week { Week }
 import ./stage/geometry { map_height, map_width }
 import ./views/landscape { Landscape }
-import ./views/rooms { RoomPaints, Rooms }
+import ./views/plan { Plan }
+import ./views/rooms { RoomPaints }
 
 var week = Week(1)
 
@@ -10,7 +11,7 @@ view Page() {
     <svg viewBox="0 0 {map_width} {map_height}" role="img" aria-label="The dungeon">
       <RoomPaints/>
       <Landscape hour={:dusk}/>
-      <Rooms layout={@week.dungeon.layout}/>
+      <Plan dungeon={@week.dungeon}/>
     </svg>
   </main>
 }

@@ -11,3 +11,11 @@ test "the map shows the inherited rooms, with walls that open where they join" {
   outline = tab.attribute(css(".room[data-cell=C1] .inside"), "d")
   expect outline == "M11 14H109V44H120.5V88H74V100.5H46V88H11Z"
 }
+
+test "the key is drawn in E2, and its forecast at the drain in C3" {
+  tab = open_tab("/")
+  expect tab.attribute(css("[data-key=heart]"), "transform") == "translate(601.0 282.0)"
+  expect tab.attribute(css("[data-forecast=heart]"), "transform") == "translate(361.0 382.0)"
+  expect tab.attribute(css("[data-door=heart]"), "transform") == "translate(510.0 178.0)"
+  expect tab.attribute(css("[data-chest=E1]"), "transform") == "translate(601.0 200.0)"
+}

@@ -1,5 +1,6 @@
 // Where things are on the map, in the units of its SVG.
 import ../rules/grid { Cell, Edge, Side, column_count, lobby, row_count }
+import ../rules/keys { Emblem, Keys }
 
 pub const cell_width = 120.0
 pub const cell_height = 100.0
@@ -69,4 +70,14 @@ pub fn room_outline(sides: [Side]) -> Text {
 
   path.add(if sides.has(:left) { "H-0.5V{lintel}H{left_wall}Z" } else { "H{left_wall}Z" })
   path
+}
+
+// Keys that are in the same place sit side by side.
+pub fn fan_out(keys: Keys, emblem: Emblem, spacing: F64) -> F64 {
+  together = keys.at(keys.place(emblem))
+  (F64(together.count(other => Int(other) < Int(emblem))) - F64(together.size - 1) / 2.0) * spacing
+}
+
+pub fn key_on_floor(keys: Keys, emblem: Emblem, cell: Cell) -> Point {
+  alcove_in(cell).shifted(fan_out(keys, emblem, 12.0), -18.0)
 }

@@ -3,7 +3,7 @@ import ../rules/grid { Cell, Side }
 import ../rules/hall { Hall }
 import ../rules/layout { Layout }
 import ../rules/slime { is_open }
-import ../stage/geometry { corner_of, room_outline }
+import ../stage/geometry { corner_of, room_outline, top_of_stairs }
 import ./furnishings { Furnishings, wall_color }
 
 fn open_sides(layout: Layout, cell: Cell) -> List<Side> {
@@ -29,6 +29,10 @@ pub view Rooms(layout: Layout) {
       for side in spare_sides(layout, cell, hall) { <BoardedDoorway side={side}/> }
     </g>
   }
+  <g transform={top_of_stairs.translation()}>
+    <path d="M-14-10h28V0h-28z" fill="#17121c"/>
+    <path class="ladder" d="M-7-18V0M7-18V0M-7-15H7M-7-5H7"/>
+  </g>
 }
 
 pub view Masonry(sides: [Side]) {
