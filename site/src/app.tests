@@ -5,7 +5,7 @@ with test_tabs
 test "the map shows the inherited rooms, with walls that open where they join" {
   tab = open_tab("/")
   expect tab.count(css(".room")) == 6
-  expect tab.count(css(".room[data-cell=C3] .drain")) == 1 and tab.count(css(".drain")) == 1
+  expect tab.count(css(".room[data-cell=C3] .drain")) == 1 and tab.count(css(".room .drain")) == 1
 
   // C1 opens to the right and downward, and nowhere else.
   outline = tab.attribute(css(".room[data-cell=C1] .inside"), "d")

@@ -1,0 +1,91 @@
+import test_tabs { BrowserTab, css, open_tab, wait }
+import ./steps { build, choose, close_the_loop, hand }
+
+with test_tabs
+
+fn room_count(tab: BrowserTab) -> Int { tab.count(css(".room")) }
+
+test "a hall leaves the hand, joins the map and is still there after a reload" {
+  tab = open_tab("/")
+  expect hand(tab) == ["Straight", "Bend", "Bend", "Fork"]
+  build(tab, "Straight", "right and left", "D3")
+  tab.reload()
+  expect hand(tab) == ["Bend", "Bend", "Fork"] and room_count(tab) == 7
+  expect tab.attribute(css(".room[data-cell=D3] .inside"), "d") == "M11 14H109V88H-0.5V44H11Z"
+}
+
+test "pointing at a spot shows the hall there, until the pointer leaves" {
+  tab = open_tab("/")
+  choose(tab, "Straight")
+  tab.hover("Put the straight at D2")
+  expect room_count(tab) == 7
+  tab.hover("Undo")
+  expect room_count(tab) == 6 and hand(tab).size == 4
+}
+
+test "a hall that doesn't fit is turned first, and built by a second click" {
+  tab = open_tab("/")
+  choose(tab, "Straight")
+  tab.click("Turn the straight at B1")
+  expect hand(tab).size == 4
+  tab.click("Put the straight at B1")
+  expect hand(tab).size == 3 and tab.count(css(".room[data-cell=B1]")) == 1
+}
+
+test "a double click builds one hall" {
+  tab = open_tab("/")
+  choose(tab, "Bend")
+  tab.double_click("Put the bend at D2")
+  expect hand(tab) == ["Straight", "Bend", "Fork"]
+}
+
+test "a door, a key and a chest can each be moved" {
+  tab = open_tab("/")
+  tab.click("Pick up the heart door between D1 and E1")
+  tab.click("Put the heart door between C1 and C2")
+  tab.click("Pick up the heart key at E2")
+  expect tab.texts(css(".dealt[aria-pressed=true]")) == ["Heart key"]
+
+  // The lobby, the drain and the chest's room aren't offered, which leaves C1, C2 and E2.
+  expect tab.count(css(".plot")) == 3
+  tab.click("Put the heart key at C2")
+  tab.click("Pick up the chest at E1")
+  tab.click("Put the chest at E2")
+  expect tab.attribute(css("[data-door=heart]"), "transform") == "translate(330.0 213.0)"
+  expect tab.attribute(css("[data-key=heart]"), "transform") == "translate(361.0 282.0)"
+  expect tab.count(css("[data-chest=E2]")) == 1 and hand(tab).size == 4
+}
+
+test "a key that's picked up and forgotten waits in the hand" {
+  tab = open_tab("/")
+  tab.click("Pick up the heart key at E2")
+  tab.click("Pick up the chest at E1")
+  tab.reload()
+  expect hand(tab)[4..] == ["Heart key", "Chest"] and tab.count(css("[data-key]")) == 0
+}
+
+test "Undo takes back one move at a time" {
+  tab = open_tab("/")
+  expect tab.is_disabled("Undo")
+  close_the_loop(tab)
+  tab.click("Undo")
+  expect room_count(tab) == 7
+  tab.click("Undo")
+  expect hand(tab) == ["Straight", "Bend", "Bend", "Fork"] and tab.is_disabled("Undo")
+}
+
+test "a card that another tab has played is no longer held" {
+  (first, second) = (open_tab("/"), open_tab("/"))
+  choose(first, "Straight")
+  expect first.count(css(".plot")) > 0
+  build(second, "Straight", "right and left", "D3")
+  wait(1s)
+  expect room_count(first) == 7 and first.count(css(".plot")) == 0
+}
+
+test "a save that can't be read starts a new game" {
+  tab = open_tab("/")
+  tab.store(:local, "game", `{"deal": -4, "moves": 7}`)
+  tab.reload()
+  expect room_count(tab) == 6 and hand(tab).size == 4
+}

@@ -1,0 +1,25 @@
+// Things that a player does, for the page tests to share.
+import test_tabs { BrowserTab, css }
+
+pub fn hand(tab: BrowserTab) -> List<Text> { tab.texts(css(".dealt")) }
+
+pub fn choose(tab: BrowserTab, name: Str) {
+  position = hand(tab).find(name) else panic("there's no {name} in the hand")
+  tab.click(css(".dealt:nth-of-type({position + 1})"))
+}
+
+// Chooses a hall, turns it until its doorways are the ones described, and builds it.
+pub fn build(tab: BrowserTab, shape: Str, doorways: Str, cell: Str) {
+  choose(tab, shape)
+  for _ in 0..3 {
+    label = tab.attribute(css(".dealt[aria-pressed=true]"), "aria-label") else ""
+    if not label.contains("open {doorways}") { tab.click("Turn") }
+  }
+
+  tab.click("Put the {shape.lower_ascii()} at {cell}")
+}
+
+pub fn close_the_loop(tab: BrowserTab) {
+  build(tab, "Straight", "right and left", "D3")
+  build(tab, "Bend", "up and left", "E3")
+}

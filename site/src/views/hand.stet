@@ -1,0 +1,59 @@
+// The landlord's cards, and the buttons that go with building.
+import icons { Icon }
+import ../rules/grid { Side }
+import ../rules/piece { Card }
+import ../state/builder
+import ../state/play
+import ../words/names { capitalized, card_description, card_name }
+import ./rooms { Interior, Masonry }
+import ./sprites { Chest, Door, Key }
+
+pub view Hand() {
+  <div class="cards" role="group" aria-label="Your hand">
+    for position, dealt in builder.hand key position {
+      is_held = builder.held_position == position
+      <CardButton
+        card={if is_held { builder.held else dealt } else { dealt }}
+        aria-pressed={is_held}
+        on.click={
+          builder.choose(position)
+
+          // A click that came from the keyboard takes the focus on to the map.
+          if event.click_count == 0 { Window.focus("spots") }
+        }
+      />
+    }
+    if builder.hand.is_empty() { <p class="muted">"That's everything placed."</p> }
+  </div>
+  <div class="tools">
+    <button disabled={builder.held is not some(:hall(_))} on.click={builder.turn()}>
+      <Icon name={icons.rotate_cw}/>"Turn"
+    </button>
+    <button disabled={not play.game.can_undo()} on.click={builder.undo()}>
+      <Icon name={icons.undo_2}/>"Undo"
+    </button>
+  </div>
+}
+
+view CardButton(card: Card, ...button) {
+  <button class="plain dealt" aria-label={card_description(card)} ...>
+    <svg viewBox="-10 -10 140 122" aria-hidden="true">
+      match card {
+        :hall(hall) => {
+          sides = Side.all.filter(side => hall.has_doorway(side))
+          <Masonry sides={sides}/>
+          <Interior hall={hall} sides={sides}/>
+          for side in sides {
+            <g transform="translate({60 + side.across * 64} {if side.across == 0 { 51 + side.downward * 53 } else { 66 }})">
+              <path class="doorway" d="M-17 7 0-8 17 7z" transform="rotate({Int(side) * 90})"/>
+            </g>
+          }
+        }
+        :door(emblem) => <g transform="translate(60 52) scale(2.3)"><Door emblem={emblem}/></g>
+        :key(emblem) => <g transform="translate(60 52) scale(2.9)"><Key emblem={emblem}/></g>
+        :chest => <g transform="translate(60 88) scale(2.9)"><Chest/></g>
+      }
+    </svg>
+    <span>{capitalized(card_name(card))}</span>
+  </button>
+}

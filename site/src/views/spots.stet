@@ -1,0 +1,56 @@
+// The buttons that lie over the map: pieces to pick up, and spots to put the held card in.
+import ../rules/piece { Card, Spot, movable_pieces }
+import ../stage/geometry { Point, alcove_in, map_height, map_width, middle_of, middle_of_passage }
+import ../state/builder
+import ../state/play
+import ../words/names { card_name, spot_phrase }
+
+pub view Spots() {
+  <div id="spots" class="spots" role="group" aria-label="Spots on the map" tabindex="-1">
+    if builder.held is some(card) {
+      for spot in builder.offered_spots key spot { <Target card={card} spot={spot}/> }
+    }
+    for piece in movable_pieces(play.week.dungeon) key piece {
+      <MapButton
+        kind="piece"
+        at={match piece.spot {
+          :room(cell) => alcove_in(cell).shifted(0.0, -18.0)
+          :passage(edge) => middle_of_passage(edge)
+        }}
+        aria-label="Pick up the {card_name(piece.card)} {spot_phrase(piece.spot)}"
+        on.click={
+          builder.lift(piece)
+          Window.focus("spots")
+        }
+      />
+    }
+  </div>
+}
+
+view Target(card: Card, spot: Spot) {
+  live does_fit = builder.fitting_spots.has(spot)
+
+  <MapButton
+    kind={if spot is :passage(_) { "doorway" } else if @does_fit { "plot" } else { "misfit" }}
+    at={match spot {
+      :room(cell) => middle_of(cell)
+      :passage(edge) => middle_of_passage(edge)
+    }}
+    aria-label="{if @does_fit { "Put" } else { "Turn" }} the {card_name(card)} {spot_phrase(spot)}"
+    on.click={builder.use_spot(spot)}
+    on.pointerenter={builder.point_at(spot)}
+    on.pointerleave={builder.point_at(none)}
+    on.focus={builder.point_at(spot)}
+    on.blur={builder.point_at(none)}
+    on.contextmenu.prevent={builder.turn()}
+  />
+}
+
+view MapButton(kind: Literal, at: Point, ...button) {
+  <button
+    class="plain {kind}"
+    style.left="{at.x * 100.0 / map_width}%"
+    style.top="{at.y * 100.0 / map_height}%"
+    ...
+  ></button>
+}
