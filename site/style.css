@@ -8,11 +8,13 @@
   --slime: #8fe06a;
   --panel: #211a28;
   --line: #3a3143;
+  --faint: #b3a8bd;
+  --alarm: #ff9a80;
   --parchment: #efe2c0;
   --ink: #35261b;
 }
 
-body { background: #17121c }
+html, body { background: #17121c }
 
 /* The map is as large as it can be with the header and the tray still in the window. */
 .game {
@@ -27,6 +29,14 @@ body { background: #17121c }
 .game main { display: grid; grid-template-columns: minmax(0, 1fr) var(--side-width); gap: 16px; align-items: start }
 .table { display: grid; grid-template-columns: minmax(0, 1fr); gap: 6px }
 .tray { display: flex; align-items: center; gap: 12px; min-height: 108px }
+
+.game aside { display: grid; gap: 10px }
+.panel { display: grid; gap: 9px; padding: 14px; border: 1px solid var(--line); border-radius: 12px; background: var(--panel) }
+.eyebrow { font-size: 0.7rem; font-weight: 700; letter-spacing: 0.08em; text-transform: uppercase; color: var(--slime) }
+
+.key-list { display: grid; gap: 5px; margin: 0; padding: 0; list-style: none; font-size: 0.85rem; line-height: 1.25 }
+.key-list li { display: flex; align-items: center; gap: 6px; margin: 0 }
+.key-list .alarming { color: var(--alarm) }
 
 @media (max-width: 860px) {
   .game { max-width: none; padding-inline: 8px }

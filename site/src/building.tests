@@ -1,5 +1,5 @@
 import test_tabs { BrowserTab, css, open_tab, wait }
-import ./steps { build, choose, close_the_loop, hand }
+import ./steps { build, choose, close_the_loop, hand, key_list }
 
 with test_tabs
 
@@ -88,4 +88,37 @@ test "a save that can't be read starts a new game" {
   tab.store(:local, "game", `{"deal": -4, "moves": 7}`)
   tab.reload()
   expect room_count(tab) == 6 and hand(tab).size == 4
+}
+
+test "the briefing gives the day's targets" {
+  tab = open_tab("/")
+  expect tab.texts(css(".target")) == ["15 points", "12 points", "20% or less"]
+  expect tab.texts(css(".habit kbd")) == ["←", "↓", "→", "↑"]
+}
+
+test "the forecast follows a new drain, even before it's built" {
+  tab = open_tab("/")
+  expect key_list(tab) == ["Heart key goes from E2 to the C3 drain."]
+  choose(tab, "Fork")
+  tab.hover("Put the fork at F2")
+  expect key_list(tab) == ["Heart key goes from E2 to the F2 drain."]
+  expect tab.attribute(css("[data-forecast=heart]"), "transform") == "translate(721.0 282.0)"
+}
+
+test "the forecast warns of a key that the guests won't find" {
+  tab = open_tab("/")
+  close_the_loop(tab)
+  tab.click("Pick up the heart key at E2")
+  expect key_list(tab) == ["Heart key is still in your pocket."]
+  tab.click("Put the heart key at C1")
+  expect key_list(tab) == ["Heart key stays in the slime! No drain comes after C1."]
+}
+
+test "a key in a room inside the loop is safe from the slime" {
+  tab = open_tab("/")
+  close_the_loop(tab)
+  build(tab, "Bend", "right and down", "D2")
+  tab.click("Pick up the heart key at E2")
+  tab.click("Put the heart key at D2")
+  expect key_list(tab) == ["Heart key stays at D2, off the circuit."]
 }

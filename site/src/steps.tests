@@ -3,6 +3,8 @@ import test_tabs { BrowserTab, css }
 
 pub fn hand(tab: BrowserTab) -> List<Text> { tab.texts(css(".dealt")) }
 
+pub fn key_list(tab: BrowserTab) -> List<Text> { tab.texts(css(".key-list li")) }
+
 pub fn choose(tab: BrowserTab, name: Str) {
   position = hand(tab).find(name) else panic("there's no {name} in the hand")
   tab.click(css(".dealt:nth-of-type({position + 1})"))

@@ -19,6 +19,8 @@ pub view Spots() {
         }}
         aria-label="Pick up the {card_name(piece.card)} {spot_phrase(piece.spot)}"
         on.click={
+          // The second half of a double click would pick up what the first half put down.
+          if event.click_count > 1 { return }
           builder.lift(piece)
           Window.focus("spots")
         }
