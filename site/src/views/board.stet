@@ -1,10 +1,18 @@
 // The map, with whatever is going on in it.
 import ../stage/geometry { map_height, map_width }
 import ../state/builder
-import ./landscape { Landscape }
+import ../state/playback
+import ./landscape { Hour, Landscape }
 import ./plan { Plan }
 import ./rooms { RoomPaints }
+import ./show { Cast, Setting, Speech }
 import ./spots { Spots }
+
+live hour: Hour = match playback.beat?.actor {
+  none => :dusk
+  some(:slime) => :night
+  some(:guests) => :day
+}
 
 pub view Board() {
   <div class="board">
@@ -14,9 +22,20 @@ pub view Board() {
       aria-label="A cutaway map of the dungeon"
     >
       <RoomPaints/>
-      <Landscape hour={:dusk}/>
-      <Plan dungeon={builder.preview}/>
+      <Landscape hour={@hour}/>
+      if playback.report is some(report) {
+        if playback.beat is some(beat) { <Setting report={report} beat={beat}/> }
+        if playback.script is some(script) {
+          <Cast report={report} script={script} time={playback.time}/>
+        }
+      } else {
+        <Plan dungeon={builder.preview}/>
+      }
     </svg>
-    <Spots/>
+    if playback.script is some(script) {
+      <Speech script={script} time={playback.time}/>
+    } else {
+      <Spots/>
+    }
   </div>
 }

@@ -22,3 +22,4 @@
 .doorway { fill: var(--gold); stroke: #17121c; stroke-width: 2 }
 
 .tools { display: grid; gap: 6px; grid-template-columns: 1fr 1fr; flex: none }
+.tools .primary { grid-column: 1 / -1 }

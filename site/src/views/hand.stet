@@ -4,6 +4,7 @@ import ../rules/grid { Side }
 import ../rules/piece { Card }
 import ../state/builder
 import ../state/play
+import ../state/playback
 import ../words/names { capitalized, card_description, card_name }
 import ./rooms { Interior, Masonry }
 import ./sprites { Chest, Door, Key }
@@ -31,6 +32,15 @@ pub view Hand() {
     </button>
     <button disabled={not play.game.can_undo()} on.click={builder.undo()}>
       <Icon name={icons.undo_2}/>"Undo"
+    </button>
+    <button
+      class="primary"
+      on.click={
+        playback.open_up()
+        Window.focus("play")
+      }
+    >
+      <Icon name={icons.door_open}/>"Open the dungeon"
     </button>
   </div>
 }

@@ -1,6 +1,6 @@
 // The three things that a review is about.
 import ../rules/calendar { Day }
-import ../rules/rating { easy_percent }
+import ../rules/rating { Tally, easy_percent }
 
 pub table Criterion | title: Str            | advice: Str {
   anticipation      | "Anticipation"        | "Show them a door or a chest long before they can open it."
@@ -14,5 +14,14 @@ pub fn Criterion.target(self, day: Day) -> Text {
     :anticipation => "{day.anticipation} points"
     :shortcuts => "{day.shortcuts} points"
     :backtracking => "{easy_percent}% or less"
+  }
+}
+
+pub fn Criterion.figure(self, tally: Tally, day: Day) -> Text {
+  match self {
+    :anticipation => "{tally.anticipation} of {day.anticipation} points"
+    :shortcuts => "{tally.shortcuts} of {day.shortcuts} points"
+    :backtracking =>
+      "{tally.retraced} of {tally.steps.with_noun("step", "steps")}, {tally.retraced_percent()}%"
   }
 }

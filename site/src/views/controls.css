@@ -1,0 +1,9 @@
+.controls { flex: 1; display: flex; flex-wrap: wrap; align-items: center; gap: 8px; padding: 14px; border-radius: 12px; background: var(--panel) }
+.controls input { flex: 1; min-width: 120px }
+.play { min-width: 9.2em }
+
+@media (max-width: 560px) {
+  .controls { padding: 8px }
+  .controls input { order: -1; flex-basis: 100% }
+  .controls button { flex: 1 }
+}

@@ -1,0 +1,104 @@
+import test_tabs { BrowserTab, css, open_blank_tab, open_tab, wait }
+import ./steps { close_the_loop, key_list }
+
+with test_tabs
+
+fn opened_loop() -> BrowserTab {
+  tab = open_tab("/")
+  tab.set_frame_rate(10)
+  close_the_loop(tab)
+  tab.click("Open the dungeon")
+  tab
+}
+
+fn wait_for_remark(tab: BrowserTab, remark: Str) {
+  for _ in 0..200 {
+    if tab.texts(css(".bubble p")).has(remark) { return }
+    wait(100ms)
+  }
+
+  panic("nobody said: {remark}")
+}
+
+fn shaded(tab: BrowserTab, shade: Str) -> List<Str> {
+  ["C1", "D1", "E1", "C2", "E2", "C3", "D3", "E3"].filter(
+    cell => tab.count(css(".{shade}[data-shade={cell}]")) == 1
+  )
+}
+
+test "the key goes from the floor to the slime, the drain and a pocket, and is always drawn once" {
+  tab = opened_loop()
+  var places = List<Text>()
+  while not tab.is_disabled("Skip") {
+    expect tab.count(css("[data-key=heart]")) == 1
+    if places.last() != key_list(tab)[0] { places.push(key_list(tab)[0]) }
+    wait(250ms)
+  }
+
+  expect places == [
+    "Heart key is on the floor at E2.",
+    "Heart key is inside the slime.",
+    "Heart key is on the floor at C3.",
+    "Heart key is in a guest's pocket.",
+  ]
+}
+
+test "the slime leaves the key where the forecast said" {
+  tab = opened_loop()
+  wait_for_remark(tab, "Locked. We need the heart key.")
+  expect tab.attribute(css("[data-key=heart]"), "transform") == "translate(361.0 382.0)"
+}
+
+test "rooms stay dark until the guests have seen them" {
+  tab = opened_loop()
+  wait_for_remark(tab, "Locked. We need the heart key.")
+  expect shaded(tab, "entered") == ["D1"] and shaded(tab, "glimpsed") == ["C1", "E1"]
+  wait_for_remark(tab, "The heart key!")
+  expect shaded(tab, "glimpsed") == ["E1", "D3"] and shaded(tab, "unseen") == ["E2", "E3"]
+  expect tab.attribute(css("[data-guest=\"0\"]"), "transform")
+    == "translate(330.0 400.0) scale(1 1)"
+}
+
+test "the door and the score wait for the guests, and the stars wait for the end" {
+  tab = opened_loop()
+  wait_for_remark(tab, "Treasure! +7 anticipation")
+  expect tab.texts(css(".running dd")) == ["7 of 15 points", "0 of 12 points", "0 of 7 steps, 0%"]
+  expect tab.count(css("[data-door=heart] .open")) == 0 and tab.texts(css(".days b"))[0] == "·"
+  wait_for_remark(tab, "The heart door, at last! +8 anticipation")
+  expect tab.count(css("[data-door=heart] .open")) == 1
+  tab.click("Skip")
+  expect tab.texts(css(".days b"))[0] == "15★"
+}
+
+test "it can be paused, wound back, hurried and watched again" {
+  tab = opened_loop()
+  wait(2s)
+  tab.click("Pause")
+  paused_at = tab.value("Time")
+  wait(2s)
+  expect tab.value("Time") == paused_at and paused_at != "0"
+  tab.click("Skip")
+  tab.type("Time", "0")
+  expect key_list(tab) == ["Heart key is on the floor at E2."] and tab.is_visible("Play")
+  tab.click("Fast")
+  tab.click("Play")
+  wait(10s)
+  tab.click("Watch again")
+  expect tab.value("Time") == "0" and tab.is_visible("Pause")
+}
+
+test "a reload in the middle of a visit doesn't take it back" {
+  tab = opened_loop()
+  wait(1s)
+  tab.reload()
+  expect tab.is_visible("Watch again") and tab.texts(css(".days b"))[0] == "15★"
+  expect tab.count(css(".piece")) == 0
+}
+
+test "with reduced motion, nothing plays until it's asked for" {
+  tab = open_blank_tab()
+  tab.set_reduced_motion(true)
+  tab.visit("/")
+  tab.click("Open the dungeon")
+  expect tab.is_visible("Watch again")
+}
