@@ -3,7 +3,7 @@
 @palette { color: #8fe06a; gray: warm }
 
 :root {
-  --font-heading: "Iowan Old Style", "Palatino Linotype", Palatino, Georgia, serif;
+  --font-serif: "Iowan Old Style", "Palatino Linotype", Palatino, Georgia, serif;
   --gold: #ffd04a;
   --slime: #8fe06a;
   --panel: #211a28;
@@ -13,6 +13,9 @@
   --parchment: #efe2c0;
   --ink: #35261b;
 }
+
+.game :is(p, h1, h2, h3, dd) { margin: 0 }
+h1, h2, h3 { font-family: var(--font-serif) }
 
 html, body { background: #17121c }
 
@@ -33,6 +36,8 @@ html, body { background: #17121c }
 .game aside { display: grid; gap: 10px }
 .panel { display: grid; gap: 9px; padding: 14px; border: 1px solid var(--line); border-radius: 12px; background: var(--panel) }
 .eyebrow { font-size: 0.7rem; font-weight: 700; letter-spacing: 0.08em; text-transform: uppercase; color: var(--slime) }
+
+.footnote { font-size: 0.8rem; color: var(--faint); text-align: center }
 
 .key-list { display: grid; gap: 5px; margin: 0; padding: 0; list-style: none; font-size: 0.85rem; line-height: 1.25 }
 .key-list li { display: flex; align-items: center; gap: 6px; margin: 0 }

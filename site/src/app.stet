@@ -7,6 +7,7 @@ import ./views/commentary { Commentary }
 import ./views/controls { Controls }
 import ./views/hand { Hand }
 import ./views/masthead { Masthead }
+import ./views/sidebar { Sidebar }
 
 view Page() {
   <div class="game dark">
@@ -18,14 +19,7 @@ view Page() {
           if playback.report is none { <Hand/> } else { <Controls/> }
         </div>
       </div>
-      <aside>
-        if playback.report is some(report) and playback.beat is some(beat) {
-          <Commentary report={report} beat={beat}/>
-        } else {
-          <Forecast day={play.week.day} dungeon={builder.preview}/>
-          <Briefing day={play.week.day}/>
-        }
-      </aside>
+      <Sidebar/>
     </main>
   </div>
 }

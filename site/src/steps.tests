@@ -25,3 +25,8 @@ pub fn close_the_loop(tab: BrowserTab) {
   build(tab, "Straight", "right and left", "D3")
   build(tab, "Bend", "up and left", "E3")
 }
+
+pub fn open_and_skip(tab: BrowserTab) {
+  tab.click("Open the dungeon")
+  tab.click("Skip")
+}

@@ -62,7 +62,8 @@ test "rooms stay dark until the guests have seen them" {
 test "the door and the score wait for the guests, and the stars wait for the end" {
   tab = opened_loop()
   wait_for_remark(tab, "Treasure! +7 anticipation")
-  expect tab.texts(css(".running dd")) == ["7 of 15 points", "0 of 12 points", "0 of 7 steps, 0%"]
+  expect tab.texts(css(".running dd"))
+    == ["7 of 15 points", "0 of 12 points", "0 of 7 steps retraced, 0%"]
   expect tab.count(css("[data-door=heart] .open")) == 0 and tab.texts(css(".days b"))[0] == "·"
   wait_for_remark(tab, "The heart door, at last! +8 anticipation")
   expect tab.count(css("[data-door=heart] .open")) == 1

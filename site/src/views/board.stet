@@ -2,6 +2,7 @@
 import ../stage/geometry { map_height, map_width }
 import ../state/builder
 import ../state/playback
+import ./footprints { Culprits }
 import ./landscape { Hour, Landscape }
 import ./plan { Plan }
 import ./rooms { RoomPaints }
@@ -27,6 +28,9 @@ pub view Board() {
         if playback.beat is some(beat) { <Setting report={report} beat={beat}/> }
         if playback.script is some(script) {
           <Cast report={report} script={script} time={playback.time}/>
+          if playback.is_at_end and report.visit.snag is some(snag) {
+            <Culprits snag={snag} script={script}/>
+          }
         }
       } else {
         <Plan dungeon={builder.preview}/>

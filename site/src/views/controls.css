@@ -1,5 +1,6 @@
 .controls { flex: 1; display: flex; flex-wrap: wrap; align-items: center; gap: 8px; padding: 14px; border-radius: 12px; background: var(--panel) }
 .controls input { flex: 1; min-width: 120px }
+.below { flex-basis: 100% }
 .play { min-width: 9.2em }
 
 @media (max-width: 560px) {

@@ -1,6 +1,7 @@
 // The controls for watching a day.
 import icons { Icon }
 import ../state/playback
+import ./footprints { Legend }
 
 // The slider counts in tenths of a second, and its last stop is always the end.
 fn tenths(seconds: F64) -> Int { (seconds * 10.0).ceil().to_int_clamped(0, 1_000_000) }
@@ -27,8 +28,10 @@ pub view Controls() {
     <button aria-pressed={playback.is_fast} on.click={playback.switch_speed()}>
       <Icon name={icons.fast_forward}/>"Fast"
     </button>
-    <button disabled={playback.is_at_end} on.click={playback.skip()}>
+    // This appears where "Open the dungeon" was, so it could get the end of a double click.
+    <button disabled={playback.is_at_end} on.click={if event.click_count < 2 { playback.skip() }}>
       <Icon name={icons.skip_forward}/>"Skip"
     </button>
+    <div class="below"><Legend/></div>
   </div>
 }

@@ -16,15 +16,15 @@
 .timber { fill: #3a2718 }
 .window { fill: #ffc861 }
 
-.stars { stroke: #fff6dc; stroke-width: 2.5; stroke-linecap: round; opacity: 0.3 }
+.starlight { stroke: #fff6dc; stroke-width: 2.5; stroke-linecap: round; opacity: 0.3 }
 .sun { fill: #ffe29a; translate: 0 30px }
 .moon { fill: #f4efd8; opacity: 0 }
-.night .stars, .night .moon { opacity: 1 }
+.night .starlight, .night .moon { opacity: 1 }
 .night .sun { translate: 0 70px }
 .day .sun { translate: 0 0 }
-.day .stars { opacity: 0 }
+.day .starlight { opacity: 0 }
 
 .buried { fill: none; stroke: #e9d9b21c; stroke-width: 3; stroke-linecap: round }
-.sign { font: bold 10.5px var(--font-heading); fill: #3a2718; text-anchor: middle }
+.sign { font: bold 10.5px var(--font-serif); fill: #3a2718; text-anchor: middle }
 .bearings path { stroke: #ffffff14; stroke-dasharray: 3 6 }
-.bearings text { font: bold 16px var(--font-heading); fill: #c9b394; text-anchor: middle }
+.bearings text { font: bold 16px var(--font-serif); fill: #c9b394; text-anchor: middle }

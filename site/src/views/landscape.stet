@@ -22,7 +22,7 @@ view Sky() {
   </linearGradient>
   <rect width={map_width} height={ground} fill="url(#sky)"/>
   <path
-    class="stars"
+    class="starlight"
     d="M40 22h0m70 24h0m62-30h0m96 18h0m64-20h0m48 30h0m150-26h0m58 22h0m72-26h0m130 12h0m62 22h0m24-36h0"
   />
   <circle class="sun" cx="722" cy="40" r="19"/>

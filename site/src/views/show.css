@@ -9,9 +9,8 @@
 
 .bubble {
   position: absolute;
-  translate: -50% -100%;
   width: max-content;
-  max-width: max(37%, 150px);
+  max-width: 90%;
   padding: 0.3em 0.7em;
   border-radius: 0.8em;
   background: #fffaea;

@@ -10,6 +10,7 @@ import ../stage/poses { Instant }
 import ../stage/script { Beat, Script }
 import ../words/parties { guests_on }
 import ./fittings { Fittings }
+import ./footprints { Footprints }
 import ./guests { Figure }
 import ./rooms { Rooms }
 import ./sprites { Key, Slime }
@@ -22,6 +23,7 @@ pub view Setting(report: Report, beat: Beat) {
   <Rooms layout={@dungeon.layout}/>
   <Fittings dungeon={@dungeon} unlocked={beat.unlocked} looted={@entered}/>
   if beat.actor == :guests { <Darkness layout={@dungeon.layout} entered={@entered}/> }
+  <Footprints diary={report.diary[..beat.entry_count]}/>
 }
 
 // The rooms that the guests haven't seen are dark, and those that they've only glimpsed are dim.
@@ -81,11 +83,15 @@ pub view Speech(script: Script, time: F64) {
   now = Instant(script, time)
   point = now.speaker_point()
 
+  // Sliding it back by the same share of its own width keeps it on the map, and over the speaker.
+  percent_across = point.x * 100.0 / map_width
+
   if not now.beat.remarks.is_empty() {
     <div
       class="bubble"
       class.squelchy={now.beat.actor == :slime}
-      style.left="{(point.x * 100.0 / map_width).clamp(19.0, 81.0)}%"
+      style.left="{percent_across}%"
+      style.translate="{-percent_across}% -100%"
       style.top="{(point.y - 74.0) * 100.0 / map_height}%"
     >
       for i, remark in now.beat.remarks key i { <p>{remark}</p> }

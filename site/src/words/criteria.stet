@@ -1,6 +1,6 @@
 // The three things that a review is about.
 import ../rules/calendar { Day }
-import ../rules/rating { Tally, easy_percent }
+import ../rules/rating { Rating, Stars, Tally, easy_percent }
 
 pub table Criterion | title: Str            | advice: Str {
   anticipation      | "Anticipation"        | "Show them a door or a chest long before they can open it."
@@ -21,7 +21,14 @@ pub fn Criterion.figure(self, tally: Tally, day: Day) -> Text {
   match self {
     :anticipation => "{tally.anticipation} of {day.anticipation} points"
     :shortcuts => "{tally.shortcuts} of {day.shortcuts} points"
-    :backtracking =>
-      "{tally.retraced} of {tally.steps.with_noun("step", "steps")}, {tally.retraced_percent()}%"
+    :backtracking => "{tally.retraced} of {tally.steps.with_noun("step", "steps")} retraced, {tally.retraced_percent()}%"
+  }
+}
+
+pub fn Criterion.stars(self, rating: Rating) -> Stars {
+  match self {
+    :anticipation => rating.anticipation
+    :shortcuts => rating.shortcuts
+    :backtracking => rating.backtracking
   }
 }

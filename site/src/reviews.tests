@@ -1,0 +1,95 @@
+import test_tabs { BrowserTab, css, open_tab }
+import ./steps { build, choose, close_the_loop, hand, open_and_skip }
+
+with test_tabs
+
+fn treads(tab: BrowserTab) -> List<Int> {
+  [
+    tab.count(css(".tread.fresh")), tab.count(css(".tread.shortcut")),
+    tab.count(css(".tread.retraced")),
+  ]
+}
+
+test "an untouched dungeon is walked there and back, and reviewed to match" {
+  tab = open_tab("/")
+  open_and_skip(tab)
+  expect tab.texts(css(".figure"))
+    == ["14 of 15 points", "0 of 12 points", "5 of 10 steps retraced, 50%"]
+  expect tab.texts(css(".stars")) == ["★★★★☆", "★☆☆☆☆", "★☆☆☆☆"]
+  expect tab.texts(css(".total")) == ["6 of 15 stars"]
+  expect tab.texts(css(".comment"))[1..] == [
+    "We never came out anywhere that we knew.",
+    "Our longest trudge over old ground was 3 steps.",
+  ]
+
+  expect treads(tab) == [5, 0, 5] and tab.count(css(".culprit")) == 0
+  expect ["D1", "C3", "E1", "E2"].flat_map(cell => tab.texts(css("[data-step={cell}]")))
+    == ["0", "3", "7", "8"]
+  expect tab.is_visible("A review of 11 stars or more earns a fifth hall.")
+  tab.click("Build for Tuesday")
+  expect hand(tab) == ["Straight", "Bend", "Bend", "Fork", "Sun door", "Sun key"]
+}
+
+test "the closed loop gets every star, and a fifth hall" {
+  tab = open_tab("/")
+  close_the_loop(tab)
+  open_and_skip(tab)
+  expect tab.texts(css("blockquote")) == ["“Better than wizard school. Wick cried.”"]
+  expect tab.texts(css(".comment")) == [
+    "We wondered about the heart door for 8 steps.",
+    "The door back into the lobby at D1 saved us 6 steps.",
+    "We never walked the same passage twice.",
+  ]
+
+  expect treads(tab) == [7, 1, 0]
+  expect tab.attribute(css(".tread.shortcut"), "d") == "M567 194L447 194"
+  tab.click("Build for Tuesday")
+  expect hand(tab)[5..] == ["Sun door", "Sun key"] and tab.is_disabled("Undo")
+
+  // The night and the visit leave no mess: the key is back where the landlord put it.
+  expect tab.is_visible("Pick up the heart key at E2")
+}
+
+test "a stuck visit names the door, and the slime that has its key" {
+  tab = open_tab("/")
+  close_the_loop(tab)
+  tab.click("Pick up the heart key at E2")
+  tab.click("Put the heart key at C1")
+  build(tab, "Bend", "up and right", "F2")
+  tab.click("Pick up the heart door between D1 and E1")
+  tab.click("Put the heart door between E2 and F2")
+  open_and_skip(tab)
+  expect tab.texts(css(".blame")) == [
+    "The heart door between E2 and F2 stayed locked. The slime has the heart key: it met no drain after swallowing it.",
+  ]
+
+  expect tab.texts(css(".bubble")) == ["Thank you, but we couldn't open the heart door."]
+  expect tab.texts(css(".total")) == ["3 of 15 stars"] and tab.count(css(".culprit")) == 2
+  expect tab.count(css(`.culprit[transform="translate(630.0 278.0)"]`)) == 1
+}
+
+test "a stuck visit finds the key that a new drain left behind its own door" {
+  tab = open_tab("/")
+  choose(tab, "Fork")
+  tab.click("Put the fork at F2")
+  open_and_skip(tab)
+  expect tab.texts(css(".blame")) == [
+    "The heart door between D1 and E1 stayed locked. The heart key was lying at F2, where they couldn't get to it.",
+  ]
+
+  expect tab.count(css(`.culprit[transform="translate(721.0 282.0)"]`)) == 1
+}
+
+test "a stuck visit finds the key in the landlord's pocket" {
+  tab = open_tab("/")
+  tab.click("Pick up the heart key at E2")
+  open_and_skip(tab)
+  expect tab.has_text(css(".blame"), "The heart key was still in your pocket.")
+  expect tab.count(css(".culprit")) == 1
+}
+
+test "a double click opens the dungeon once, and doesn't skip the visit" {
+  tab = open_tab("/")
+  tab.double_click("Open the dungeon")
+  expect tab.is_visible("Pause") and tab.count(css(".review")) == 0
+}

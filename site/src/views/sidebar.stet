@@ -1,0 +1,46 @@
+// What's beside the map, which depends on the time of day.
+import icons { Icon }
+import ../rules/report { Report }
+import ../rules/week { good_review }
+import ../state/builder
+import ../state/play
+import ../state/playback
+import ./briefing { Briefing, Forecast }
+import ./commentary { Commentary }
+import ./review { Review }
+
+pub view Sidebar() {
+  <aside>
+    match (playback.report, playback.beat) {
+      (some(report), _) if playback.is_at_end => {
+        <Review report={report}/>
+        <Onward report={report}/>
+      }
+      (some(report), some(beat)) => <Commentary report={report} beat={beat}/>
+      else => {
+        <Forecast day={play.week.day} dungeon={builder.preview}/>
+        <Briefing day={play.week.day}/>
+      }
+    }
+  </aside>
+}
+
+view Onward(report: Report) {
+  <button class="primary" on.click={playback.move_on()}>
+    if report.day.next() is some(tomorrow) {
+      "Build for {tomorrow.title}"
+    } else {
+      "See the Guide's verdict"
+    }
+    <Icon name={icons.arrow_right}/>
+  </button>
+  if report.day.next() is not none {
+    <p class="footnote">
+      if report.rating.total() >= good_review {
+        "Word gets around! Your next hand has a fifth hall."
+      } else {
+        "A review of {good_review} stars or more earns a fifth hall."
+      }
+    </p>
+  }
+}
