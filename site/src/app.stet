@@ -1,3 +1,4 @@
+import widgets/toasts
 import ./state/builder
 import ./state/play
 import ./state/playback
@@ -5,6 +6,7 @@ import ./views/board { Board }
 import ./views/briefing { Briefing, Forecast }
 import ./views/commentary { Commentary }
 import ./views/controls { Controls }
+import ./views/ending { NewWeekDialog }
 import ./views/hand { Hand }
 import ./views/masthead { Masthead }
 import ./views/sidebar { Sidebar }
@@ -21,5 +23,7 @@ view Page() {
       </div>
       <Sidebar/>
     </main>
+    <NewWeekDialog/>
+    <toasts.ToastList/>
   </div>
 }

@@ -3,7 +3,9 @@ import random
 import ./grid { Side }
 import ./hall { Hall, Shape, Theme }
 
-pub type DealNumber = Int where 1 <= it <= 9999, "Choose a number from 1 to 9999."
+pub const last_deal = 9999
+
+pub type DealNumber = Int where 1 <= it <= last_deal, "Choose a number from 1 to 9999."
 
 // That's more halls than the plot has room for, even with a full hand left over.
 const batch_count = 10

@@ -1,4 +1,5 @@
 // Watching the day that has just been played out. The review is settled before any of it is shown.
+import ../rules/deck { DealNumber }
 import ../stage/script { Script }
 import ./builder
 import ./play
@@ -63,4 +64,10 @@ pub fn switch_speed() { @is_fast = not @is_fast }
 pub fn move_on() {
   skip()
   play.make_move(:move_on)
+}
+
+pub fn start_week(deal: DealNumber) {
+  skip()
+  builder.let_go()
+  play.start_week(deal)
 }

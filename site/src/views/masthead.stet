@@ -1,25 +1,58 @@
-// The title, and the week's stars so far.
+// The title, and the week's stars so far, each of which opens its page of the guest book.
+import icons { Icon }
+import widgets/dialog
 import ../rules/calendar { Day }
+import ../rules/report { Report }
 import ../state/play
 import ../state/playback
+import ./ending { ask_for_new_week }
+import ./review { Review }
 import ./sprites { SlimeIcon }
 
-// The day's stars are held back until it has been watched to the end.
-live known_count = play.week.reports.size - if playback.is_at_end { 0 } else { 1 }
-live ratings = play.week.reports[..@known_count].map(report => report.rating)
+// The latest review is held back while its visit is being watched.
+fn published_report(day: Day) -> Report? {
+  if day == play.week.day and not playback.is_at_end { return none }
+  play.week.reports.get(Int(day))
+}
 
 pub view Masthead() {
+  var day_to_read: Day? = none
+
   <header class="masthead">
     <h1><SlimeIcon/>"The Slime Has the Key"</h1>
-    <ol class="days" aria-label="The week">
+    <nav class="days" aria-label="The guest book">
       for day in Day.all {
-        <li aria-current={if day == play.week.day { "date" } else { none }}>
+        stars = published_report(day)?.rating.total()
+        <button
+          class="plain"
+          aria-label={
+            if stars is some(total) {
+              "{day.title}: {total} stars"
+            } else {
+              "{day.title}: no review yet"
+            }
+          }
+          aria-current={if day == play.week.day { "date" } else { none }}
+          disabled={stars is none}
+          on.click={@day_to_read = day}
+        >
           <span>{day.title[..3]}</span>
           <b>
-            if @ratings.get(Int(day)) is some(rating) { "{rating.total()}★" } else { "·" }
+            if stars is some(total) { "{total}★" } else { "·" }
           </b>
-        </li>
+        </button>
       }
-    </ol>
+    </nav>
+    <div class="menu">
+      <button class="ghost" aria-label="New week" on.click={ask_for_new_week()}>
+        <Icon name={icons.shovel}/><span class="wide-only">"New week"</span>
+      </button>
+    </div>
   </header>
+  if @day_to_read is some(day) and published_report(day) is some(report) {
+    <dialog.Dialog class="guest-book" aria-label="The guest book" on.close={@day_to_read = none}>
+      <Review report={report}/>
+      <button on.click={@day_to_read = none}>"Close"</button>
+    </dialog.Dialog>
+  }
 }

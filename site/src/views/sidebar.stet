@@ -7,11 +7,13 @@ import ../state/play
 import ../state/playback
 import ./briefing { Briefing, Forecast }
 import ./commentary { Commentary }
+import ./ending { Ending }
 import ./review { Review }
 
 pub view Sidebar() {
   <aside>
     match (playback.report, playback.beat) {
+      (_, _) if playback.is_at_end and play.week.stage == :over => <Ending/>
       (some(report), _) if playback.is_at_end => {
         <Review report={report}/>
         <Onward report={report}/>

@@ -1,0 +1,70 @@
+import test_tabs { BrowserTab, css, open_tab, wait }
+import ./rules/calendar { Day }
+import ./steps { close_the_loop, hand, open_and_skip }
+
+with test_tabs
+
+fn finish_week(tab: BrowserTab) {
+  for day in Day.all {
+    open_and_skip(tab)
+    tab.click(day.next().map(next => "Build for {next.title}") else "See the Guide's verdict")
+  }
+}
+
+fn start_deal(tab: BrowserTab, number: Str) {
+  tab.click("New week")
+  tab.type("Deal number", number)
+  tab.click("Start digging")
+}
+
+test "the Guide adds up the week, and the result can be copied" {
+  tab = open_tab("/")
+  close_the_loop(tab)
+  finish_week(tab)
+
+  // The loop earns 15 and 12 points every day, and falls further behind the rising targets.
+  expect tab.texts(css(".days b")) == ["15★", "11★", "10★", "9★", "9★", "8★", "8★"]
+  expect tab.texts(css(".score")) == ["70 of 105 stars"]
+  tab.click("Copy the result")
+  wait(1s)
+  expect tab.copied()
+    == "The Slime Has the Key, deal 1\nA Respectable Pit: 70 of 105 stars\n15 · 11 · 10 · 9 · 9 · 8 · 8"
+
+  start_deal(tab, "42")
+  finish_week(tab)
+  tab.reload()
+  expect tab.texts(css(".plaque h2")) == ["A Hole in the Ground"]
+  expect tab.texts(css(".record")) == ["Deal 42. Your best week is 70 stars."]
+}
+
+test "an earlier review can be read again" {
+  tab = open_tab("/")
+  open_and_skip(tab)
+  tab.click("Build for Tuesday")
+  expect tab.is_disabled("Tuesday: no review yet")
+  tab.click("Monday: 6 stars")
+  expect tab.texts(css("dialog .total")) == ["6 of 15 stars"]
+  tab.click("Close")
+  expect tab.count(css(".review")) == 0
+}
+
+test "a new week warns before it fills in the dungeon, and needs a proper number" {
+  tab = open_tab("/")
+  close_the_loop(tab)
+  tab.click("New week")
+  expect tab.is_visible("The dungeon that you're building will be filled in.")
+  tab.type("Deal number", each("", "0", "10000", "slime"))
+  expect tab.is_disabled("Start digging")
+  tab.click("Cancel")
+  expect tab.count(css(".room")) == 8
+}
+
+test "a new week can be started in the middle of a visit, and a number repeats its deal" {
+  tab = open_tab("/")
+  first_hand = hand(tab)
+  start_deal(tab, "7")
+  expect hand(tab) != first_hand
+  tab.click("Open the dungeon")
+  start_deal(tab, "1")
+  expect hand(tab) == first_hand and tab.texts(css(".days b"))[0] == "·"
+}
