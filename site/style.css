@@ -21,7 +21,7 @@ html, body { background: #17121c }
 
 /* The map is as large as it can be with the header and the tray still in the window. */
 .game {
-  --map-width: clamp(560px, (100dvh - 226px) * 900 / 642, 1240px);
+  --map-width: clamp(560px, (100dvh - 214px) * 900 / 642, 1240px);
   --side-width: 340px;
   max-width: calc(var(--map-width) + var(--side-width) + 48px);
   margin-inline: auto;
@@ -31,7 +31,7 @@ html, body { background: #17121c }
 
 .game main { display: grid; grid-template-columns: minmax(0, 1fr) var(--side-width); gap: 16px; align-items: start }
 .table { display: grid; grid-template-columns: minmax(0, 1fr); gap: 6px }
-.tray { display: flex; align-items: center; gap: 12px; min-height: 108px }
+.tray { display: grid; grid-template-columns: minmax(0, 1fr) auto; align-items: center; gap: 2px 12px }
 
 .game aside { display: grid; gap: 10px }
 .panel { display: grid; gap: 9px; padding: 14px; border: 1px solid var(--line); border-radius: 12px; background: var(--panel) }
@@ -46,5 +46,8 @@ html, body { background: #17121c }
 @media (max-width: 860px) {
   .game { max-width: none; padding-inline: 8px }
   .game main { grid-template-columns: minmax(0, 1fr) }
-  .tray { flex-direction: column; align-items: stretch; gap: 8px }
+}
+
+@media (max-width: 560px) {
+  .tray { grid-template-columns: minmax(0, 1fr); gap: 6px }
 }

@@ -1,6 +1,7 @@
 import widgets/toasts
 import ./state/builder
 import ./state/play
+import ./state/commands
 import ./state/playback
 import ./views/board { Board }
 import ./views/briefing { Briefing, Forecast }
@@ -12,7 +13,7 @@ import ./views/masthead { Masthead }
 import ./views/sidebar { Sidebar }
 
 view Page() {
-  <div class="game dark">
+  <div class="game dark" on.keydown={commands.hear(event)}>
     <Masthead/>
     <main>
       <div class="table">

@@ -19,3 +19,11 @@ test "the key is drawn in E2, and its forecast at the drain in C3" {
   expect tab.attribute(css("[data-door=heart]"), "transform") == "translate(510.0 178.0)"
   expect tab.attribute(css("[data-chest=E1]"), "transform") == "translate(601.0 200.0)"
 }
+
+test "the rules can be opened and closed" {
+  tab = open_tab("/")
+  tab.click("How to play")
+  expect tab.is_visible("At night, the slime does its round")
+  tab.press("escape")
+  expect not tab.is_visible("At night, the slime does its round")
+}

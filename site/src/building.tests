@@ -122,3 +122,38 @@ test "a key in a room inside the loop is safe from the slime" {
   tab.click("Put the heart key at D2")
   expect key_list(tab) == ["Heart key stays at D2, off the circuit."]
 }
+
+test "the hint follows what's in hand" {
+  tab = open_tab("/")
+  expect tab.has_text(css(".hint"), "join C3 up to E2")
+  close_the_loop(tab)
+  expect tab.has_text(css(".hint"), "or open up")
+  tab.click("Pick up the heart key at E2")
+  expect tab.has_text(css(".hint"), "to the next drain")
+  tab.click("Pick up the chest at E1")
+  tab.press("escape")
+  expect tab.texts(css(".hint")) == ["Still to place: a heart key and a chest."]
+}
+
+test "a hall can be chosen, turned, built and undone from the keyboard" {
+  tab = open_tab("/")
+  tab.press("1")
+  tab.press("r")
+  tab.press("tab")
+  expect tab.is_focused("Put the straight at B1") and room_count(tab) == 7
+  tab.press("enter")
+  expect hand(tab) == ["Bend", "Bend", "Fork"]
+  tab.press("9")
+  expect tab.count(css(".plot")) == 0
+  tab.press("ctrl+z")
+  expect room_count(tab) == 6
+}
+
+test "the keyboard can't build or undo during a visit" {
+  tab = open_tab("/")
+  close_the_loop(tab)
+  tab.click("Open the dungeon")
+  tab.press("1")
+  tab.press("ctrl+z")
+  expect room_count(tab) == 8 and tab.count(css(".plot")) == 0 and tab.is_visible("Pause")
+}

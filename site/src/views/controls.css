@@ -1,4 +1,4 @@
-.controls { flex: 1; display: flex; flex-wrap: wrap; align-items: center; gap: 8px; padding: 14px; border-radius: 12px; background: var(--panel) }
+.controls { grid-column: 1 / -1; display: flex; flex-wrap: wrap; align-items: center; gap: 8px; padding: 14px; border-radius: 12px; background: var(--panel) }
 .controls input { flex: 1; min-width: 120px }
 .below { flex-basis: 100% }
 .play { min-width: 9.2em }

@@ -5,11 +5,15 @@ import ../rules/piece { Card }
 import ../state/builder
 import ../state/play
 import ../state/playback
+import ../words/hints { hint }
 import ../words/names { capitalized, card_description, card_name }
 import ./rooms { Interior, Masonry }
 import ./sprites { Chest, Door, Key }
 
 pub view Hand() {
+  <p class="hint" role="status">
+    {hint(play.week, builder.held, not builder.offered_spots.is_empty())}
+  </p>
   <div class="cards" role="group" aria-label="Your hand">
     for position, dealt in builder.hand key position {
       is_held = builder.held_position == position

@@ -6,6 +6,7 @@ import ../rules/report { Report }
 import ../state/play
 import ../state/playback
 import ./ending { ask_for_new_week }
+import ./help { Help }
 import ./review { Review }
 import ./sprites { SlimeIcon }
 
@@ -17,6 +18,7 @@ fn published_report(day: Day) -> Report? {
 
 pub view Masthead() {
   var day_to_read: Day? = none
+  var shows_help = false
 
   <header class="masthead">
     <h1><SlimeIcon/>"The Slime Has the Key"</h1>
@@ -44,11 +46,15 @@ pub view Masthead() {
       }
     </nav>
     <div class="menu">
+      <button class="ghost" aria-label="How to play" on.click={@shows_help = true}>
+        <Icon name={icons.book_open}/><span class="wide-only">"How to play"</span>
+      </button>
       <button class="ghost" aria-label="New week" on.click={ask_for_new_week()}>
         <Icon name={icons.shovel}/><span class="wide-only">"New week"</span>
       </button>
     </div>
   </header>
+  if @shows_help { <Help on.close={@shows_help = false}/> }
   if @day_to_read is some(day) and published_report(day) is some(report) {
     <dialog.Dialog class="guest-book" aria-label="The guest book" on.close={@day_to_read = none}>
       <Review report={report}/>

@@ -1,0 +1,59 @@
+// The rules, for a player.
+import widgets/dialog
+import widgets/shortcuts
+import ../rules/rating { easy_percent, longest_wait, percent_a_star }
+import ../rules/week { good_review }
+import ../state/commands { tool_commands }
+
+pub view Help(on.close) {
+  <dialog.Dialog class="help" aria-label="How to play" on.close={on.close()}>
+    <header>
+      <h2>"How to play"</h2>
+      <button on.click={on.close()}>"Close"</button>
+    </header>
+    <p>"Your dungeon lives on good reviews, and you have seven days of bookings."</p>
+    <div class="parts">
+      <section>
+        <h3>"At dusk, you build"</h3>
+        <p>
+          "Where a doorway meets another room, the builders knock through. Halls are there for good once you open, but doors, keys and chests can be moved on any evening. A room holds one drain, key or chest."
+        </p>
+      </section>
+      <section>
+        <h3>"At night, the slime does its round"</h3>
+        <p>
+          "It follows the left-hand wall, along the green trail, and slips under doors. It swallows each key that it passes, and drops them all at the next drain. If there's no next drain, the slime has the key."
+        </p>
+      </section>
+      <section>
+        <h3>"By day, guests explore"</h3>
+        <p>
+          "They see one room ahead, even through a door, and make for the nearest room that they haven't been in. Then they take the shortest way out that they know. If a door keeps them from any room, they're stuck."
+        </p>
+      </section>
+    </div>
+    <h3>"The stars"</h3>
+    <ul>
+      <li>
+        <b>"Anticipation."</b>
+        " A point for each step from finding a door locked to opening it, and from seeing a chest to reaching it, up to {longest_wait} for each."
+      </li>
+      <li>
+        <b>"Shortcuts."</b>
+        " When a new passage leads them back to a room they've been in, a point for each step that it saves. A door doubles that."
+      </li>
+      <li>
+        <b>"Little backtracking."</b>
+        " Five stars if at most {easy_percent}% of their steps are down a passage they've walked before, and one fewer for each further {percent_a_star}% or part of it."
+      </li>
+    </ul>
+    <p>
+      "Anticipation and shortcuts each get one star, and another for every quarter of the day's target. A stuck visit gets 3 of the 15, and {good_review} or more earns a fifth hall in your next hand."
+    </p>
+    <div class="wide-only">
+      <h3>"The keyboard"</h3>
+      <p>"1 to 9 choose a card, Tab goes from spot to spot, and Enter puts it there."</p>
+      <shortcuts.Sheet commands={tool_commands}/>
+    </div>
+  </dialog.Dialog>
+}

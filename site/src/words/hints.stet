@@ -1,0 +1,35 @@
+// A line under the map that says what to do next.
+import ../rules/piece { Card }
+import ../rules/week { Week }
+import ./names { card_name, listed }
+
+pub fn hint(week: Week, held: Card?, has_spot: Bool) -> Text {
+  card = held else return hint_for_empty_hands(week)
+  if not has_spot {
+    return "There's nowhere for this {card_name(card)} just now."
+  }
+
+  match card {
+    :hall(_) => "Choose where to build it. To turn it, choose the card again or press R."
+    :door(_) => "Choose a passage. Guests can see through the bars, so let them see something good."
+    :key(_) => "Choose a room. The slime will carry the key along its trail to the next drain."
+    :chest => "Choose a room. A chest is best when it's seen early and reached late."
+  }
+}
+
+fn hint_for_empty_hands(week: Week) -> Text {
+  if week.day == :monday and week.halls.size > 2 {
+    return "You're the landlord, and guests love a loop. Pick a hall below, and join C3 up to E2."
+  }
+
+  fittings = week.hand().filter(card => card is not :hall(_))
+  if fittings.size > 3 {
+    return "You have {fittings.size} doors, keys and chests to place."
+  }
+
+  if not fittings.is_empty() {
+    return "Still to place: {listed(fittings.map(card => "a {card_name(card)}"))}."
+  }
+
+  "Build on, move any door, key or chest, or open up. Halls that you don't use will keep."
+}
