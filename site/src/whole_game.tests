@@ -1,0 +1,68 @@
+// Tests of the page with a dungeon at its full size.
+import json
+import random
+import test_tabs { BrowserTab, css, open_blank_tab, open_tab, wait }
+import ./rules/game { Game }
+import ./rules/piece { Piece, spots_for }
+import ./rules/week { Move, Week }
+
+with test_tabs
+
+// Places every card at random, and opens up.
+fn random_day(take week: Week, edit rng: random.Rng) -> (Week, List<Move>) {
+  var moves = List<Move>()
+  for card in week.hand() {
+    spot = rng.choice(spots_for(week.dungeon, card)) else continue
+    moves.push(:place(Piece { card, spot }))
+    expect week.play(moves[moves.size - 1])
+  }
+
+  expect week.play(:open)
+  (week, moves + [Move.open])
+}
+
+// A game up to Sunday's opening, in which each day is the best of several random tries.
+fn game_until_sunday() -> Game {
+  var rng = random.new(3), game = Game { deal: 12 }
+  for _ in 0..7 {
+    game.play(:move_on)
+    week = game.week()
+    tries = List.filled_by(12, _ => random_day(week, edit rng))
+    (_, moves) = tries.max_by(((tried, _)) => tried.stars()) else panic("there were some tries")
+    game.moves += moves
+  }
+
+  _ = game.moves.pop()
+  game
+}
+
+fn open_sunday(width: Int, height: Int) -> BrowserTab {
+  tab = open_blank_tab()
+  tab.resize(width, height)
+  tab.visit("/")
+  tab.store(:local, "game", json.encode(game_until_sunday()))
+  tab.reload()
+  tab
+}
+
+test "a full dungeon fits a phone, and its visit plays to the end" {
+  set_time_limit(120s)
+  tab = open_sunday(360, 740)
+  expect tab.count(css(".room")) > 30 and not tab.overflows_horizontally(css("html"))
+  tab.set_frame_rate(10)
+  tab.click("Open the dungeon")
+  tab.click("Fast")
+  for _ in 0..20 {
+    wait(2s)
+    expect tab.count(css("[data-key]")) == 4 and not tab.overflows_horizontally(css("html"))
+  }
+
+  expect tab.is_visible("See the Guide's verdict")
+}
+
+test "nothing that's clicked at random breaks the page" {
+  set_time_limit(120s)
+  tab = open_tab("/")
+  tab.set_frame_rate(4)
+  tab.run_random_steps(150)
+}
