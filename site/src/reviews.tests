@@ -25,12 +25,12 @@ test "an untouched dungeon is walked there and back, and reviewed to match" {
   expect treads(tab) == [5, 0, 5] and tab.count(css(".culprit")) == 0
   expect ["D1", "C3", "E1", "E2"].flat_map(cell => tab.texts(css("[data-step={cell}]")))
     == ["0", "3", "7", "8"]
-  expect tab.is_visible("A review of 11 stars or more earns a fifth hall.")
+  expect tab.is_visible("A review of 11 stars or more earns an extra hall.")
   tab.click("Build for Tuesday")
   expect hand(tab) == ["Straight", "Bend", "Bend", "Fork", "Sun door", "Sun key"]
 }
 
-test "the closed loop gets every star, and a fifth hall" {
+test "the closed loop gets every star, and an extra hall" {
   tab = open_tab("/")
   close_the_loop(tab)
   open_and_skip(tab)
@@ -44,7 +44,7 @@ test "the closed loop gets every star, and a fifth hall" {
   expect treads(tab) == [7, 1, 0]
   expect tab.attribute(css(".tread.shortcut"), "d") == "M567 194L447 194"
   tab.click("Build for Tuesday")
-  expect hand(tab)[5..] == ["Sun door", "Sun key"] and tab.is_disabled("Undo")
+  expect hand(tab)[4..] == ["Sun door", "Sun key"] and tab.is_disabled("Undo")
 
   // The night and the visit leave no mess: the key is back where the landlord put it.
   expect tab.is_visible("Pick up the heart key at E2")

@@ -48,7 +48,7 @@ fn open_sunday(width: Int, height: Int) -> BrowserTab {
 test "a full dungeon fits a phone, and its visit plays to the end" {
   set_time_limit(120s)
   tab = open_sunday(360, 740)
-  expect tab.count(css(".room")) > 30 and not tab.overflows_horizontally(css("html"))
+  expect tab.count(css(".room")) >= 28 and not tab.overflows_horizontally(css("html"))
   tab.set_frame_rate(10)
   tab.click("Open the dungeon")
   tab.click("Fast")

@@ -9,7 +9,8 @@ import ./layout { Layout }
 import ./piece { Card, Piece, pick_up, put_down }
 import ./report { Report, open_up }
 
-const hand_size = 4
+// At four halls a day, the plot still has room on Sunday.
+const hand_size = 3
 
 // A review with this many stars brings in enough trade for one more hall in the next hand.
 pub const good_review = 11
@@ -30,9 +31,10 @@ pub type Week {
   // Each day is reviewed once.
   claim @reports.size == Int(@day) + if @stage == :building { 0 } else { 1 }
 
+// Monday's hand has the extra hall too, so it always has what the first loop needs.
 pub fn Week.new(number: DealNumber) -> Week {
   var week = Week { dungeon: inherited_dungeon(), deck: shuffled_deck(number) }
-  week.draw_up_to(hand_size)
+  week.draw_up_to(hand_size + 1)
   week
 }
 

@@ -18,11 +18,18 @@ test "the inherited dungeon can be finished, but pleases nobody" {
   expect week.play(:move_on) and week.halls.size == 4
 }
 
-test "every deal can close Monday's loop, which earns a fifth hall" (number: DealNumber) {
+test "after a poor review, the hand is only made up to three halls" {
+  var week = Week(1)
+  expect build(edit week, :straight, :right, "B2") and build(edit week, :bend, :right, "A2")
+  expect week.play(:open) and week.stars() < good_review
+  expect week.play(:move_on) and week.halls.size == 3
+}
+
+test "every deal can close Monday's loop, which earns an extra hall" (number: DealNumber) {
   var week = Week(number)
   expect build(edit week, :straight, :right, "D3") and build(edit week, :bend, :left, "E3")
   expect week.halls.size == 2 and week.play(:open) and week.stars() == 15
-  expect week.play(:move_on) and week.halls.size == 5
+  expect week.play(:move_on) and week.halls.size == 4
 }
 
 test "a card that hasn't been dealt can't be played" {

@@ -48,7 +48,7 @@ pub view Help(on.close) {
       </li>
     </ul>
     <p>
-      "Anticipation and shortcuts each get one star, and another for every quarter of the day's target. A stuck visit gets 3 of the 15, and {good_review} or more earns a fifth hall in your next hand."
+      "Anticipation and shortcuts each get one star, and another for every quarter of the day's target. A stuck visit gets 3 of the 15. Each evening your hand is made up to three halls, or to four after {good_review} stars or more."
     </p>
     <div class="wide-only">
       <h3>"The keyboard"</h3>

@@ -39,9 +39,9 @@ view Onward(report: Report) {
   if report.day.next() is not none {
     <p class="footnote">
       if report.rating.total() >= good_review {
-        "Word gets around! Your next hand has a fifth hall."
+        "Word gets around! Your next hand has four halls, not three."
       } else {
-        "A review of {good_review} stars or more earns a fifth hall."
+        "A review of {good_review} stars or more earns an extra hall."
       }
     </p>
   }
