@@ -19,11 +19,18 @@ pub fn Game.play(edit self, move: Move) {
   if week.play(move) { @moves.push(move) }
 }
 
-pub fn Game.can_undo(self) -> Bool { @moves.last() is some(:place(_) | :lift(_)) }
+// The position of this evening's latest change to the dungeon.
+fn Game.last_change(self) -> Int? {
+  position = try @moves.find_last_where(move => move != :dry_run)
+  if @moves[position] is :place(_) | :lift(_) { position } else { none }
+}
+
+pub fn Game.can_undo(self) -> Bool { @last_change() is not none }
 
 pub fn Game.undo(edit self) {
-  // Undo never reaches back past an opening, so it can't wipe out a review.
+  // Undo can't wipe out a review, or win back a dry run.
   claim @moves.count(move => move == :open) == old @moves.count(move => move == :open)
+  claim @moves.count(move => move == :dry_run) == old @moves.count(move => move == :dry_run)
 
-  if @can_undo() { _ = @moves.pop() }
+  _ = @moves.remove(@last_change() else return)
 }

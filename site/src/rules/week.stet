@@ -15,7 +15,9 @@ const hand_size = 3
 // A review with this many stars brings in enough trade for one more hall in the next hand.
 pub const good_review = 11
 
-pub type Move = place(Piece) | lift(Piece) | open | move_on
+pub const dry_runs_a_day = 3
+
+pub type Move = place(Piece) | lift(Piece) | dry_run | open | move_on
 Move is Json
 
 pub type Stage = building | opened | over
@@ -26,6 +28,7 @@ pub type Week {
   pub readonly dungeon: Dungeon,
   pub readonly halls: List<Hall> = [],
   pub readonly reports: List<Report> = [],
+  pub readonly dry_runs_left: Size = dry_runs_a_day,
   deck: List<Hall>,
 }
   // Each day is reviewed once.
@@ -92,6 +95,7 @@ pub fn Week.play(edit self, move: Move) -> Bool {
   match (@stage, move) {
     (:building, :place(piece)) => return @place(piece)
     (:building, :lift(piece)) => return pick_up(edit @dungeon, piece)
+    (:building, :dry_run) if @dry_runs_left > 0 => @dry_runs_left -= 1
     (:building, :open) => {
       @reports.push(open_up(@dungeon, @day))
       @stage = :opened
@@ -121,6 +125,6 @@ fn Week.move_on(edit self) {
   }
 
   was_good = @reports[Int(@day)].rating.total() >= good_review
-  (@day, @stage) = (tomorrow, :building)
+  (@day, @stage, @dry_runs_left) = (tomorrow, :building, dry_runs_a_day)
   @draw_up_to(if was_good { hand_size + 1 } else { hand_size })
 }

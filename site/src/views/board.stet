@@ -1,8 +1,9 @@
 // The map, with whatever is going on in it.
 import ../stage/geometry { map_height, map_width }
 import ../state/builder
+import ../state/dry_run
 import ../state/playback
-import ./footprints { Culprits }
+import ./footprints { Culprits, Footprints }
 import ./landscape { Hour, Landscape }
 import ./plan { Plan }
 import ./rooms { RoomPaints }
@@ -34,6 +35,7 @@ pub view Board() {
         }
       } else {
         <Plan dungeon={builder.preview}/>
+        if dry_run.report is some(report) { <Footprints diary={report.diary}/> }
       }
     </svg>
     if playback.script is some(script) {

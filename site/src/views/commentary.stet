@@ -4,6 +4,7 @@ import ../rules/report { Report }
 import ../stage/script { Beat }
 import ../words/criteria { Criterion }
 import ../words/names { capitalized, place_phrase }
+import ./figures { Figures }
 import ./guests { PartyHeading }
 import ./sprites { KeyIcon }
 
@@ -31,10 +32,6 @@ pub view Commentary(report: Report, beat: Beat) {
   </section>
   <section class="panel" aria-label="The score so far">
     <PartyHeading day={report.day}/>
-    <dl class="running">
-      for criterion in Criterion.all {
-        <div><dt>{criterion.title}</dt><dd>{criterion.figure(@so_far, report.day)}</dd></div>
-      }
-    </dl>
+    <Figures tally={@so_far} day={report.day}/>
   </section>
 }

@@ -1,4 +1,4 @@
-.hint { grid-column: 1 / -1; padding: 2px 4px 0; color: var(--parchment) }
+.hint { grid-column: 1 / -1; min-height: 1.7em; padding: 2px 4px 0; color: var(--parchment) }
 
 .cards { display: flex; align-items: center; gap: 6px; overflow-x: auto; padding: 6px 3px 3px }
 
@@ -23,11 +23,10 @@
 
 .doorway { fill: var(--gold); stroke: #17121c; stroke-width: 2 }
 
-.tools { display: grid; gap: 6px; grid-template-columns: 1fr 1fr }
+.tools { display: grid; gap: 6px; grid-template-columns: repeat(3, auto) }
+.tools button { padding-inline: 9px }
 .tools .primary { grid-column: 1 / -1 }
 
 @media (max-width: 560px) {
   .hint { min-height: 2.7em; font-size: 0.85rem; line-height: 1.3 }
-  .tools { grid-template-columns: auto auto 1fr }
-  .tools .primary { grid-column: auto }
 }

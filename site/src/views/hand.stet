@@ -3,17 +3,23 @@ import icons { Icon }
 import ../rules/grid { Side }
 import ../rules/piece { Card }
 import ../state/builder
+import ../state/dry_run
 import ../state/play
 import ../state/playback
 import ../words/hints { hint }
 import ../words/names { capitalized, card_description, card_name }
+import ./footprints { Legend }
 import ./rooms { Interior, Masonry }
 import ./sprites { Chest, Door, Key }
 
 pub view Hand() {
-  <p class="hint" role="status">
-    {hint(play.week, builder.held, not builder.offered_spots.is_empty())}
-  </p>
+  <div class="hint" role="status">
+    if dry_run.report is not none and builder.held is none {
+      <Legend/>
+    } else {
+      {hint(play.week, builder.held, not builder.offered_spots.is_empty())}
+    }
+  </div>
   <div class="cards" role="group" aria-label="Your hand">
     for position, dealt in builder.hand key position {
       is_held = builder.held_position == position
@@ -36,6 +42,9 @@ pub view Hand() {
     </button>
     <button disabled={not play.game.can_undo()} on.click={builder.undo()}>
       <Icon name={icons.undo_2}/>"Undo"
+    </button>
+    <button disabled={not dry_run.is_available} on.click={dry_run.start()}>
+      <Icon name={icons.footprints}/>"Dry run ({play.week.dry_runs_left})"
     </button>
     <button
       class="primary"

@@ -2,7 +2,7 @@
 import widgets/dialog
 import widgets/shortcuts
 import ../rules/rating { easy_percent, longest_wait, percent_a_star }
-import ../rules/week { good_review }
+import ../rules/week { dry_runs_a_day, good_review }
 import ../state/commands { tool_commands }
 
 pub view Help(on.close) {
@@ -16,7 +16,7 @@ pub view Help(on.close) {
       <section>
         <h3>"At dusk, you build"</h3>
         <p>
-          "Where a doorway meets another room, the builders knock through. Halls are there for good once you open, but doors, keys and chests can be moved on any evening. A room holds one drain, key or chest."
+          "Where a doorway meets another room, the builders knock through. Halls are there for good once you open, but doors, keys and chests can be moved on any evening. A room holds one drain, key or chest. A dry run shows how the visit would go, and you get {dry_runs_a_day} a day."
         </p>
       </section>
       <section>

@@ -3,10 +3,12 @@ import icons { Icon }
 import ../rules/report { Report }
 import ../rules/week { good_review }
 import ../state/builder
+import ../state/dry_run
 import ../state/play
 import ../state/playback
 import ./briefing { Briefing, Forecast }
 import ./commentary { Commentary }
+import ./dry_run_notes { DryRunNotes }
 import ./ending { Ending }
 import ./review { Review }
 
@@ -20,6 +22,7 @@ pub view Sidebar() {
       }
       (some(report), some(beat)) => <Commentary report={report} beat={beat}/>
       else => {
+        if dry_run.report is some(report) { <DryRunNotes report={report}/> }
         <Forecast day={play.week.day} dungeon={builder.preview}/>
         <Briefing day={play.week.day}/>
       }
@@ -28,7 +31,13 @@ pub view Sidebar() {
 }
 
 view Onward(report: Report) {
-  <button class="primary" on.click={playback.move_on()}>
+  <button
+    class="primary"
+    on.click={
+      playback.move_on()
+      if play.week.stage == :building { Window.focus("spots") }
+    }
+  >
     if report.day.next() is some(tomorrow) {
       "Build for {tomorrow.title}"
     } else {

@@ -31,5 +31,5 @@ fn hint_for_empty_hands(week: Week) -> Text {
     return "Still to place: {listed(fittings.map(card => "a {card_name(card)}"))}."
   }
 
-  "Build on, move any door, key or chest, or open up. Halls that you don't use will keep."
+  "Build on, move any door, key or chest, try a dry run, or open up. Unused halls will keep."
 }

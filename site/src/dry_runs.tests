@@ -1,0 +1,50 @@
+import test_tabs { css, open_tab }
+import ./steps { build, choose, close_the_loop, open_and_skip }
+
+with test_tabs
+
+test "a dry run gives the figures that the guests then give" {
+  tab = open_tab("/")
+  tab.click("Dry run (3)")
+  figures = tab.texts(css(".notes dd"))
+  expect figures == ["14 of 15 points", "0 of 12 points", "5 of 10 steps retraced, 50%"]
+  expect tab.is_visible("Dry run: 6 of 15 stars") and tab.count(css(".tread")) == 10
+  open_and_skip(tab)
+  expect tab.texts(css(".figure")) == figures
+  tab.click("Build for Tuesday")
+  expect tab.count(css(".notes")) == 0 and not tab.is_disabled("Dry run (3)")
+}
+
+test "a dry run is put away once the dungeon changes, and isn't wasted on the same one" {
+  tab = open_tab("/")
+  tab.click("Dry run (3)")
+  expect tab.is_disabled("Dry run (2)")
+  choose(tab, "Fork")
+  tab.click("Put the fork at F2")
+  expect tab.count(css(".notes")) == 0 and tab.count(css(".tread")) == 0
+  tab.click("Dry run (2)")
+  expect tab.has_text(css(".notes"), "Stuck! The heart door between D1 and E1 stayed locked.")
+}
+
+test "neither Undo nor a reload wins a dry run back" {
+  tab = open_tab("/")
+  close_the_loop(tab)
+  for left in [3, 2] {
+    tab.click("Dry run ({left})")
+    tab.click("Undo")
+  }
+
+  expect tab.count(css(".room")) == 6
+  tab.click("Dry run (1)")
+  tab.reload()
+  expect tab.is_disabled("Dry run (0)")
+}
+
+test "starting the same deal again leaves no old dry run behind" {
+  tab = open_tab("/")
+  tab.click("Dry run (3)")
+  tab.click("New week")
+  tab.type("Deal number", "1")
+  tab.click("Start digging")
+  expect tab.count(css(".notes")) == 0 and not tab.is_disabled("Dry run (3)")
+}
