@@ -1,6 +1,6 @@
 @import "stet/look";
 
-@palette { color: #8fe06a; gray: warm }
+@palette { color: #8fe06a; gray: neutral }
 
 :root {
   --font-serif: "Iowan Old Style", "Palatino Linotype", Palatino, Georgia, serif;
@@ -21,7 +21,7 @@ html, body { background: #17121c }
 
 /* The map is as large as it can be with the header and the tray still in the window. */
 .game {
-  --map-width: clamp(560px, (100dvh - 214px) * 900 / 642, 1240px);
+  --map-width: clamp(700px, (100dvh - 214px) * 900 / 642, 1240px);
   --side-width: 340px;
   max-width: calc(var(--map-width) + var(--side-width) + 48px);
   margin-inline: auto;
@@ -33,6 +33,7 @@ html, body { background: #17121c }
 .table { display: grid; grid-template-columns: minmax(0, 1fr); gap: 6px }
 .tray { display: grid; grid-template-columns: minmax(0, 1fr) auto; align-items: center; gap: 2px 12px }
 
+.game dialog { background: var(--panel); border-color: var(--line) }
 .game aside { display: grid; gap: 10px }
 .panel { display: grid; gap: 9px; padding: 14px; border: 1px solid var(--line); border-radius: 12px; background: var(--panel) }
 .eyebrow { font-size: 0.7rem; font-weight: 700; letter-spacing: 0.08em; text-transform: uppercase; color: var(--slime) }
@@ -43,9 +44,10 @@ html, body { background: #17121c }
 .key-list li { display: flex; align-items: center; gap: 6px; margin: 0 }
 .key-list .alarming { color: var(--alarm) }
 
-@media (max-width: 860px) {
+@media (max-width: 860px), (orientation: portrait) {
   .game { max-width: none; padding-inline: 8px }
   .game main { grid-template-columns: minmax(0, 1fr) }
+  .game aside { width: 100%; max-width: 620px; margin-inline: auto }
 }
 
 @media (max-width: 560px) {

@@ -125,7 +125,7 @@ test "a key in a room inside the loop is safe from the slime" {
 
 test "the hint follows what's in hand" {
   tab = open_tab("/")
-  expect tab.has_text(css(".hint"), "join C3 up to E2")
+  expect tab.has_text(css(".hint"), "join C3 to E2")
   close_the_loop(tab)
   expect tab.has_text(css(".hint"), "or open up")
   tab.click("Pick up the heart key at E2")

@@ -2,6 +2,7 @@
 import ../stage/geometry { map_height, map_width }
 import ../state/builder
 import ../state/dry_run
+import ../state/play
 import ../state/playback
 import ./footprints { Culprits, Footprints }
 import ./landscape { Hour, Landscape }
@@ -34,14 +35,18 @@ pub view Board() {
           }
         }
       } else {
-        <Plan dungeon={builder.preview}/>
-        if dry_run.report is some(report) { <Footprints diary={report.diary}/> }
+        <Plan dungeon={builder.preview}>
+          if dry_run.report is some(report) { <Footprints diary={report.diary}/> }
+        </Plan>
       }
     </svg>
     if playback.script is some(script) {
       <Speech script={script} time={playback.time}/>
     } else {
       <Spots/>
+      if play.week.day == :monday {
+        <p class="greeting">"I eat keys, and spit them out at the next drain."</p>
+      }
     }
   </div>
 }

@@ -32,6 +32,13 @@ pub view Controls() {
     <button disabled={playback.is_at_end} on.click={if event.click_count < 2 { playback.skip() }}>
       <Icon name={icons.skip_forward}/>"Skip"
     </button>
+    <p class="sr-only" role="status">
+      if playback.is_at_end {
+        "The review is in."
+      } else {
+        {playback.beat?.remarks.join(" ") else ""}
+      }
+    </p>
     <div class="below"><Legend/></div>
   </div>
 }

@@ -1,23 +1,24 @@
-.hint { grid-column: 1 / -1; min-height: 1.7em; padding: 2px 4px 0; color: var(--parchment) }
+.hint { grid-column: 1 / -1; min-height: 1.7em; padding: 2px 4px 0; color: var(--gold) }
 
-.cards { display: flex; align-items: center; gap: 6px; overflow-x: auto; padding: 6px 3px 3px }
+.cards { display: flex; flex-wrap: wrap; align-items: center; gap: 6px; padding: 6px 3px 3px }
 
 .dealt {
-  flex: 0 1 88px;
-  min-width: 56px;
+  flex: 1 1 0;
+  min-width: 64px;
+  max-width: 88px;
   display: grid;
   gap: 0;
-  padding: 4px 4px 2px;
+  padding: 4px 0 2px;
   border: 2px solid #4a3f52;
   border-radius: 10px;
   background: #2b2333;
-  font-size: 0.78rem;
+  font-size: 0.75rem;
   text-align: center;
   white-space: nowrap;
   transition: translate 0.12s, border-color 0.12s;
 }
 
-.dealt svg { width: 100%; height: auto; overflow: visible }
+.dealt svg { width: 90%; margin-inline: auto; height: auto; overflow: visible }
 .dealt:hover { border-color: #8b8494 }
 .dealt[aria-pressed="true"] { border-color: var(--gold); background: #40343c; translate: 0 -4px }
 

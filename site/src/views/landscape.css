@@ -28,3 +28,7 @@
 .sign { font: bold 10.5px var(--font-serif); fill: #3a2718; text-anchor: middle }
 .bearings path { stroke: #ffffff14; stroke-dasharray: 3 6 }
 .bearings text { font: bold 16px var(--font-serif); fill: #c9b394; text-anchor: middle }
+
+@media (max-width: 560px) {
+  .bearings text { font-size: 25px }
+}

@@ -59,7 +59,7 @@ view Village() {
       <path class="pine" d="M-22-12l13-18h-8l12-17h-6L0-66l11 19H5l12 17H9l13 18z"/>
     </g>
   }
-  <g transform="translate(624 {ground})">
+  <g transform="translate(292 {ground})">
     <path class="plaster" d="M-30 0v-34h60V0"/>
     <path class="roof" d="M-37-32l14-24H12v-9h8v9h3l14 24z"/>
     <path class="timber" d="M-20 0v-22h13V0"/>

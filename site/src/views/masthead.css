@@ -9,6 +9,7 @@
 .days span { font-size: 0.7rem; color: var(--faint) }
 .days b { font-size: 0.85rem; color: var(--gold) }
 
+.guest-book > button { margin: 0; width: 100% }
 .guest-book[open] { display: grid; gap: 10px; width: min(400px, 94vw); padding: 12px }
 
 @media (max-width: 860px) {

@@ -11,12 +11,14 @@ import ./sprites { Key, Slime }
 const trail_inset = 4.5
 const arrow_spacing = 85.0
 
-pub view Plan(dungeon: Dungeon) {
+// Its children are drawn over the rooms, and under what's in them.
+pub view Plan(dungeon: Dungeon, children: view()) {
   live night = spend_night(dungeon.layout, dungeon.keys)
 
   <Rooms layout={dungeon.layout}/>
   <Trail track={crawl_along(dungeon.layout, @night.legs, trail_inset).track}/>
   <g transform={top_of_stairs.shifted(70.0, 0.0).translation()}><Slime/></g>
+  children()
   <Fittings dungeon={dungeon}/>
   for emblem in Emblem.all {
     :floor(cell) = dungeon.keys.place(emblem) else continue

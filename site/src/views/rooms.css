@@ -3,3 +3,6 @@
 .ladder { fill: none; stroke: #b98d55; stroke-width: 2.2 }
 .boarded { fill: #17121c }
 .planks { stroke: #a97c48; stroke-width: 4.5 }
+
+/* Furnishings fade into the wall, so that doors, keys, chests and drains stand out. */
+.furnishings { fill-opacity: 0.62; stroke-opacity: 0.62 }

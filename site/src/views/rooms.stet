@@ -46,7 +46,7 @@ pub view Interior(hall: Hall, sides: [Side]) {
   <ellipse cx="72" cy="48" rx="42" ry="36" fill="url(#torchlight)"/>
   <path d="M91 42v-9" stroke="#2a1c16" stroke-width="3"/>
   <path d="M91 22q6 8 3 11h-6q-3-3 3-11" fill="#ffc861"/>
-  <Furnishings theme={hall.theme}/>
+  <g class="furnishings"><Furnishings theme={hall.theme}/></g>
   if sides.has(:up) {
     <path
       class="ladder"

@@ -21,9 +21,9 @@ pub view Setting(report: Report, beat: Beat) {
   live entered = report.diary[..beat.entry_count].map(entry => entry.cell)
 
   <Rooms layout={@dungeon.layout}/>
+  <Footprints diary={report.diary[..beat.entry_count]}/>
   <Fittings dungeon={@dungeon} unlocked={beat.unlocked} looted={@entered}/>
   if beat.actor == :guests { <Darkness layout={@dungeon.layout} entered={@entered}/> }
-  <Footprints diary={report.diary[..beat.entry_count]}/>
 }
 
 // The rooms that the guests haven't seen are dark, and those that they've only glimpsed are dim.

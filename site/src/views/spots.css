@@ -22,10 +22,12 @@ button {
 .misfit::after { content: "↻" }
 .misfit:hover { color: var(--gold); background: #ffffff10 }
 
-.doorway { width: 5.4cqw; height: 5.4cqw; border: 2px dashed var(--gold); border-radius: 50%; background: #17121c99 }
-.doorway::after { content: "+" }
+.plot:is(:hover, :focus-visible) { border-style: solid; background: none; color: transparent }
 
-:is(.plot, .doorway):is(:hover, :focus-visible) { border-style: solid; background: none; color: transparent }
+/* The dot is smaller than its button, so that a dungeon full of passages can still be seen. */
+.doorway { z-index: 1; width: max(5.4cqw, 24px); height: max(5.4cqw, 24px); border-radius: 50%; background: none }
+.doorway::after { content: ""; width: 1.8cqw; height: 1.8cqw; border-radius: 50%; background: #fff; box-shadow: 0 0 0 2px #17121c, 0 0 8px 3px #fff }
+.doorway:is(:hover, :focus-visible)::after { opacity: 0 }
 
-.piece { width: 5.2cqw; height: 5.6cqw; border-radius: 1.2cqw; cursor: grab }
+.piece { width: max(5.2cqw, 22px); height: max(5.6cqw, 26px); border-radius: 1.2cqw; cursor: grab }
 .piece:hover { background: #ffffff26; box-shadow: 0 0 0 2px #fff }

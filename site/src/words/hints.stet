@@ -19,7 +19,7 @@ pub fn hint(week: Week, held: Card?, has_spot: Bool) -> Text {
 
 fn hint_for_empty_hands(week: Week) -> Text {
   if week.day == :monday and week.halls.size > 2 {
-    return "You're the landlord, and guests love a loop. Pick a hall below, and join C3 up to E2."
+    return "You're the landlord, and guests love a loop. Pick a hall below, and join C3 to E2."
   }
 
   fittings = week.hand().filter(card => card is not :hall(_))
