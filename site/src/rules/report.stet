@@ -18,7 +18,7 @@ pub data Report {
 
 pub fn open_up(dungeon: Dungeon, day: Day) -> Report {
   // The keys pass from the landlord to the slime to the guests, and nothing moves them in between.
-  claim result.night.keys[0] == dungeon.keys
+  claim result.night.keys[0] == dungeon.keys and identical(result.visit.walk.dungeon, dungeon)
   claim has_searched(result.night.keys_at_dawn(), result.visit.walk.steps[0])
   claim if result.visit.snag is not none { result.rating.total() == 3 }
 

@@ -13,9 +13,17 @@ pub fn is_open(layout: Layout, cell: Cell, side: Side) -> Bool {
   layout.through(cell, side) is not none or (cell == lobby and side == :up)
 }
 
+// How far clockwise one side is from another, from 1 to 4.
+spec fn quarter_turns(from: Side, to: Side) -> Int { (Int(to) - Int(from) + 3) % 4 + 1 }
+
 // With the wall on its left it goes clockwise round a room, and leaves by the first way out. That
 // comes to turning left if it can, or else going straight on, or else right, or else back.
 pub fn Leg.exit(self, layout: Layout) -> Side {
+  claim result == @entry or is_open(layout, @cell, result)
+  claim every side: Side {
+    if is_open(layout, @cell, side) { quarter_turns(@entry, result) <= quarter_turns(@entry, side) }
+  }
+
   if is_open(layout, @cell, @entry.clockwise) { return @entry.clockwise }
   if is_open(layout, @cell, @entry.opposite) { return @entry.opposite }
   if is_open(layout, @cell, @entry.opposite.clockwise) { return @entry.opposite.clockwise }

@@ -1,5 +1,7 @@
+import random
+import ./calendar { Day, habit_on }
 import ./grid { all_cells }
-import ./hall { Hall }
+import ./hall { Hall, Shape }
 import ./sketch { Digging, Lock, at, dungeon_of, furnished, grown, names }
 import ./slime { spend_night }
 
@@ -34,12 +36,12 @@ test "a door that they can walk round doesn't leave them stuck" {
 
 test "the blame goes to the door that shuts in another door's key" {
   (inner, outer) = each((Emblem.heart, Emblem.sun), (Emblem.sun, Emblem.heart))
-  (a, b, c, drain) =
+  (near, beyond, far, halls) =
     each(("E1", "C1", "B1", "C1─* B1╶ E1─ F1╴"), ("C1", "E1", "F1", "E1─* F1╴ C1─ B1╶"))
-  dungeon = dungeon_of(drain, "{inner.name}:D1-{a} {outer.name}:D1-{b}")
+  dungeon = dungeon_of(halls, "{inner.name}:D1-{near} {outer.name}:D1-{beyond}")
   var keys = Keys()
-  keys.put(inner, :floor(at(b)))
-  keys.put(outer, :floor(at(c)))
+  keys.put(inner, :floor(at(beyond)))
+  keys.put(outer, :floor(at(far)))
   expect make_visit(dungeon, keys, leftward).snag?.emblem == outer
 }
 
@@ -91,4 +93,26 @@ test "a new hall changes nothing until they've seen it" (
     larger_walk.advance(leftward)
     expect plain_walk.latest() == larger_walk.latest()
   }
+}
+
+test "a visit to a crowded plot ends too, whatever the habit" {
+  var rng = random.new(each(0..40))
+  diggings = List.filled_by(34, _ => Digging {
+    spot: u8(rng.below(256)),
+    shape: Shape.all[rng.below(4)],
+    facing: Side.all[rng.below(4)],
+    has_drain: rng.chance(0.25),
+  })
+
+  locks = Emblem.all.map(emblem => Lock {
+    emblem,
+    door_spot: u8(rng.below(256)),
+    key_spot: u8(rng.below(256)),
+  })
+
+  dungeon = furnished(grown(diggings), locks, rng.bytes(4))
+  keys = spend_night(dungeon.layout, dungeon.keys).keys_at_dawn()
+  visit = make_visit(dungeon, keys, habit_on(Day.all[rng.below(7)]))
+  expect dungeon.layout.halls.size >= 30
+  expect Set.of(visit.walk.chart.rooms.keys()) == reachable(dungeon, keys)
 }

@@ -1,5 +1,5 @@
 // A party's walk through the dungeon, a room at a time.
-import ./chart { Chart, Habit, Way }
+import ./chart { Chart, Habit, Route, Way }
 import ./dungeon { Dungeon }
 import ./grid { Cell, Edge, Side, lobby }
 import ./keys { Emblem, Keys }
@@ -50,6 +50,9 @@ spec fn is_view_from(dungeon: Dungeon, cell: Cell, ways: [Way]) -> Bool {
 // This is the only way that anything about the dungeon gets onto a chart.
 fn look_around(dungeon: Dungeon, keys: Keys, cell: Cell) -> List<Way> {
   claim is_view_from(dungeon, cell, result)
+  claim every way in result {
+    way.is_tempting == (dungeon.chests.has(way.to) or any emblem: Emblem { keys.place(emblem) == :floor(way.to) })
+  }
 
   Side.all.filter_map(side => way_out(dungeon, keys, cell, side))
 }
@@ -97,10 +100,16 @@ pub fn Walk.is_over(self) -> Bool {
   @latest().cell == lobby and not @chart.has_more_to_explore(@pocket())
 }
 
+fn Walk.choose_route(self, habit: Habit) -> Route? {
+  @chart.choose_route(@latest().cell, @pocket(), habit)
+}
+
 // They think again in every room, since they may have seen something new.
 pub fn Walk.advance(edit self, habit: Habit) {
   require not @is_over()
   claim identical(@dungeon, old @dungeon) and @steps[0] == old @steps[0]
+  // Where they go depends on their chart, their pocket and their habit, and on nothing else.
+  claim (old self).choose_route(habit) is some(chosen) and @latest().cell == chosen[0].to
 
   Step { cell, keys } = @latest()
   route =
