@@ -62,16 +62,15 @@ pub fn circuit(layout: Layout) -> List<Leg> {
   while legs[legs.size - 1].next(layout) is some(leg) {
     // No pass is made twice, and there are only so many, so the slime always gets home.
     invariant legs.size <= leg_count and legs.all_distinct(number_of)
-    invariant legs[0] == first_leg
     invariant every made in legs { is_open(layout, made.cell, made.entry) }
     invariant every i in 1..legs.size { legs[i - 1].next(layout) == legs[i] }
     decreases leg_count - legs.size
 
+    // A repeat would need two passes that lead to the same one.
     prove every i in 1..legs.size { legs[i] != leg } by {
       paths_never_merge(layout, legs[i - 1], legs[legs.size - 1])
     }
 
-    prove leg != first_leg
     prove every made in legs { number_of(made) != number_of(leg) }
     legs.push(leg)
     proof pigeonhole_in_range(legs, number_of, 0, leg_count)

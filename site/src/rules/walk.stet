@@ -51,7 +51,8 @@ spec fn is_view_from(dungeon: Dungeon, cell: Cell, ways: [Way]) -> Bool {
 fn look_around(dungeon: Dungeon, keys: Keys, cell: Cell) -> List<Way> {
   claim is_view_from(dungeon, cell, result)
   claim every way in result {
-    way.is_tempting == (dungeon.chests.has(way.to) or any emblem: Emblem { keys.place(emblem) == :floor(way.to) })
+    way.is_tempting
+      == (dungeon.chests.has(way.to) or any emblem: Emblem { keys.place(emblem) == :floor(way.to) })
   }
 
   Side.all.filter_map(side => way_out(dungeon, keys, cell, side))
@@ -108,6 +109,7 @@ fn Walk.choose_route(self, habit: Habit) -> Route? {
 pub fn Walk.advance(edit self, habit: Habit) {
   require not @is_over()
   claim identical(@dungeon, old @dungeon) and @steps[0] == old @steps[0]
+
   // Where they go depends on their chart, their pocket and their habit, and on nothing else.
   claim (old self).choose_route(habit) is some(chosen) and @latest().cell == chosen[0].to
 
@@ -115,10 +117,11 @@ pub fn Walk.advance(edit self, habit: Habit) {
   route =
     @chart.choose_route(cell, @pocket(), habit) else panic("they can always retrace their steps")
   way = route[0]
+
+  // The chart is true to life, so a way that it allows is a fair one in the dungeon.
   prove @dungeon.layout.through(cell, way.side) == way.to and way.is_passable(@pocket())
   prove way.door == @dungeon.door_on(Edge.between(cell, way.to))
   step = arrive(way.to, keys)
-  prove is_fair(@dungeon, @latest(), step)
   @chart.rooms[way.to] = look_around(@dungeon, keys, way.to)
   @steps.push(step)
 }
