@@ -1,5 +1,5 @@
 import test_tabs { BrowserTab, css, open_tab, wait }
-import ./steps { build, choose, close_the_loop, hand, key_list }
+import ./steps { build, choose, close_the_loop, hand, key_list, open_and_skip }
 
 with test_tabs
 
@@ -52,6 +52,7 @@ test "a door, a key and a chest can each be moved" {
   tab.click("Pick up the chest at E1")
   tab.click("Put the chest at E2")
   expect tab.attribute(css("[data-door=heart]"), "transform") == "translate(330.0 213.0)"
+  expect tab.count(css("[data-door=heart] .flat")) == 1
   expect tab.attribute(css("[data-key=heart]"), "transform") == "translate(361.0 282.0)"
   expect tab.count(css("[data-chest=E2]")) == 1 and hand(tab).size == 4
 }
@@ -94,6 +95,10 @@ test "the briefing gives the day's targets" {
   tab = open_tab("/")
   expect tab.texts(css(".target")) == ["15 points", "12 points", "20% or less"]
   expect tab.texts(css(".habit kbd")) == ["←", "↓", "→", "↑"]
+  open_and_skip(tab)
+  tab.click("Build for Tuesday")
+  expect tab.texts(css(".target")) == ["22 points", "20 points", "20% or less"]
+  expect tab.texts(css(".habit kbd")) == ["↓", "←", "→", "↑"]
 }
 
 test "the forecast follows a new drain, even before it's built" {
@@ -156,4 +161,12 @@ test "the keyboard can't build or undo during a visit" {
   tab.press("1")
   tab.press("ctrl+z")
   expect room_count(tab) == 8 and tab.count(css(".plot")) == 0 and tab.is_visible("Pause")
+}
+
+test "the slime's trail takes in a new hall, round its outer wall" {
+  round_e3 = "L614.5 330.5L614.5 395.5L525.5 395.5"
+  tab = open_tab("/")
+  expect not (tab.attribute(css(".smear"), "d") else "").contains(round_e3)
+  close_the_loop(tab)
+  expect (tab.attribute(css(".smear"), "d") else "").contains(round_e3)
 }

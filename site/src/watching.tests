@@ -103,3 +103,30 @@ test "with reduced motion, nothing plays until it's asked for" {
   tab.click("Open the dungeon")
   expect tab.is_visible("Watch again")
 }
+
+test "a key is drawn with whoever has it, and a chest opens when it's reached" {
+  tab = opened_loop()
+
+  // The slime is halfway down the right wall of E2, with the key in its middle.
+  wait_for_remark(tab, "Gulp. In with the heart key.")
+  wait(600ms)
+  expect tab.attribute(css(".slime"), "transform")
+    == "translate(619.0 263.0) rotate(-90) scale(1 1.00)"
+  expect tab.attribute(css("[data-key=heart]"), "transform") == "translate(606.0 263.0)"
+
+  // The leader stands in C3, with the key overhead.
+  wait_for_remark(tab, "The heart key!")
+  wait(600ms)
+  expect tab.attribute(css("[data-key=heart]"), "transform") == "translate(330.0 343.0)"
+  expect tab.count(css("[data-chest=E1] .coins")) == 0
+  wait_for_remark(tab, "Treasure! +7 anticipation")
+  expect tab.count(css("[data-chest=E1] .coins")) == 1
+}
+
+test "the slime crawls between its stops" {
+  tab = opened_loop()
+
+  // It waits for 0.6 seconds at x = 520, and then sets off leftward at 330 units a second.
+  tab.type("Time", "7")
+  expect (tab.attribute(css(".slime"), "transform") else "").starts_with("translate(487.0 112.0)")
+}

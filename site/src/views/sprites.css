@@ -3,6 +3,7 @@
 .key-edge { stroke: #17121c; stroke-width: 6 }
 .key-stem { stroke-width: 3.2 }
 
+.flat { rotate: 90deg }
 .bars, .padlock { transition: 0.35s }
 .open .bars { translate: 0 -19px; scale: 1 0.14 }
 .open .padlock { opacity: 0.4; scale: 0.7 }

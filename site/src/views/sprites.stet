@@ -30,7 +30,7 @@ pub view Key(emblem: Emblem) {
 // A door in a floor lies flat, as a trapdoor.
 pub view Door(emblem: Emblem, is_flat: Bool = false, is_open: Bool = false) {
   <g class.open={is_open}>
-    <g transform={if is_flat { "rotate(90)" } else { "" }}>
+    <g class.flat={is_flat}>
       <g class="bars">
         <rect x="-8" y="-22" width="16" height="44" rx="2" fill="#17121cb0"/>
         <path
@@ -51,7 +51,7 @@ pub view Door(emblem: Emblem, is_flat: Bool = false, is_open: Bool = false) {
 pub view Chest(is_open: Bool = false) {
   if is_open {
     <path class="outlined" d="M-15-13l3-15h24l3 15z" fill="#3a2214"/>
-    <path d="M-11-13q4-8 8-4 4-6 8 0 4-2 6 4z" fill="#ffd04a"/>
+    <path class="coins" d="M-11-13q4-8 8-4 4-6 8 0 4-2 6 4z" fill="#ffd04a"/>
   } else {
     <path class="outlined" d="M-15-13q0-12 9-12H6q9 0 9 12z" fill="#c47a35"/>
     <path d="M-8-24v11m16-11v11" stroke="#ffd04a" stroke-width="3"/>
