@@ -1,11 +1,7 @@
 import widgets/toasts
-import ./state/builder
-import ./state/play
 import ./state/commands
 import ./state/playback
 import ./views/board { Board }
-import ./views/briefing { Briefing, Forecast }
-import ./views/commentary { Commentary }
 import ./views/controls { Controls }
 import ./views/ending { NewWeekDialog }
 import ./views/hand { Hand }

@@ -1,5 +1,5 @@
 import test_tabs { css, open_tab }
-import ./steps { build, choose, close_the_loop, open_and_skip }
+import ./steps { choose, close_the_loop, open_and_skip }
 
 with test_tabs
 

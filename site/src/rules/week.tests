@@ -1,6 +1,6 @@
 import ./grid { Side }
 import ./hall { Shape }
-import ./piece { Spot, movable_pieces, spots_for }
+import ./piece { movable_pieces, spots_for }
 import ./rating { Tally }
 import ./sketch { at, edge }
 

@@ -1,5 +1,5 @@
 // A day's report, laid out in time so that it can be watched, paused and wound back.
-import ../rules/diary { Entry, Event }
+import ../rules/diary { Entry }
 import ../rules/keys { Emblem, Keys }
 import ../rules/report { Report }
 import ../words/remarks { farewell, remark_on, slime_remark }

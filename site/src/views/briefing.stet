@@ -2,7 +2,7 @@
 import ../rules/calendar { Day, habit_on }
 import ../rules/dungeon { Dungeon }
 import ../rules/grid { Side }
-import ../rules/keys { Emblem, Place }
+import ../rules/keys { Place }
 import ../rules/slime { spend_night }
 import ../words/criteria { Criterion }
 import ../words/names { capitalized, place_phrase }

@@ -2,7 +2,6 @@
 import ../rules/rating { tally_of }
 import ../rules/report { Report }
 import ../stage/script { Beat }
-import ../words/criteria { Criterion }
 import ../words/names { capitalized, place_phrase }
 import ./figures { Figures }
 import ./guests { PartyHeading }

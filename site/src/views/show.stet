@@ -1,7 +1,5 @@
 // The map while the slime and then the guests are in it.
-import ../rules/diary { Entry }
-import ../rules/dungeon { Dungeon }
-import ../rules/grid { Cell, Edge }
+import ../rules/grid { Cell }
 import ../rules/keys { Emblem }
 import ../rules/layout { Layout }
 import ../rules/report { Report }
