@@ -55,8 +55,11 @@ door that shuts in another door's key, and the wording of the review.
 
 It's also proved that a stuck visit gets 3 stars, that a better figure never gets fewer stars, and
 that no move changes a hall or a review. Undo can take back this evening's halls, but is proved
-never to remove an opening or a dry run. Counting the points, dealing the cards, saving, and all
-that's drawn are only tested.
+never to remove an opening or a dry run.
+
+All of these take the passages as given. Those are proved to go both ways, but working them out from
+the halls' shapes is only tested. So are counting the points, dealing the cards, saving, and all
+that's drawn.
 
 ## The code
 
