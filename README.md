@@ -27,6 +27,9 @@ It's written in Stet, whose pages are experimental. It has only been tried in Ch
 - One doorway is enough to join two rooms, so the dungeon can't be sealed by accident.
 - Guests see one room ahead, and doors have bars. A visit is stuck if a door keeps them out of any
   room, and then gets 3 stars of 15. A locked door that they can walk round doesn't count.
+- If several doors stop them, the blame goes to the one that holds up the most others, by shutting
+  in their keys, or the keys of doors that do. So it never goes to a door that's only waiting for
+  another. In a tie it goes to the door whose room they came to first, and then clockwise from up.
 
 ## The rules that it keeps
 

@@ -67,15 +67,15 @@ pub fn Layout.build(edit self, hall: Hall, cell: Cell) -> Bool {
   true
 }
 
-// The rooms that can be reached from the lobby without crossing `barrier`.
-pub fn Layout.rooms_before(self, barrier: Edge) -> List<Cell> {
-  var rooms: List<Cell> = [lobby]
+// The rooms that can be reached from `start`, whatever doors there are, without entering some.
+pub fn Layout.rooms_from(self, start: Cell, avoiding: [Cell]) -> List<Cell> {
+  var rooms: List<Cell> = [start]
   var done = 0
   while done < rooms.size {
     cell = rooms[done]
     for side in Side.all {
       next = @through(cell, side) else continue
-      if Edge.between(cell, next) != barrier and not rooms.has(next) { rooms.push(next) }
+      if not avoiding.has(next) and not rooms.has(next) { rooms.push(next) }
     }
 
     done += 1

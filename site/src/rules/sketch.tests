@@ -1,8 +1,9 @@
 // Helpers that let a test draw the dungeon that it needs.
+import random
 import ./dungeon { Dungeon }
-import ./grid { Cell, Edge, Side, all_cells }
+import ./grid { Cell, Edge, Side, all_cells, lobby }
 import ./hall { Hall, Shape }
-import ./keys { Emblem }
+import ./keys { Emblem, Keys }
 import ./layout { Layout }
 
 pub fn at(name: Str) -> Cell {
@@ -93,4 +94,39 @@ pub fn furnished(layout: Layout, locks: [Lock], chest_spots: [u8]) -> Dungeon {
 
   for spot in chest_spots { _ = dungeon.leave_chest(rooms[Int(spot) % rooms.size]) }
   dungeon
+}
+
+// A dungeon with about this many halls, and a try at placing every door, key and chest.
+pub fn scattered(hall_count: Int, edit rng: random.Rng) -> Dungeon {
+  diggings = List.filled_by(hall_count, _ => Digging {
+    spot: u8(rng.below(256)),
+    shape: Shape.all[rng.below(4)],
+    facing: Side.all[rng.below(4)],
+    has_drain: rng.chance(0.25),
+  })
+
+  locks = Emblem.all.map(emblem => Lock {
+    emblem,
+    door_spot: u8(rng.below(256)),
+    key_spot: u8(rng.below(256)),
+  })
+
+  furnished(grown(diggings), locks, rng.bytes(4))
+}
+
+// The rooms that anyone could reach with a full map, picking up keys as they go.
+pub fn reachable(dungeon: Dungeon, keys: Keys) -> Set<Cell> {
+  var rooms = Set.of([lobby])
+  for _ in 0..dungeon.layout.halls.size {
+    for passage in dungeon.layout.passages() {
+      if dungeon.door_on(passage) is some(emblem) {
+        if not (keys.place(emblem) is :floor(cell) and rooms.has(cell)) { continue }
+      }
+
+      if rooms.has(passage.first) { rooms.add(passage.second) }
+      if rooms.has(passage.second) { rooms.add(passage.first) }
+    }
+  }
+
+  rooms
 }

@@ -1,4 +1,5 @@
 // A whole visit, and what to blame if it gets stuck.
+import ./blame { worst_of }
 import ./chart { Habit }
 import ./dungeon { Dungeon }
 import ./grid { Cell, Edge, Side, lobby }
@@ -74,9 +75,7 @@ pub fn make_visit(dungeon: Dungeon, keys: Keys, habit: Habit) -> Visit {
   var walk = Walk(dungeon, keys)
   while not walk.is_over() { walk.advance(habit) }
   proof nothing_is_left_untried(walk)
-
-  // If one door's key lies behind another door, it's the other door that needs mending.
-  snag = snags(walk).min_by(snag => is_key_behind_another(dungeon, snag))
+  snag = worst_of(snags(walk), walk)
   Visit { walk, snag }
 }
 
@@ -105,10 +104,4 @@ fn snag_at(walk: Walk, near: Cell, side: Side) -> Snag? {
   if walk.chart.has_entered(far) { return none }
   emblem = try walk.dungeon.door_on(Edge.between(near, far))
   Snag { emblem, near, far, key: walk.latest().keys.place(emblem) }
-}
-
-// Whether the key could be fetched if every other door stood open.
-fn is_key_behind_another(dungeon: Dungeon, snag: Snag) -> Bool {
-  :floor(key_cell) = snag.key else return false
-  dungeon.layout.rooms_before(Edge.between(snag.near, snag.far)).has(key_cell)
 }
