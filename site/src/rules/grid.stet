@@ -3,6 +3,7 @@ import json { Json }
 
 pub const column_count = 7
 pub const row_count = 5
+pub const cell_count = column_count * row_count
 
 pub type Column = Int where 0 <= it < column_count
 pub type Row = Int where 0 <= it < row_count
@@ -28,6 +29,9 @@ pub fn Cell.neighbor(self, side: Side) -> Cell? {
   row = try Row.of(@row + side.downward)
   Cell { column, row }
 }
+
+// Each cell has its own number, below `cell_count`. That limits a search that repeats no room.
+pub spec fn Cell.number(self) -> Int { @row * column_count + @column }
 
 // The name that the map's margins give it, such as "D1".
 pub fn Cell.name(self) -> Text { "{column_letter(@column)}{@row + 1}" }
