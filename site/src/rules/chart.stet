@@ -55,6 +55,37 @@ pub spec fn Chart.is_within(self, steps: Int, from: Cell, to: Cell, pocket: [Emb
   }
 }
 
+pub proof fn more_steps_do_no_harm(
+  chart: Chart,
+  few: Int,
+  many: Int,
+  from: Cell,
+  pocket: [Emblem],
+) {
+  require few <= many
+  claim every to: Cell {
+    if chart.is_within(few, from, to, pocket) { chart.is_within(many, from, to, pocket) }
+  }
+
+  decreases max(few, 0)
+
+  if few > 0 {
+    more_steps_do_no_harm(chart, few - 1, many - 1, from, pocket)
+  }
+}
+
+// After the first step of a route, each of its other rooms is a step nearer.
+pub proof fn the_rest_is_a_route(chart: Chart, from: Cell, route: [Way], i: Int, pocket: [Emblem]) {
+  require chart.shows_route(from, route, pocket) and 0 <= i < route.size
+  claim chart.is_within(i, route[0].to, route[i].to, pocket)
+  decreases i
+
+  if i > 0 {
+    the_rest_is_a_route(chart, from, route, i - 1, pocket)
+    prove chart.leads(route[i - 1].to, route[i].to, pocket)
+  }
+}
+
 // They want any room that they haven't been in, or with nothing left to explore, the lobby.
 pub spec fn Chart.is_goal(self, cell: Cell, pocket: [Emblem]) -> Bool {
   if @has_more_to_explore(pocket) { not @has_entered(cell) } else { cell == lobby }

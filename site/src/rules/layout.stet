@@ -1,5 +1,5 @@
 // The halls that have been built, and the passages that join them.
-import ./grid { Cell, Edge, Side, lobby }
+import ./grid { Cell, Edge, Side, cell_count, lobby }
 import ./hall { Hall }
 
 pub type Layout { pub readonly halls: Map<Cell, Hall> }
@@ -69,13 +69,22 @@ pub fn Layout.build(edit self, hall: Hall, cell: Cell) -> Bool {
 
 // The rooms that can be reached from `start`, whatever doors there are, without entering some.
 pub fn Layout.rooms_from(self, start: Cell, avoiding: [Cell]) -> List<Cell> {
+  claim terminates
+  claim never panics
+
   var rooms: List<Cell> = [start]
   var done = 0
   while done < rooms.size {
+    invariant rooms.size <= cell_count and rooms.all_distinct(room => room.number())
+    decreases cell_count - done
+
     cell = rooms[done]
     for side in Side.all {
+      invariant rooms.size <= cell_count and rooms.all_distinct(room => room.number())
+
       next = @through(cell, side) else continue
       if not avoiding.has(next) and not rooms.has(next) { rooms.push(next) }
+      proof pigeonhole_in_range(rooms, room => room.number(), 0, cell_count)
     }
 
     done += 1

@@ -2,7 +2,7 @@
 import ./blame { worst_of }
 import ./chart { Habit }
 import ./dungeon { Dungeon }
-import ./grid { Cell, Edge, Side, lobby }
+import ./grid { Cell, Edge, Side, cell_count, lobby }
 import ./keys { Emblem, Keys, Place }
 import ./walk { Walk, has_searched }
 
@@ -64,7 +64,15 @@ spec fn is_to_blame(walk: Walk, snag: Snag) -> Bool {
     }
 }
 
+// They take at most a step for each cell of the plot, and one more, for each room that they enter.
+pub const most_steps = cell_count * (cell_count + 1)
+
 pub fn make_visit(dungeon: Dungeon, keys: Keys, habit: Habit) -> Visit {
+  // Every visit ends.
+  claim terminates
+  claim never panics
+  claim result.walk.steps.size <= most_steps
+
   claim identical(result.walk.dungeon, dungeon) and has_searched(keys, result.walk.steps[0])
 
   // Stuck or not, they do all that they can, and then walk back to the stairs.
@@ -73,7 +81,21 @@ pub fn make_visit(dungeon: Dungeon, keys: Keys, habit: Habit) -> Visit {
   claim if result.snag is some(snag) { is_to_blame(result.walk, snag) }
 
   var walk = Walk(dungeon, keys)
-  while not walk.is_over() { walk.advance(habit) }
+  spec var steps_left = cell_count
+  while not walk.is_over() {
+    // There are only so many new rooms, and between two of them they only get nearer to the next.
+    invariant walk.chart.rooms.size <= cell_count and 0 <= steps_left <= cell_count
+    invariant steps_left == cell_count or walk.has_goal_within(steps_left)
+    invariant walk.steps.size + steps_left <= walk.chart.rooms.size * (cell_count + 1)
+    decreases most_steps - walk.steps.size
+
+    prove steps_left > 0
+    spec room_count = walk.chart.rooms.size
+    walk.advance(habit)
+    spec steps_left = if walk.chart.rooms.size > room_count { cell_count } else { steps_left - 1 }
+    proof pigeonhole_in_range(walk.chart.rooms.keys(), cell => cell.number(), 0, cell_count)
+  }
+
   proof nothing_is_left_untried(walk)
   snag = worst_of(snags(walk), walk)
   Visit { walk, snag }

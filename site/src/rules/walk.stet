@@ -1,7 +1,7 @@
 // A party's walk through the dungeon, a room at a time.
-import ./chart { Chart, Habit, Route, Way }
+import ./chart { Chart, Habit, Route, Way, more_steps_do_no_harm, the_rest_is_a_route }
 import ./dungeon { Dungeon }
-import ./grid { Cell, Edge, Side, lobby }
+import ./grid { Cell, Edge, Side, cell_count, lobby }
 import ./keys { Emblem, Keys }
 
 // The room that the party has come to, and where the keys are once it has searched that room.
@@ -77,6 +77,7 @@ pub type Walk {
 // The party comes down the stairs, with the keys wherever the slime left them.
 pub fn Walk.new(dungeon: Dungeon, keys: Keys) -> Walk {
   claim identical(result.dungeon, dungeon) and has_searched(keys, result.steps[0])
+  claim result.steps.size == 1
 
   var chart = Chart {}
   chart.rooms[lobby] = look_around(dungeon, keys, lobby)
@@ -105,23 +106,130 @@ fn Walk.choose_route(self, habit: Habit) -> Route? {
   @chart.choose_route(@latest().cell, @pocket(), habit)
 }
 
+// Whether their chart shows a room that they want to be in, at most this many steps away.
+pub spec fn Walk.has_goal_within(self, steps: Int) -> Bool {
+  any goal: Cell {
+    @chart.is_goal(goal, @pocket()) and @chart.is_within(steps, @latest().cell, goal, @pocket())
+  }
+}
+
+// They still have every key that they've ever had.
+proof fn keys_are_kept(walk: Walk, i: Int) {
+  require 0 <= i < walk.steps.size
+  claim every emblem: Emblem {
+    if walk.steps[i].keys.guests_have(emblem) { walk.latest().keys.guests_have(emblem) }
+  }
+
+  decreases walk.steps.size - i
+
+  if i + 1 < walk.steps.size { keys_are_kept(walk, i + 1) }
+}
+
+// So each passage that they've come through is open to them, going back.
+proof fn steps_can_be_retraced(walk: Walk, i: Int) {
+  require 0 <= i < walk.steps.size
+  claim walk.chart.is_within(
+    walk.steps.size - 1 - i,
+    walk.latest().cell,
+    walk.steps[i].cell,
+    walk.pocket(),
+  )
+  decreases walk.steps.size - i
+
+  if i + 1 < walk.steps.size {
+    steps_can_be_retraced(walk, i + 1)
+    keys_are_kept(walk, i)
+    spec (from, to) = (walk.steps[i].cell, walk.steps[i + 1].cell)
+    prove is_fair(walk.dungeon, walk.steps[i], walk.steps[i + 1])
+    prove walk.dungeon.layout.are_joined(to, from)
+    prove Edge.between(from, to) == Edge.between(to, from)
+    prove walk.chart.has_entered(to)
+    spec ways = walk.chart.rooms[to]
+    prove is_view_from(walk.dungeon, to, ways)
+    prove ways.any(way => way.to == from)
+    prove if walk.dungeon.door_on(Edge.between(from, to)) is some(emblem) {
+      walk.pocket().has(emblem)
+    }
+
+    prove every way in ways {
+      if way.to == from { way.is_passable(walk.pocket()) }
+    }
+
+    prove walk.chart.leads(to, from, walk.pocket())
+  }
+}
+
+// They're never lost. The lobby is a room that they've been in, and a new room is next to one.
+proof fn a_goal_is_in_reach(walk: Walk) {
+  claim walk.has_goal_within(walk.steps.size)
+
+  prove every i in 0..walk.steps.size {
+    walk.chart.is_within(walk.steps.size - 1, walk.latest().cell, walk.steps[i].cell, walk.pocket())
+  } by {
+    steps_can_be_retraced(walk, i)
+    more_steps_do_no_harm(
+      walk.chart,
+      walk.steps.size - 1 - i,
+      walk.steps.size - 1,
+      walk.latest().cell,
+      walk.pocket(),
+    )
+  }
+
+  more_steps_do_no_harm(
+    walk.chart,
+    walk.steps.size - 1,
+    walk.steps.size,
+    walk.latest().cell,
+    walk.pocket(),
+  )
+  prove every cell, ways in walk.chart.rooms {
+    every way in ways {
+      if way.is_passable(walk.pocket()) {
+        walk.chart.leads(cell, way.to, walk.pocket())
+          and walk.chart.is_within(walk.steps.size, walk.latest().cell, way.to, walk.pocket())
+      }
+    }
+  }
+}
+
 // They think again in every room, since they may have seen something new.
 pub fn Walk.advance(edit self, habit: Habit) {
   require not @is_over()
-  claim identical(@dungeon, old @dungeon) and @steps[0] == old @steps[0]
+  claim terminates
+  claim never panics
+  claim identical(@dungeon, old @dungeon) and @steps == old @steps + [@latest()]
 
   // Where they go depends on their chart, their pocket and their habit, and on nothing else.
   claim (old self).choose_route(habit) is some(chosen) and @latest().cell == chosen[0].to
 
+  // They never dither. Each step comes to a new room, or is a step nearer to their goal.
+  spec room_count = old @chart.rooms.size
+  claim @chart.rooms.size == room_count + 1
+    or (@chart.rooms.size == room_count and @has_goal_within(cell_count - 1))
+  claim every steps in 1..cell_count {
+    if @chart.rooms.size == room_count and (old self).has_goal_within(steps) {
+      @has_goal_within(steps - 1)
+    }
+  }
+
+  proof a_goal_is_in_reach(self)
   Step { cell, keys } = @latest()
   route =
     @chart.choose_route(cell, @pocket(), habit) else panic("they can always retrace their steps")
   way = route[0]
+  proof the_rest_is_a_route(@chart, cell, route, route.size - 1, @pocket())
+  prove every steps in route.size - 1..cell_count {
+    @chart.is_within(steps, way.to, route[route.size - 1].to, @pocket())
+  } by {
+    more_steps_do_no_harm(@chart, route.size - 1, steps, way.to, @pocket())
+  }
 
   // The chart is true to life, so a way that it allows is a fair one in the dungeon.
   prove @dungeon.layout.through(cell, way.side) == way.to and way.is_passable(@pocket())
   prove way.door == @dungeon.door_on(Edge.between(cell, way.to))
   step = arrive(way.to, keys)
-  @chart.rooms[way.to] = look_around(@dungeon, keys, way.to)
+  prove if @chart.has_entered(way.to) { step.keys == keys }
+  if not @chart.has_entered(way.to) { @chart.rooms[way.to] = look_around(@dungeon, keys, way.to) }
   @steps.push(step)
 }
