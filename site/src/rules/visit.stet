@@ -74,13 +74,14 @@ pub fn make_visit(dungeon: Dungeon, keys: Keys, habit: Habit) -> Visit {
   claim result.walk.steps.size <= most_steps
 
   claim identical(result.walk.dungeon, dungeon) and has_searched(keys, result.walk.steps[0])
+  claim result.walk.habit == habit
 
   // Stuck or not, they do all that they can, and then walk back to the stairs.
   claim has_tried_everything(result.walk) and result.walk.latest().cell == lobby
   claim (result.snag is none) == has_been_everywhere(result.walk)
   claim if result.snag is some(snag) { is_to_blame(result.walk, snag) }
 
-  var walk = Walk(dungeon, keys)
+  var walk = Walk(dungeon, keys, habit)
   spec var steps_left = cell_count
   while not walk.is_over() {
     // There are only so many new rooms, and between two of them they only get nearer to the next.
@@ -91,7 +92,7 @@ pub fn make_visit(dungeon: Dungeon, keys: Keys, habit: Habit) -> Visit {
 
     prove steps_left > 0
     spec room_count = walk.chart.rooms.size
-    walk.advance(habit)
+    walk.advance()
     spec steps_left = if walk.chart.rooms.size > room_count { cell_count } else { steps_left - 1 }
     proof pigeonhole_in_range(walk.chart.rooms.keys(), cell => cell.number(), 0, cell_count)
   }

@@ -58,11 +58,11 @@ test "a new hall changes nothing until they've seen it" (
   var larger = copy dungeon
   expect larger.build(hall, added) and larger.leave_chest(added) == not hall.has_drain
 
-  var plain_walk = Walk(dungeon, dungeon.keys)
-  var larger_walk = Walk(larger, dungeon.keys)
+  var plain_walk = Walk(dungeon, dungeon.keys, leftward)
+  var larger_walk = Walk(larger, dungeon.keys, leftward)
   while not larger_walk.chart.has_seen(added) and not plain_walk.is_over() {
-    plain_walk.advance(leftward)
-    larger_walk.advance(leftward)
+    plain_walk.advance()
+    larger_walk.advance()
     expect plain_walk.latest() == larger_walk.latest()
   }
 }

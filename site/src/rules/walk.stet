@@ -58,10 +58,28 @@ fn look_around(dungeon: Dungeon, keys: Keys, cell: Cell) -> List<Way> {
   Side.all.filter_map(side => way_out(dungeon, keys, cell, side))
 }
 
+// Whether all that's on a chart was seen from the rooms of these steps, and none is left off.
+spec fn is_chart_after(dungeon: Dungeon, steps: [Step], chart: Chart) -> Bool {
+  (every step in steps { chart.has_entered(step.cell) })
+    and (every cell, ways in chart.rooms {
+      steps.any(step => step.cell == cell and ways == look_around(dungeon, step.keys, cell))
+    })
+}
+
+// Whether a step is the first of the route that a chart, a pocket and a habit give. Choosing that
+// route is given nothing else.
+spec fn is_chosen_from(chart: Chart, habit: Habit, before: Step, after: Step) -> Bool {
+  chart.choose_route(before.cell, before.keys.at(:pocket(:guests)), habit) is some(route)
+    and after.cell == route[0].to
+}
+
 pub type Walk {
   pub readonly dungeon: Dungeon,
+  pub readonly habit: Habit,
   pub readonly steps: List<Step>,
   pub readonly chart: Chart,
+  // The chart as it was after each step.
+  charts: ProofOnly<List<Chart>>,
 }
   claim @steps.size > 0 and @steps[0].cell == lobby
   claim every i in 1..@steps.size { is_fair(@dungeon, @steps[i - 1], @steps[i]) }
@@ -69,19 +87,26 @@ pub type Walk {
   claim every step in @steps { @chart.has_entered(step.cell) }
   claim every cell, _ in @chart.rooms { @steps.any(step => step.cell == cell) }
   claim every cell, ways in @chart.rooms { is_view_from(@dungeon, cell, ways) }
+  // Every step is chosen from what they'd seen before it.
+  claim @charts.size == @steps.size and identical(@charts[@steps.size - 1], @chart)
+  claim every i in 0..@steps.size { is_chart_after(@dungeon, @steps[..i + 1], @charts[i]) }
+  claim every i in 1..@steps.size {
+    is_chosen_from(@charts[i - 1], @habit, @steps[i - 1], @steps[i])
+  }
   // They never overlook a key.
   claim every emblem: Emblem {
     if @steps[@steps.size - 1].keys.place(emblem) is :floor(cell) { not @chart.has_entered(cell) }
   }
 
 // The party comes down the stairs, with the keys wherever the slime left them.
-pub fn Walk.new(dungeon: Dungeon, keys: Keys) -> Walk {
+pub fn Walk.new(dungeon: Dungeon, keys: Keys, habit: Habit) -> Walk {
   claim identical(result.dungeon, dungeon) and has_searched(keys, result.steps[0])
-  claim result.steps.size == 1
+  claim result.habit == habit and result.steps.size == 1
 
+  step = arrive(lobby, keys)
   var chart = Chart {}
-  chart.rooms[lobby] = look_around(dungeon, keys, lobby)
-  Walk { dungeon, steps: [arrive(lobby, keys)], chart }
+  chart.rooms[lobby] = look_around(dungeon, step.keys, lobby)
+  Walk { dungeon, habit, steps: [step], chart, charts: proof_only([chart]) }
 }
 
 fn arrive(cell: Cell, keys: Keys) -> Step {
@@ -100,10 +125,6 @@ pub fn Walk.pocket(self) -> List<Emblem> {
 
 pub fn Walk.is_over(self) -> Bool {
   @latest().cell == lobby and not @chart.has_more_to_explore(@pocket())
-}
-
-fn Walk.choose_route(self, habit: Habit) -> Route? {
-  @chart.choose_route(@latest().cell, @pocket(), habit)
 }
 
 // Whether their chart shows a room that they want to be in, at most this many steps away.
@@ -194,14 +215,12 @@ proof fn a_goal_is_in_reach(walk: Walk) {
 }
 
 // They think again in every room, since they may have seen something new.
-pub fn Walk.advance(edit self, habit: Habit) {
+pub fn Walk.advance(edit self) {
   require not @is_over()
   claim terminates
   claim never panics
-  claim identical(@dungeon, old @dungeon) and @steps == old @steps + [@latest()]
-
-  // Where they go depends on their chart, their pocket and their habit, and on nothing else.
-  claim (old self).choose_route(habit) is some(chosen) and @latest().cell == chosen[0].to
+  claim identical(@dungeon, old @dungeon) and @habit == old @habit
+  claim @steps == old @steps + [@latest()]
 
   // They never dither. Each step comes to a new room, or is a step nearer to their goal.
   spec room_count = old @chart.rooms.size
@@ -216,7 +235,7 @@ pub fn Walk.advance(edit self, habit: Habit) {
   proof a_goal_is_in_reach(self)
   Step { cell, keys } = @latest()
   route =
-    @chart.choose_route(cell, @pocket(), habit) else panic("they can always retrace their steps")
+    @chart.choose_route(cell, @pocket(), @habit) else panic("they can always retrace their steps")
   way = route[0]
   proof the_rest_is_a_route(@chart, cell, route, route.size - 1, @pocket())
   prove every steps in route.size - 1..cell_count {
@@ -230,6 +249,10 @@ pub fn Walk.advance(edit self, habit: Habit) {
   prove way.door == @dungeon.door_on(Edge.between(cell, way.to))
   step = arrive(way.to, keys)
   prove if @chart.has_entered(way.to) { step.keys == keys }
-  if not @chart.has_entered(way.to) { @chart.rooms[way.to] = look_around(@dungeon, keys, way.to) }
+  if not @chart.has_entered(way.to) {
+    @chart.rooms[way.to] = look_around(@dungeon, step.keys, way.to)
+  }
+
   @steps.push(step)
+  @charts = proof_only(@charts + [@chart])
 }
