@@ -10,18 +10,33 @@ pub type Dungeon {
   pub readonly keys: Keys,
   pub readonly chests: List<Cell>,
 }
-  // A passage never has two doors.
+  // A door hangs in a passage, and a passage never has two.
+  claim every _, edge in @doors {
+    @layout.are_joined(edge.first, edge.second) and edge == Edge.between(edge.first, edge.second)
+  }
   claim every a, edge in @doors {
     every b, other in @doors { a == b or edge != other }
   }
   // A key is either in one of the halls or still with the landlord.
   claim every emblem: Emblem {
     match @keys.place(emblem) {
-      :floor(cell) => @layout.halls.has(cell)
+      :floor(cell) => is_plain_room(@layout, cell)
       :slime => false
       :pocket(holder) => holder == :landlord
     }
   }
+  // A room holds one drain, key or chest.
+  claim every cell in @chests { is_plain_room(@layout, cell) }
+  claim @chests.all_distinct(cell => cell)
+  claim every a: Emblem {
+    if @keys.place(a) is :floor(cell) {
+      not @chests.has(cell) and every b: Emblem { a == b or @keys.place(b) != :floor(cell) }
+    }
+  }
+
+spec fn is_plain_room(layout: Layout, cell: Cell) -> Bool {
+  cell != lobby and layout.halls.get(cell) is some(hall) and not hall.has_drain
+}
 
 pub fn Dungeon.new(layout: Layout) -> Dungeon {
   Dungeon { layout, doors: Map(), keys: Keys(), chests: [] }

@@ -4,6 +4,22 @@ import ./hall { Hall }
 
 pub type Layout { pub readonly halls: Map<Cell, Hall> }
   claim @halls.has(lobby)
+  // No hall is sealed off. Each is joined to one that was built before it, and so to the lobby.
+  claim every i, cell in @halls.keys() { cell == lobby or is_joined_to_earlier(@halls, i) }
+
+spec fn is_joined_to_earlier(halls: Map<Cell, Hall>, i: Int) -> Bool {
+  0 <= i < halls.size and any j in 0..i {
+    any side: Side { has_passage(halls, halls.keys()[j], side, halls.keys()[i]) }
+  }
+}
+
+// There's a passage between two halls that are side by side, if either has a doorway there.
+spec fn has_passage(halls: Map<Cell, Hall>, from: Cell, side: Side, to: Cell) -> Bool {
+  (to.column, to.row) == (from.column + side.across, from.row + side.downward)
+    and halls.get(from) is some(here)
+    and halls.get(to) is some(there)
+    and (here.has_doorway(side) or there.has_doorway(side.opposite))
+}
 
 // A layout starts as a lobby, with a doorway on each side and the stairs above.
 pub fn Layout.new() -> Layout {
@@ -20,6 +36,8 @@ fn Layout.would_join(self, hall: Hall, cell: Cell, side: Side) -> Bool {
 
 // The room that a passage on this side of `cell` leads to, if there's such a passage.
 pub fn Layout.through(self, cell: Cell, side: Side) -> Cell? {
+  claim every to: Cell { (result == to) == has_passage(@halls, cell, side, to) }
+
   hall = try @halls.get(cell)
   if @would_join(hall, cell, side) { cell.neighbor(side) } else { none }
 }
@@ -35,11 +53,69 @@ pub proof fn passages_go_both_ways(layout: Layout, a: Cell, b: Cell, side: Side)
   claim (layout.through(a, side) == b) == (layout.through(b, side.opposite) == a)
 }
 
+// Whoever can't get to one of the halls has been stopped at a passage.
+pub proof fn halls_are_connected(layout: Layout, rooms: [Cell]) {
+  require rooms.has(lobby)
+  require every cell in rooms {
+    every side: Side {
+      if layout.through(cell, side) is some(next) { rooms.has(next) }
+    }
+  }
+
+  claim every cell, _ in layout.halls { rooms.has(cell) }
+
+  // By induction on the order in which they were built.
+  spec cells = layout.halls.keys()
+  prove every i in 0..cells.size { rooms.has(cells[i]) } by {
+    prove cells[i] == lobby or is_joined_to_earlier(layout.halls, i)
+    prove every j in 0..i {
+      every side: Side {
+        if has_passage(layout.halls, cells[j], side, cells[i]) {
+          layout.through(cells[j], side) == cells[i] and rooms.has(cells[j]) and rooms.has(cells[i])
+        }
+      }
+    }
+  }
+}
+
 pub fn Layout.passages(self) -> List<Edge> {
+  claim every edge in result {
+    @are_joined(edge.first, edge.second) and edge == Edge.between(edge.first, edge.second)
+  }
+
+  claim every cell, _ in @halls {
+    every side: Side {
+      if @through(cell, side) is some(other) { result.has(Edge.between(cell, other)) }
+    }
+  }
+
   var edges = List<Edge>()
   for cell, _ in @halls {
+    invariant every edge in edges {
+      @are_joined(edge.first, edge.second) and edge == Edge.between(edge.first, edge.second)
+    }
+
+    invariant every done, _ in @halls {
+      every side in [Side.right, Side.down] {
+        if not _rest.has(done) and @through(done, side) is some(other) {
+          edges.has(Edge.between(done, other))
+        }
+      }
+    }
+
     for side in [Side.right, Side.down] {
       if @through(cell, side) is some(other) { edges.push(Edge.between(cell, other)) }
+    }
+  }
+
+  // A passage that goes up or left is one that goes down or right from its other end.
+  prove every cell, _ in @halls {
+    every side: Side {
+      if @through(cell, side) is some(other) {
+        @halls.has(other)
+          and @through(other, side.opposite) == cell
+          and Edge.between(cell, other) == Edge.between(other, cell)
+      }
     }
   }
 

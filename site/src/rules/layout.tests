@@ -13,6 +13,10 @@ test "each shape has its doorways, whichever way it faces" {
   expect doorways("┼") == [:up, :right, :down, :left]
 }
 
+test "turning a hall turns each of its doorways with it" (hall: Hall, side: Side) {
+  expect hall.turned_to(hall.facing.clockwise).has_doorway(side.clockwise) == hall.has_doorway(side)
+}
+
 test "one doorway is enough to join two halls, from either side" {
   expect layout_of("D2╵").passages() == [edge("D1", "D2")]
   expect layout_of("C1│").passages() == [edge("C1", "D1")]

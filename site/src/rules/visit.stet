@@ -4,6 +4,7 @@ import ./chart { Habit }
 import ./dungeon { Dungeon }
 import ./grid { Cell, Edge, Side, cell_count, lobby }
 import ./keys { Emblem, Keys, Place }
+import ./layout { halls_are_connected }
 import ./walk { Walk, has_searched }
 
 // A locked door that kept the party in `near` from getting to `far`, and where its key was.
@@ -17,6 +18,18 @@ spec fn has_been_everywhere(walk: Walk) -> Bool {
     every side: Side {
       if walk.dungeon.layout.through(cell, side) is some(next) { walk.chart.has_entered(next) }
     }
+  }
+}
+
+pub spec fn has_entered_every_hall(walk: Walk) -> Bool {
+  every cell, _ in walk.dungeon.layout.halls { walk.chart.has_entered(cell) }
+}
+
+proof fn everywhere_is_every_hall(walk: Walk) {
+  claim has_been_everywhere(walk) == has_entered_every_hall(walk)
+
+  if has_been_everywhere(walk) {
+    halls_are_connected(walk.dungeon.layout, walk.chart.rooms.keys())
   }
 }
 
@@ -78,7 +91,7 @@ pub fn make_visit(dungeon: Dungeon, keys: Keys, habit: Habit) -> Visit {
 
   // Stuck or not, they do all that they can, and then walk back to the stairs.
   claim has_tried_everything(result.walk) and result.walk.latest().cell == lobby
-  claim (result.snag is none) == has_been_everywhere(result.walk)
+  claim (result.snag is none) == has_entered_every_hall(result.walk)
   claim if result.snag is some(snag) { is_to_blame(result.walk, snag) }
 
   var walk = Walk(dungeon, keys, habit)
@@ -98,6 +111,7 @@ pub fn make_visit(dungeon: Dungeon, keys: Keys, habit: Habit) -> Visit {
   }
 
   proof nothing_is_left_untried(walk)
+  proof everywhere_is_every_hall(walk)
   snag = worst_of(snags(walk), walk)
   Visit { walk, snag }
 }
