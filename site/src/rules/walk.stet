@@ -135,10 +135,12 @@ pub spec fn Walk.has_goal_within(self, steps: Int) -> Bool {
 }
 
 // They still have every key that they've ever had.
-proof fn keys_are_kept(walk: Walk, i: Int) {
+pub proof fn keys_are_kept(walk: Walk, i: Int) {
   require 0 <= i < walk.steps.size
-  claim every emblem: Emblem {
-    if walk.steps[i].keys.guests_have(emblem) { walk.latest().keys.guests_have(emblem) }
+  claim every later in i..walk.steps.size {
+    every emblem: Emblem {
+      if walk.steps[i].keys.guests_have(emblem) { walk.steps[later].keys.guests_have(emblem) }
+    }
   }
 
   decreases walk.steps.size - i
