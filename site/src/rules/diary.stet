@@ -39,6 +39,9 @@ pub spec fn is_entry_for(walk: Walk, now: Int, entry: Entry) -> Bool {
     and entry.is_retraced == (any i in 1..now { passage_at(walk, i) == passage_at(walk, now) })
 }
 
+// A step can unlock a door, be a shortcut, loot a chest, and pocket or rattle for each emblem.
+pub const most_events = 11
+
 pub fn write_diary(walk: Walk) -> List<Entry> {
   claim terminates
   claim never panics
@@ -50,7 +53,7 @@ pub fn write_diary(walk: Walk) -> List<Entry> {
     if entry.is_retraced { entry.events.is_empty() }
   }
 
-  claim every entry in result { are_modest(entry.events, 11, walk.steps.size) }
+  claim every entry in result { are_modest(entry.events, most_events, walk.steps.size) }
 
   var diary = List<Entry>()
   var walked = List<Edge>()
@@ -61,7 +64,7 @@ pub fn write_diary(walk: Walk) -> List<Entry> {
       if entry.is_retraced { entry.events.is_empty() }
     }
 
-    invariant every entry in diary { are_modest(entry.events, 11, walk.steps.size) }
+    invariant every entry in diary { are_modest(entry.events, most_events, walk.steps.size) }
 
     var entry = Entry { cell: step.cell, keys: step.keys, is_retraced: false, events: [] }
     if now > 0 {

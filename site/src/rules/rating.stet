@@ -1,5 +1,6 @@
 // How a party turns its diary into stars.
-import ./diary { Entry, Event }
+import ./diary { Entry, Event, are_modest, most_events }
+import ./visit { most_steps }
 
 pub type Stars = Int where 1 <= it <= 5
 pub type Target = Int where it > 0
@@ -36,7 +37,21 @@ pub fn shortcut_points(event: Event) -> Int {
   }
 }
 
+// Whether a diary is no longer, and no more eventful, than a visit can be. Then no sum overflows.
+pub spec fn is_visit_sized(diary: [Entry]) -> Bool {
+  diary.size <= most_steps
+    and every entry in diary { are_modest(entry.events, most_events, most_steps) }
+}
+
 pub fn tally_of(diary: [Entry]) -> Tally {
+  proved require is_visit_sized(diary)
+  claim never panics
+
+  prove every entry in diary {
+    0 <= entry.events.sum(anticipation_points) <= most_events * longest_wait
+      and 0 <= entry.events.sum(shortcut_points) <= most_events * 2 * most_steps
+  }
+
   Tally {
     anticipation: diary.sum(entry => entry.events.sum(anticipation_points)),
     shortcuts: diary.sum(entry => entry.events.sum(shortcut_points)),

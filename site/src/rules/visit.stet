@@ -10,7 +10,12 @@ import ./walk { Walk, has_searched }
 // A locked door that kept the party in `near` from getting to `far`, and where its key was.
 pub data Snag { emblem: Emblem, near: Cell, far: Cell, key: Place }
 
-pub data Visit { walk: Walk, snag: Snag? }
+pub type Visit { pub readonly walk: Walk, pub readonly snag: Snag? }
+  // Stuck or not, they do all that they can, and then walk back to the stairs.
+  claim has_tried_everything(@walk) and @walk.latest().cell == lobby
+  // A door is named just when there's a hall that they didn't get into.
+  claim (@snag is none) == has_entered_every_hall(@walk)
+  claim if @snag is some(snag) { is_to_blame(@walk, snag) }
 
 // Whether they've been in every room that's one passage away from a room that they've been in.
 spec fn has_been_everywhere(walk: Walk) -> Bool {
@@ -21,7 +26,7 @@ spec fn has_been_everywhere(walk: Walk) -> Bool {
   }
 }
 
-pub spec fn has_entered_every_hall(walk: Walk) -> Bool {
+spec fn has_entered_every_hall(walk: Walk) -> Bool {
   every cell, _ in walk.dungeon.layout.halls { walk.chart.has_entered(cell) }
 }
 
@@ -88,11 +93,6 @@ pub fn make_visit(dungeon: Dungeon, keys: Keys, habit: Habit) -> Visit {
 
   claim identical(result.walk.dungeon, dungeon) and has_searched(keys, result.walk.steps[0])
   claim result.walk.habit == habit
-
-  // Stuck or not, they do all that they can, and then walk back to the stairs.
-  claim has_tried_everything(result.walk) and result.walk.latest().cell == lobby
-  claim (result.snag is none) == has_entered_every_hall(result.walk)
-  claim if result.snag is some(snag) { is_to_blame(result.walk, snag) }
 
   var walk = Walk(dungeon, keys, habit)
   spec var steps_left = cell_count
