@@ -33,6 +33,10 @@ pub type Week {
 }
   // Each day is reviewed once.
   claim @reports.size == Int(@day) + if @stage == :building { 0 } else { 1 }
+  claim every i, report in @reports { Int(report.day) == i }
+  // While guests are in, the latest review is of the dungeon as it stands.
+  claim if @stage != :building { identical(@reports[Int(@day)].visit.walk.dungeon, @dungeon) }
+  claim @dry_runs_left <= dry_runs_a_day
 
 // Monday's hand has the extra hall too, so it always has what the first loop needs.
 pub fn Week.new(number: DealNumber) -> Week {
@@ -84,13 +88,52 @@ pub fn Week.hand(self) -> List<Card> {
 
 pub fn Week.stars(self) -> Int { @reports.sum(report => report.rating.total()) }
 
+// Whether two weeks have come to the same point, with the same reviews and dry runs.
+pub spec fn has_same_record(a: Week, b: Week) -> Bool {
+  (a.day, a.stage, a.dry_runs_left) == (b.day, b.stage, b.dry_runs_left)
+    and identical(a.reports, b.reports)
+}
+
 // Returns false, and does nothing, if the move isn't allowed.
 pub fn Week.play(edit self, move: Move) -> Bool {
+  claim terminates
+  claim never panics
   claim result or identical(self, old self)
 
   // A hall stays where it's built, and a review stays as it's written.
   claim every cell, hall in old @dungeon.layout.halls { @dungeon.layout.halls.get(cell) == hall }
   claim every i in 0..(old @reports.size) { identical(@reports[i], (old @reports)[i]) }
+
+  // Building takes no time, and is for the evening.
+  claim if move is :place(_) | :lift(_) {
+    (old @stage == :building or not result) and has_same_record(self, old self)
+  }
+
+  // Nothing else changes the dungeon, so each evening the keys are where the landlord left them.
+  claim move is :place(_) | :lift(_) or identical(@dungeon, old @dungeon)
+
+  // A dry run costs a dry run, and nothing more.
+  claim if move == :dry_run {
+    result == (old @stage == :building and old @dry_runs_left > 0)
+      and identical(self, Week { ..old self, dry_runs_left: @dry_runs_left })
+      and @dry_runs_left == old @dry_runs_left - Int(result)
+  }
+
+  // The landlord can always open up, and the review is of this dungeon on this day.
+  claim if move == :open { result == (old @stage == :building) }
+  claim if move == :open and result {
+    @stage == :opened
+      and @day == old @day
+      and identical(@reports[Int(@day)], open_up(old @dungeon, old @day))
+  }
+
+  claim if move == :move_on {
+    result == (old @stage == :opened) and @reports.size == old @reports.size
+  }
+
+  claim if move == :move_on and result {
+    @stage == (if old @day == :sunday { :over } else { :building })
+  }
 
   match (@stage, move) {
     (:building, :place(piece)) => return @place(piece)
@@ -108,6 +151,8 @@ pub fn Week.play(edit self, move: Move) -> Bool {
 }
 
 fn Week.place(edit self, piece: Piece) -> Bool {
+  require @stage == :building
+
   :hall(hall) = piece.card else return @hand().has(piece.card) and put_down(edit @dungeon, piece)
 
   position = @halls.find_where(held => held.turned_to(hall.facing) == hall) else return false
