@@ -2,19 +2,50 @@
 // saved text can put the dungeon in a state that the rules don't allow.
 import json { Json }
 import ./deck { DealNumber }
-import ./week { Move, Week }
+import ./week { Move, Week, has_same_record }
 
 pub data Game { deal: DealNumber = 1, moves: List<Move> = [] }
 Game is Json
 
+fn after(take week: Week, move: Move) -> Week {
+  claim terminates
+  claim never panics
+
+  _ = week.play(move)
+  week
+}
+
+spec fn replayed(start: Week, moves: [Move]) -> Week {
+  last = moves.last() else return start
+  after(replayed(start, moves[..moves.size - 1]), last)
+}
+
+// A proof has to be told that there was memory enough for each move.
+spec fn can_be_replayed(start: Week, moves: [Move]) -> Bool {
+  last = moves.last() else return true
+  earlier = moves[..moves.size - 1]
+  can_be_replayed(start, earlier) and after(replayed(start, earlier), last) returns _
+}
+
 pub fn Game.week(self) -> Week {
+  claim can_be_replayed(Week(@deal), @moves) and identical(result, replayed(Week(@deal), @moves))
+
   var week = Week(@deal)
-  for move in @moves { _ = week.play(move) }
+  for at, move in @moves {
+    invariant can_be_replayed(Week(@deal), @moves[..at])
+      and identical(week, replayed(Week(@deal), @moves[..at]))
+
+    week = after(week, move)
+  }
+
   week
 }
 
 // A move that isn't allowed is left out.
 pub fn Game.play(edit self, move: Move) {
+  // What's saved gives the week that the move gives.
+  claim identical(@week(), after((old self).week(), move))
+
   var week = @week()
   if week.play(move) { @moves.push(move) }
 }
@@ -25,12 +56,61 @@ fn Game.last_change(self) -> Int? {
   if @moves[position] is :place(_) | :lift(_) { position } else { none }
 }
 
-pub fn Game.can_undo(self) -> Bool { @last_change() is not none }
+// Whether a move changed the dungeon, and only dry runs have come after it.
+spec fn is_latest_change(moves: [Move], position: Int) -> Bool {
+  moves.get(position) is some(:place(_) | :lift(_))
+    and every i in position + 1..moves.size { moves[i] == :dry_run }
+}
+
+pub fn Game.can_undo(self) -> Bool {
+  claim result == any i in 0..@moves.size { is_latest_change(@moves, i) }
+
+  @last_change() is not none
+}
+
+spec fn keeps_record(start: Week, moves: [Move], fewer: [Move]) -> Bool {
+  if can_be_replayed(start, moves) and can_be_replayed(start, fewer) {
+    has_same_record(replayed(start, fewer), replayed(start, moves))
+  }
+}
+
+// Leaving out a change to the dungeon does nothing else, since a dry run doesn't depend on it.
+proof fn record_survives(start: Week, moves: [Move], position: Int) {
+  require is_latest_change(moves, position)
+  claim keeps_record(start, moves, moves.without(position))
+  decreases moves.size
+
+  spec earlier = moves[..moves.size - 1]
+  if position < earlier.size {
+    record_survives(start, earlier, position)
+    prove moves.without(position)[..earlier.size - 1] == earlier.without(position)
+  } else {
+    prove moves.without(position) == earlier
+  }
+}
 
 pub fn Game.undo(edit self) {
   // Undo can't wipe out a review, or win back a dry run.
   claim @moves.count(move => move == :open) == old @moves.count(move => move == :open)
   claim @moves.count(move => move == :dry_run) == old @moves.count(move => move == :dry_run)
 
-  _ = @moves.remove(@last_change() else return)
+  // Nor can it change one. Played again, the game comes to the same day with the same reviews.
+  claim if Week(old @deal) returns _ and @week() returns undone and (old self).week() returns week {
+    has_same_record(undone, week)
+  }
+
+  // It takes back this evening's latest change if there is one, and otherwise does nothing.
+  claim @deal == old @deal and ((old self).can_undo() or @moves == old @moves)
+  claim every i in 0..(old @moves.size) {
+    if is_latest_change(old @moves, i) { @moves == (old @moves).without(i) }
+  }
+
+  position = @last_change() else return
+  prove every start: Week { keeps_record(start, @moves, @moves.without(position)) } by {
+    record_survives(start, @moves, position)
+  }
+
+  _ = @moves.remove(position)
+  prove @moves == (old @moves).without(position)
+  prove if Week(@deal) returns start { keeps_record(start, old @moves, @moves) }
 }

@@ -1,4 +1,5 @@
-import ./piece { Piece }
+import ./dungeon { Dungeon }
+import ./piece { Piece, spots_for }
 import ./sketch { at }
 
 const lift_chest: Move = :lift(Piece { card: :chest, spot: :room(at("E1")) })
@@ -15,6 +16,43 @@ test "yesterday's moves can't be undone" {
   var game = Game { moves: [lift_chest, :open, :move_on] }
   game.undo()
   expect game.week().day == :tuesday and game.week().dungeon.chests.is_empty()
+}
+
+type Deed = build | try_out | open_up | move_on | undo
+type Deeds = List<Deed> where it.size <= 30
+
+fn reviewed(week: Week) -> List<Dungeon> { week.reports.map(report => report.visit.walk.dungeon) }
+
+test "Undo brings back the dungeon as it was, as far as dusk, and nothing else" (
+  deal: DealNumber,
+  deeds: Deeds,
+) {
+  var game = Game { deal }
+  var this_evening = List<Week>()
+  for deed in deeds {
+    week = game.week()
+    match deed {
+      :build => {
+        card = week.hand().last() else continue
+        spot = spots_for(week.dungeon, card).first() else continue
+        game.play(:place(Piece { card, spot }))
+        if week.stage == :building { this_evening.push(week) }
+      }
+      :try_out => game.play(:dry_run)
+      :open_up => {
+        game.play(:open)
+        this_evening.clear()
+      }
+      :move_on => game.play(:move_on)
+      :undo => {
+        expect game.can_undo() == not this_evening.is_empty()
+        game.undo()
+        (undone, earlier) = (game.week(), this_evening.pop() else copy week)
+        expect undone.dungeon == earlier.dungeon and undone.hand() == earlier.hand()
+        expect reviewed(undone) == reviewed(week) and undone.dry_runs_left == week.dry_runs_left
+      }
+    }
+  }
 }
 
 test "any saved game can be read back and played" (game: Game) {
