@@ -3,8 +3,10 @@ import json
 import random
 import test_tabs { BrowserTab, css, open_blank_tab, open_tab, wait }
 import ./rules/game { Game }
+import ./rules/keys { Emblem }
 import ./rules/piece { Piece, spots_for }
 import ./rules/week { Move, Week }
+import ./steps { key_list }
 
 with test_tabs
 
@@ -58,6 +60,37 @@ test "a full dungeon fits a phone, and its visit plays to the end" {
   }
 
   expect tab.is_visible("See the Guide's verdict")
+}
+
+fn key_transforms(tab: BrowserTab, attribute: Str) -> List<Text?> {
+  Emblem.all.map(emblem => {
+    target = css("[{attribute}={emblem.name}]")
+    if tab.count(target) == 1 { tab.attribute(target, "transform") } else { none }
+  })
+}
+
+test "in a full dungeon, the guests find all four keys where the forecast said" {
+  set_time_limit(120s)
+  tab = open_sunday(1280, 800)
+  (at_dusk, forecast) = (key_transforms(tab, "data-key"), key_transforms(tab, "data-forecast"))
+  outlooks = key_list(tab)
+  expect at_dusk.all(transform => transform is not none)
+    and forecast.count(it => it is not none) >= 2
+
+  tab.click("Open the dungeon")
+  tab.click("Pause")
+  var tenths = 0
+  while not tab.is_visible("Morning: the guests explore") {
+    tenths += 5
+    tab.type("Time", "{tenths}")
+  }
+
+  for i, transform in key_transforms(tab, "data-key") {
+    expect transform is some(drawn) and drawn == ((forecast[i] else at_dusk[i]) else "")
+    (_, some(room)) = key_list(tab)[i].cut_text(" floor at ") else panic("a key isn't on the floor")
+    expect outlooks[i].ends_with(" to the {room[..2]} drain.")
+      or outlooks[i].contains(" stays at {room[..2]},")
+  }
 }
 
 test "nothing that's clicked at random breaks the page" {
