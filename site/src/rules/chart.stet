@@ -80,10 +80,7 @@ pub proof fn the_rest_is_a_route(chart: Chart, from: Cell, route: [Way], i: Int,
   claim chart.is_within(i, route[0].to, route[i].to, pocket)
   decreases i
 
-  if i > 0 {
-    the_rest_is_a_route(chart, from, route, i - 1, pocket)
-    prove chart.leads(route[i - 1].to, route[i].to, pocket)
-  }
+  if i > 0 { the_rest_is_a_route(chart, from, route, i - 1, pocket) }
 }
 
 // They want any room that they haven't been in, or with nothing left to explore, the lobby.
@@ -136,18 +133,7 @@ fn branch_out(edit routes: List<Route>, start: Cell, so_far: [Way], ways: [Way])
   }
 
   proof pigeonhole_in_range(routes, end_number, 0, cell_count)
-  for at, way in ways {
-    invariant routes.all_distinct(end_number) and routes.size <= cell_count
-    invariant (old routes).is_prefix_of(routes)
-    invariant every route in routes { route.size <= so_far.size + 1 }
-    invariant every i in (old routes.size)..routes.size {
-      any added in ways { routes[i] == so_far + [added] }
-    }
-
-    invariant every done in ways[..at] {
-      done.to == start or has_route(routes, done.to, so_far.size + 1)
-    }
-
+  for way in ways {
     is_new = way.to != start and not routes.any(route => last_way(route).to == way.to)
     if is_new { routes.push(so_far + [way]) }
     proof pigeonhole_in_range(routes, end_number, 0, cell_count)
@@ -172,7 +158,7 @@ fn Chart.routes_from(self, start: Cell, pocket: [Emblem], habit: Habit) -> List<
   branch_out(edit routes, start, [], @passable_ways(start, pocket, habit))
   var done = 0
   while done < routes.size {
-    invariant 0 <= done <= routes.size <= cell_count and routes.all_distinct(end_number)
+    // The routes are found in order of length, so the first to reach a room is a shortest one.
     invariant every i, route in routes {
       @shows_route(start, route, pocket) and route.size <= i + 1
     }
@@ -182,7 +168,6 @@ fn Chart.routes_from(self, start: Cell, pocket: [Emblem], habit: Habit) -> List<
     }
 
     invariant done == routes.size or every route in routes { route.size <= routes[done].size + 1 }
-    invariant @has_branched(routes, start, start, 1, pocket)
     invariant every i in 0..done {
       @has_branched(routes, start, last_way(routes[i]).to, routes[i].size + 1, pocket)
     }

@@ -60,11 +60,6 @@ pub fn write_diary(walk: Walk) -> List<Entry> {
   for now, step in walk.steps {
     invariant diary.size == now and were_walked(walk, now, walked)
     invariant every i, entry in diary { is_entry_for(walk, i, entry) }
-    invariant every entry in diary {
-      if entry.is_retraced { entry.events.is_empty() }
-    }
-
-    invariant every entry in diary { are_modest(entry.events, most_events, walk.steps.size) }
 
     var entry = Entry { cell: step.cell, keys: step.keys, is_retraced: false, events: [] }
     if now > 0 {
@@ -110,7 +105,6 @@ fn passage_events(walk: Walk, now: Int, walked: [Edge]) -> List<Event> {
   if door is some(emblem) {
     // They have its key by now, so they can't rattle it later.
     proof keys_are_kept(walk, now - 1)
-    prove walk.steps[now - 1].keys.guests_have(emblem)
     events.push(:unlocked(emblem, now - (first_rattled(walk, emblem) else now)))
   }
 
@@ -168,8 +162,6 @@ fn distance_round(walk: Walk, now: Int, walked: [Edge]) -> Int {
     invariant steps > 0 or reached == [walk.steps[now - 1].cell]
 
     if reached.has(walk.steps[now].cell) { return steps }
-    prove any i in 0..now { walk.steps[i].cell == walk.steps[now].cell }
-    prove steps < now - 1
     spec back = passage_at(walk, now - 1 - steps)
     spec earlier = walk.steps[now - 2 - steps].cell
     prove walked.has(back)

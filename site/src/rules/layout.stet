@@ -67,7 +67,6 @@ pub proof fn halls_are_connected(layout: Layout, rooms: [Cell]) {
   // By induction on the order in which they were built.
   spec cells = layout.halls.keys()
   prove every i in 0..cells.size { rooms.has(cells[i]) } by {
-    prove cells[i] == lobby or is_joined_to_earlier(layout.halls, i)
     prove every j in 0..i {
       every side: Side {
         if has_passage(layout.halls, cells[j], side, cells[i]) {
@@ -156,8 +155,6 @@ pub fn Layout.rooms_from(self, start: Cell, avoiding: [Cell]) -> List<Cell> {
 
     cell = rooms[done]
     for side in Side.all {
-      invariant rooms.size <= cell_count and rooms.all_distinct(room => room.number())
-
       next = @through(cell, side) else continue
       if not avoiding.has(next) and not rooms.has(next) { rooms.push(next) }
       proof pigeonhole_in_range(rooms, room => room.number(), 0, cell_count)

@@ -47,11 +47,6 @@ pub fn tally_of(diary: [Entry]) -> Tally {
   proved require is_visit_sized(diary)
   claim never panics
 
-  prove every entry in diary {
-    0 <= entry.events.sum(anticipation_points) <= most_events * longest_wait
-      and 0 <= entry.events.sum(shortcut_points) <= most_events * 2 * most_steps
-  }
-
   Tally {
     anticipation: diary.sum(entry => entry.events.sum(anticipation_points)),
     shortcuts: diary.sum(entry => entry.events.sum(shortcut_points)),

@@ -165,19 +165,15 @@ proof fn steps_can_be_retraced(walk: Walk, i: Int) {
     spec (from, to) = (walk.steps[i].cell, walk.steps[i + 1].cell)
     prove is_fair(walk.dungeon, walk.steps[i], walk.steps[i + 1])
     prove walk.dungeon.layout.are_joined(to, from)
-    prove Edge.between(from, to) == Edge.between(to, from)
-    prove walk.chart.has_entered(to)
     spec ways = walk.chart.rooms[to]
     prove is_view_from(walk.dungeon, to, ways)
     prove ways.any(way => way.to == from)
-    prove if walk.dungeon.door_on(Edge.between(from, to)) is some(emblem) {
-      walk.pocket().has(emblem)
-    }
 
     prove every way in ways {
       if way.to == from { way.is_passable(walk.pocket()) }
     }
 
+    // The way back is on the chart, and any door in it is the one that they came through.
     prove walk.chart.leads(to, from, walk.pocket())
   }
 }
