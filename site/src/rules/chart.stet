@@ -3,6 +3,8 @@
 import ./grid { Cell, Side, cell_count, lobby }
 import ./keys { Emblem }
 
+part proofs/chart
+
 // A way out of a room, and what can be seen along it. Doors have bars, so they hide nothing.
 pub data Way { side: Side, to: Cell, door: Emblem?, is_tempting: Bool }
 
@@ -53,34 +55,6 @@ pub spec fn Chart.is_within(self, steps: Int, from: Cell, to: Cell, pocket: [Emb
   steps > 0 and any before: Cell {
     @leads(before, to, pocket) and @is_within(steps - 1, from, before, pocket)
   }
-}
-
-pub proof fn more_steps_do_no_harm(
-  chart: Chart,
-  few: Int,
-  many: Int,
-  from: Cell,
-  pocket: [Emblem],
-) {
-  require few <= many
-  claim every to: Cell {
-    if chart.is_within(few, from, to, pocket) { chart.is_within(many, from, to, pocket) }
-  }
-
-  decreases max(few, 0)
-
-  if few > 0 {
-    more_steps_do_no_harm(chart, few - 1, many - 1, from, pocket)
-  }
-}
-
-// After the first step of a route, each of its other rooms is a step nearer.
-pub proof fn the_rest_is_a_route(chart: Chart, from: Cell, route: [Way], i: Int, pocket: [Emblem]) {
-  require chart.shows_route(from, route, pocket) and 0 <= i < route.size
-  claim chart.is_within(i, route[0].to, route[i].to, pocket)
-  decreases i
-
-  if i > 0 { the_rest_is_a_route(chart, from, route, i - 1, pocket) }
 }
 
 // They want any room that they haven't been in, or with nothing left to explore, the lobby.
@@ -180,28 +154,6 @@ fn Chart.routes_from(self, start: Cell, pocket: [Emblem], habit: Habit) -> List<
   }
 
   routes
-}
-
-// If the routes have branched from every room that they come to, none is missing or too long.
-proof fn finds_the_shortest(
-  chart: Chart,
-  routes: [Route],
-  start: Cell,
-  steps: Int,
-  pocket: [Emblem],
-) {
-  require chart.has_branched(routes, start, start, 1, pocket)
-  require every route in routes {
-    chart.has_branched(routes, start, last_way(route).to, route.size + 1, pocket)
-  }
-
-  claim every to: Cell {
-    if to != start and chart.is_within(steps, start, to, pocket) { has_route(routes, to, steps) }
-  }
-
-  decreases max(steps, 0)
-
-  if steps > 0 { finds_the_shortest(chart, routes, start, steps - 1, pocket) }
 }
 
 // They make for the nearest room that they haven't been in. Of two that are as near, one that shows

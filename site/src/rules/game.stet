@@ -4,6 +4,8 @@ import json { Json }
 import ./deck { DealNumber }
 import ./week { Move, Week, has_same_record }
 
+part proofs/game
+
 pub data Game { deal: DealNumber = 1, moves: List<Move> = [] }
 Game is Json
 
@@ -66,22 +68,6 @@ pub fn Game.can_undo(self) -> Bool {
   claim result == any i in 0..@moves.size { is_latest_change(@moves, i) }
 
   @last_change() is not none
-}
-
-spec fn keeps_record(start: Week, moves: [Move], fewer: [Move]) -> Bool {
-  if can_be_replayed(start, moves) and can_be_replayed(start, fewer) {
-    has_same_record(replayed(start, fewer), replayed(start, moves))
-  }
-}
-
-// Leaving out a change to the dungeon does nothing else, since a dry run doesn't depend on it.
-proof fn record_survives(start: Week, moves: [Move], position: Int) {
-  require is_latest_change(moves, position)
-  claim keeps_record(start, moves, moves.without(position))
-  decreases moves.size
-
-  spec earlier = moves[..moves.size - 1]
-  if position < earlier.size { record_survives(start, earlier, position) }
 }
 
 pub fn Game.undo(edit self) {

@@ -4,6 +4,8 @@ import ./dungeon { Dungeon }
 import ./grid { Cell, Edge, Side, cell_count, lobby }
 import ./keys { Emblem, Keys }
 
+part proofs/walk
+
 // The room that the party has come to, and where the keys are once it has searched that room.
 pub data Step { cell: Cell, keys: Keys }
 
@@ -131,84 +133,6 @@ pub fn Walk.is_over(self) -> Bool {
 pub spec fn Walk.has_goal_within(self, steps: Int) -> Bool {
   any goal: Cell {
     @chart.is_goal(goal, @pocket()) and @chart.is_within(steps, @latest().cell, goal, @pocket())
-  }
-}
-
-// They still have every key that they've ever had.
-pub proof fn keys_are_kept(walk: Walk, i: Int) {
-  require 0 <= i < walk.steps.size
-  claim every later in i..walk.steps.size {
-    every emblem: Emblem {
-      if walk.steps[i].keys.guests_have(emblem) { walk.steps[later].keys.guests_have(emblem) }
-    }
-  }
-
-  decreases walk.steps.size - i
-
-  if i + 1 < walk.steps.size { keys_are_kept(walk, i + 1) }
-}
-
-// So each passage that they've come through is open to them, going back.
-proof fn steps_can_be_retraced(walk: Walk, i: Int) {
-  require 0 <= i < walk.steps.size
-  claim walk.chart.is_within(
-    walk.steps.size - 1 - i,
-    walk.latest().cell,
-    walk.steps[i].cell,
-    walk.pocket(),
-  )
-  decreases walk.steps.size - i
-
-  if i + 1 < walk.steps.size {
-    steps_can_be_retraced(walk, i + 1)
-    keys_are_kept(walk, i)
-    spec (from, to) = (walk.steps[i].cell, walk.steps[i + 1].cell)
-    prove is_fair(walk.dungeon, walk.steps[i], walk.steps[i + 1])
-    prove walk.dungeon.layout.are_joined(to, from)
-    spec ways = walk.chart.rooms[to]
-    prove is_view_from(walk.dungeon, to, ways)
-    prove ways.any(way => way.to == from)
-
-    prove every way in ways {
-      if way.to == from { way.is_passable(walk.pocket()) }
-    }
-
-    // The way back is on the chart, and any door in it is the one that they came through.
-    prove walk.chart.leads(to, from, walk.pocket())
-  }
-}
-
-// They're never lost. The lobby is a room that they've been in, and a new room is next to one.
-proof fn a_goal_is_in_reach(walk: Walk) {
-  claim walk.has_goal_within(walk.steps.size)
-
-  prove every i in 0..walk.steps.size {
-    walk.chart.is_within(walk.steps.size - 1, walk.latest().cell, walk.steps[i].cell, walk.pocket())
-  } by {
-    steps_can_be_retraced(walk, i)
-    more_steps_do_no_harm(
-      walk.chart,
-      walk.steps.size - 1 - i,
-      walk.steps.size - 1,
-      walk.latest().cell,
-      walk.pocket(),
-    )
-  }
-
-  more_steps_do_no_harm(
-    walk.chart,
-    walk.steps.size - 1,
-    walk.steps.size,
-    walk.latest().cell,
-    walk.pocket(),
-  )
-  prove every cell, ways in walk.chart.rooms {
-    every way in ways {
-      if way.is_passable(walk.pocket()) {
-        walk.chart.leads(cell, way.to, walk.pocket())
-          and walk.chart.is_within(walk.steps.size, walk.latest().cell, way.to, walk.pocket())
-      }
-    }
   }
 }
 
