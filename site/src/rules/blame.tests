@@ -49,6 +49,13 @@ test "a door isn't blamed for a key that's behind one of two doors which shut in
   expect make_visit(dungeon, keys, leftward).snag?.emblem == :moon
 }
 
+test "a door that shuts in a key is blamed before one that doesn't, and else the first met" {
+  // Thursday's guests try the left before the right.
+  (halls, doors) = ("C1─ B1╶ E1─ F1╴*", "heart:E1-F1 sun:B1-C1")
+  expect blamed(halls, doors) == :sun
+  expect blamed(halls, "{doors} sun:E1") == :heart
+}
+
 // The doors that stop the guests, with a room that they can reach on just one side.
 fn doors_in_the_way(dungeon: Dungeon, keys: Keys) -> List<Emblem> {
   rooms = reachable(dungeon, keys)
