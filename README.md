@@ -37,38 +37,60 @@ It's written in Stet, whose pages are experimental. It has only been tried in Ch
 one place for each key, so nothing else can be written. A key that hasn't been placed is in the
 landlord's pocket. It's proved that at night a key moves only by being swallowed in a room that the
 slime is in, or dropped at the next drain, and that by day it moves only into a guest's pocket, from
-the floor of the room that they've come to. That the page draws it once, and there, is only tested.
+the floor of the room that they've come to. The next evening, it's where the landlord left it. That
+the page draws it once, and there, is only tested.
 
 **The slime is predictable.** It's proved that it leaves each room by the first opening along its
-left-hand wall, and that it always gets back to the stairs. Its circuit is worked out from the halls
-alone. That the trail and the forecast on the page match the night is only tested.
+left-hand wall, that it always gets back to the stairs, and that the night in every review is that
+circuit of that dungeon. Its circuit is worked out from the halls alone. That the trail and the
+forecast on the page match the night is only tested.
 
-**Adventurers choose routes using only rooms that they've seen.** It's proved that their chart holds
-just the ways out of the rooms that they've stood in, that each step is the first of a route chosen
-from that chart, the keys in their pocket and their habit, and that every room on the route has been
-seen. It's also proved that they never go through a wall, or through a door without its key. That
-they pick the nearest new room is only tested.
+**Adventurers choose routes using only rooms that they've seen.** It's proved of every step of every
+visit that it's the first of a route chosen from their chart, the keys in their pocket and the day's
+habit, and that the chart then held just the ways out of the rooms that they'd stood in. Every room
+on the route has been seen. It leads to a new room, or to the lobby if none is left, and the chart
+shows no nearer one. They never go through a wall, or through a door without its key. Which of two
+rooms they pick when both are as near is only tested.
 
 **A visit that gets stuck ends politely, and names the door and key responsible.** It's proved that
-when a visit ends, the party is back in the lobby and has taken every way to a new room that it
-could. A door is named if, and only if, there's a room next to one of theirs that they didn't get
-into. It stands between those two rooms, and its key is where the report says, which is somewhere
-that they didn't reach. These are only tested: that every visit does end, that the blame goes to the
-door that shuts in another door's key, and the wording of the review.
+every visit ends, within 1,260 steps and without a panic, and that the party is then back in the
+lobby and has taken every way to a new room that it could. A door is named if, and only if, there's
+a hall that they didn't get into. It stands between a room that they reached and one that they
+didn't, and its key is where the report says, which is somewhere that they couldn't get it. Which of
+several such doors is named is only tested, by taking each off its hinges in turn. The wording of
+the review is only tested too.
 
-It's also proved that a stuck visit gets 3 stars, that a better figure never gets fewer stars, and
-that no move changes a hall or a review. Undo can take back this evening's halls, but is proved
-never to remove an opening or a dry run.
+These are also proved:
 
-All of these take the passages as given. Those are proved to go both ways, but working them out from
-the halls' shapes is only tested. So are counting the points, dealing the cards, saving, and all
-that's drawn.
+- **The dungeon.** There's a passage just where two halls are side by side and either has a doorway,
+  and every hall is joined up to the lobby. A door hangs in a passage of its own, and the landlord
+  can't put a key or a chest in a room that has a drain, a key or a chest.
+- **A review.** The landlord can open up on any evening, and the review that's added is of that
+  dungeon, with that day's guests. Its diary has the visit's rooms and keys, step by step, and marks
+  a step as retraced just when they'd walked that passage before.
+- **The stars.** A stuck visit gets 3. Otherwise a figure gets five just when it meets its target,
+  and a better figure never gets fewer.
+- **Moves.** No move panics, or changes a hall or a review. A dry run uses up one of at most three,
+  and changes nothing else.
+- **Undo.** It removes this evening's latest change from the saved moves, if there is one. Played
+  again, they come to the same day, with the same reviews and the same dry runs left.
+
+The proofs stop at site/src/rules, and suppose that memory doesn't run out. All of this is only
+tested:
+
+- The points, and the stars between one and five. They're compared with a separate, plain version of
+  a visit on drawn dungeons, in rules/plain_visit.tests. So are the routes.
+- Which doorways each shape of hall has.
+- Dealing the cards, that a card can be put on any spot that's offered, and that no door, key or
+  chest is lost or doubled.
+- Reading and writing the saved game, the controls, and all that's drawn or said.
 
 ## The code
 
 | In site/src | What it has |
 |-|-|
 | rules/ | The game, as plain functions with their claims. Start at week.stet and report.stet |
+| rules/proofs/ | The longer lemmas, such as why a party is never lost |
 | stage/ | Where things are on the map, and a day laid out in time |
 | words/ | The parties, reviews and hints |
 | state/ | The saved game, the card that's held, and the playback |
