@@ -48,3 +48,37 @@ test "starting the same deal again leaves no old dry run behind" {
   tab.click("Start digging")
   expect tab.count(css(".notes")) == 0 and not tab.is_disabled("Dry run (3)")
 }
+
+test "a dry run that has been paid for is still there after a reload" {
+  tab = open_tab("/")
+  tab.click("Dry run (3)")
+  tab.reload()
+  expect tab.is_visible("Dry run: 6 of 15 stars") and tab.count(css(".tread")) == 10
+  expect tab.is_disabled("Dry run (2)")
+}
+
+test "going back to a dungeon that was tried earlier shows its dry run again" {
+  tab = open_tab("/")
+  tab.click("Dry run (3)")
+  close_the_loop(tab)
+  tab.click("Dry run (2)")
+  expect tab.is_visible("Dry run: 15 of 15 stars")
+  tab.click("Undo")
+  tab.click("Undo")
+  expect tab.is_visible("Dry run: 6 of 15 stars") and tab.is_disabled("Dry run (1)")
+}
+
+test "a chest that's picked up and put back doesn't cost another dry run" {
+  tab = open_tab("/")
+  for tomorrow in ["Tuesday", "Wednesday"] {
+    open_and_skip(tab)
+    tab.click("Build for {tomorrow}")
+  }
+
+  choose(tab, "Chest")
+  tab.click("Put the chest at C2")
+  tab.click("Dry run (3)")
+  tab.click("Pick up the chest at E1")
+  tab.click("Put the chest at E1")
+  expect tab.count(css(".notes")) == 1 and tab.is_disabled("Dry run (2)")
+}
