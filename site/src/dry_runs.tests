@@ -1,4 +1,5 @@
-import test_tabs { css, open_tab }
+import test_tabs { BrowserTab, css, open_tab, wait }
+import ./rules/calendar { Day }
 import ./steps { choose, close_the_loop, open_and_skip }
 
 with test_tabs
@@ -81,4 +82,58 @@ test "a chest that's picked up and put back doesn't cost another dry run" {
   tab.click("Pick up the chest at E1")
   tab.click("Put the chest at E1")
   expect tab.count(css(".notes")) == 1 and tab.is_disabled("Dry run (2)")
+}
+
+type Deed = try_out | move_chest(Bool, to: u8) | undo | reload | switch_tabs | next_day
+type Deeds = List<Deed> where it.size <= 14
+
+// The test below moves only chests, so those tell one dungeon from another.
+fn chest_rooms(tab: BrowserTab) -> List<Text> {
+  rooms: List<Text> = ["C1", "C2", "E1"]
+  rooms.filter(room => tab.count(css("[data-chest={room}]")) == 1)
+}
+
+fn move_chest(tab: BrowserTab, is_first: Bool, to: u8) {
+  rooms = chest_rooms(tab)
+  from = (if is_first { rooms.first() } else { rooms.last() }) else return
+  tab.click("Pick up the chest at {from}")
+  free = ["C1", "C2", "E1"].filter(room => not chest_rooms(tab).has(room))
+  tab.click("Put the chest at {free[Int(to) % free.size]}")
+}
+
+test "a dry run shows just when this dungeon has had one this evening" (deeds: Deeds) {
+  set_time_limit(120s)
+  var (tab, other) = (open_tab("/"), open_tab("/"))
+  tab.store(:local, "game", `{"deal":1,"moves":["open","move_on","open","move_on"]}`)
+  choose(tab, "Chest")
+  tab.click("Put the chest at C2")
+
+  var paid_for = Map<List<Text>, List<Text>>()
+  var day = Day.wednesday
+  for deed in [Deed.try_out] + deeds {
+    match deed {
+      :try_out => {
+        if paid_for.size == 3 or paid_for.has(chest_rooms(tab)) { continue }
+        tab.click("Dry run ({3 - paid_for.size})")
+        expect tab.count(css(".notes")) == 1
+        paid_for[chest_rooms(tab)] = tab.texts(css(".notes"))
+      }
+      :move_chest(is_first, to) => move_chest(tab, is_first, to)
+      :undo => tab.press("ctrl+z")
+      :reload => tab.reload()
+      :switch_tabs => (tab, other) = (other, tab)
+      :next_day => {
+        day = day.next() else return
+        open_and_skip(tab)
+        tab.click("Build for {day.title}")
+        paid_for.clear()
+      }
+    }
+
+    wait(1s)
+    notes = paid_for.get(chest_rooms(tab))
+    expect tab.texts(css(".notes")) == (notes else [])
+    expect tab.is_disabled("Dry run ({3 - paid_for.size})")
+      == (notes is not none or paid_for.size == 3)
+  }
 }
