@@ -1,3 +1,4 @@
+import random
 import test_tabs { BrowserTab, css, open_tab, wait }
 import ./rules/calendar { Day }
 import ./steps { choose, close_the_loop, open_and_skip }
@@ -84,8 +85,14 @@ test "a chest that's picked up and put back doesn't cost another dry run" {
   expect tab.count(css(".notes")) == 1 and tab.is_disabled("Dry run (2)")
 }
 
-type Deed = try_out | move_chest(Bool, to: u8) | undo | reload | switch_tabs | next_day
-type Deeds = List<Deed> where it.size <= 14
+table Deed    | weight: F64 {
+  try_out     | 4.0
+  move_chest  | 6.0
+  undo        | 3.0
+  reload      | 2.0
+  switch_tabs | 2.0
+  next_day    | 1.0
+}
 
 // The test below moves only chests, so those tell one dungeon from another.
 fn chest_rooms(tab: BrowserTab) -> List<Text> {
@@ -93,16 +100,16 @@ fn chest_rooms(tab: BrowserTab) -> List<Text> {
   rooms.filter(room => tab.count(css("[data-chest={room}]")) == 1)
 }
 
-fn move_chest(tab: BrowserTab, is_first: Bool, to: u8) {
-  rooms = chest_rooms(tab)
-  from = (if is_first { rooms.first() } else { rooms.last() }) else return
+fn move_chest(tab: BrowserTab, edit rng: random.Rng) {
+  from = rng.choice(chest_rooms(tab)) else return
   tab.click("Pick up the chest at {from}")
   free = ["C1", "C2", "E1"].filter(room => not chest_rooms(tab).has(room))
-  tab.click("Put the chest at {free[Int(to) % free.size]}")
+  tab.click("Put the chest at {free[rng.below(free.size)]}")
 }
 
-test "a dry run shows just when this dungeon has had one this evening" (deeds: Deeds) {
+test "a dry run shows just when this dungeon has had one this evening" {
   set_time_limit(120s)
+  var rng = random.new(each(0..4))
   var (tab, other) = (open_tab("/"), open_tab("/"))
   tab.store(:local, "game", `{"deal":1,"moves":["open","move_on","open","move_on"]}`)
   choose(tab, "Chest")
@@ -110,15 +117,17 @@ test "a dry run shows just when this dungeon has had one this evening" (deeds: D
 
   var paid_for = Map<List<Text>, List<Text>>()
   var day = Day.wednesday
-  for deed in [Deed.try_out] + deeds {
-    match deed {
+  for _ in 0..30 {
+    match Deed.all[
+      rng.weighted(Deed.all.map(deed => deed.weight)) else panic("they have weights")
+    ] {
       :try_out => {
         if paid_for.size == 3 or paid_for.has(chest_rooms(tab)) { continue }
         tab.click("Dry run ({3 - paid_for.size})")
         expect tab.count(css(".notes")) == 1
         paid_for[chest_rooms(tab)] = tab.texts(css(".notes"))
       }
-      :move_chest(is_first, to) => move_chest(tab, is_first, to)
+      :move_chest => move_chest(tab, edit rng)
       :undo => tab.press("ctrl+z")
       :reload => tab.reload()
       :switch_tabs => (tab, other) = (other, tab)
