@@ -2,11 +2,15 @@
 // saved text can put the dungeon in a state that the rules don't allow.
 import json { Json }
 import ./deck { DealNumber }
+import ./dungeon { Dungeon }
+import ./piece { Piece, all_pieces }
 import ./week { Move, Week, has_same_record }
 
 part proofs/game
 
-pub data Game { deal: DealNumber = 1, moves: List<Move> = [] }
+// `tried` has the dungeons that have had a dry run this evening. The moves can't say which those
+// are, since Undo takes a change out from before a dry run.
+pub data Game { deal: DealNumber = 1, moves: List<Move> = [], tried: List<Set<Piece>> = [] }
 Game is Json
 
 fn after(take week: Week, move: Move) -> Week {
@@ -48,9 +52,21 @@ pub fn Game.play(edit self, move: Move) {
   // What's saved gives the week that the move gives.
   claim identical(@week(), after((old self).week(), move))
 
+  // Each dry run that's paid for is of the dungeon as it stands, and is kept until the guests come.
+  claim match (move, @moves.size > old @moves.size) {
+    (:dry_run, true) => @tried == old @tried + [all_pieces((old self).week().dungeon)]
+    (:open, true) => @tried.is_empty()
+    else => @tried == old @tried
+  }
+
   var week = @week()
-  if week.play(move) { @moves.push(move) }
+  if not week.play(move) { return }
+  @moves.push(move)
+  if move == :dry_run { @tried.push(all_pieces(week.dungeon)) }
+  if move == :open { @tried.clear() }
 }
+
+pub fn Game.has_tried(self, dungeon: Dungeon) -> Bool { @tried.has(all_pieces(dungeon)) }
 
 // The position of this evening's latest change to the dungeon.
 fn Game.last_change(self) -> Int? {
@@ -71,11 +87,12 @@ pub fn Game.can_undo(self) -> Bool {
 }
 
 pub fn Game.undo(edit self) {
-  // Undo can't wipe out a review, or win back a dry run.
+  // Undo can't wipe out a review, or win back a dry run, or lose what one showed.
   claim @moves.count(move => move == :open) == old @moves.count(move => move == :open)
   claim @moves.count(move => move == :dry_run) == old @moves.count(move => move == :dry_run)
+  claim identical(@tried, old @tried)
 
-  // Nor can it change one. Played again, the game comes to the same day with the same reviews.
+  // Nor can it change a review. Played again, the game comes to the same day with the same reviews.
   claim if Week(old @deal) returns _ and @week() returns undone and (old self).week() returns week {
     has_same_record(undone, week)
   }

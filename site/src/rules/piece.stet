@@ -51,6 +51,12 @@ pub fn movable_pieces(dungeon: Dungeon) -> List<Piece> {
   pieces
 }
 
+// Two dungeons are alike if they have the same pieces, whatever order those were put down in.
+pub fn all_pieces(dungeon: Dungeon) -> Set<Piece> {
+  halls = dungeon.layout.halls.map((cell, hall) => Piece { card: :hall(hall), spot: :room(cell) })
+  Set.of(halls + movable_pieces(dungeon))
+}
+
 pub fn spots_for(dungeon: Dungeon, card: Card) -> List<Spot> {
   match card {
     :hall(hall) => rooms_where(cell => dungeon.layout.can_build(hall, cell))

@@ -1,17 +1,13 @@
 // The desk clerk can walk the dungeon as the next guests would, a few times each evening.
-import ../rules/report { Report, open_up }
+import ../rules/report { open_up }
 import ./builder
 import ./play
 
-var latest: Report? = none
-
-// A dry run is only shown beside the very dungeon, and the day, that it was made for.
-pub live report = if @latest is some(run) and is_current(run) { @latest } else { none }
-
-fn is_current(run: Report) -> Bool {
-  play.week.stage == :building
-    and run.day == play.week.day
-    and run.visit.walk.dungeon == play.week.dungeon
+// A dry run is shown for the rest of the evening, whenever the dungeon is as it was then.
+pub live report = if play.game.has_tried(play.week.dungeon) {
+  some(open_up(play.week.dungeon, play.week.day))
+} else {
+  none
 }
 
 pub live is_available = play.week.dry_runs_left > 0 and @report is none
@@ -20,7 +16,4 @@ pub fn start() {
   if not @is_available { return }
   builder.let_go()
   play.make_move(:dry_run)
-  @latest = open_up(play.week.dungeon, play.week.day)
 }
-
-pub fn forget() { @latest = none }

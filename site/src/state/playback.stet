@@ -2,7 +2,6 @@
 import ../rules/deck { DealNumber }
 import ../stage/script { Script }
 import ./builder
-import ./dry_run
 import ./play
 
 const fast_rate = 3.0
@@ -70,6 +69,5 @@ pub fn move_on() {
 pub fn start_week(deal: DealNumber) {
   skip()
   builder.let_go()
-  dry_run.forget()
   play.start_week(deal)
 }
