@@ -1,5 +1,6 @@
 // One saved game, open in more than one tab.
-import test_tabs { BrowserTab, open_tab }
+import test_tabs { BrowserTab, css, open_tab }
+import ./steps { build, open_and_skip }
 
 with test_tabs
 
@@ -25,4 +26,64 @@ test "a tab that shows an untouched dungeon doesn't fill in another without a wa
   expect tab.is_visible("The dungeon that you're building will be filled in.")
   tab.click("Cancel")
   expect tab.is_visible("Booked for Tuesday")
+}
+
+// Each thing that a player can do to the saved game.
+type Deed = build | lift | undo | dry_run | open | move_on | new_week
+
+fn carry_out(tab: BrowserTab, deed: Deed) {
+  match deed {
+    :build => build(tab, "Bend", "up and left", "D3")
+    :lift => tab.click("Pick up the heart key at E2")
+    :undo => tab.click("Undo")
+    :dry_run => tab.click("Dry run (3)")
+    :open => tab.click("Open the dungeon")
+    :move_on => tab.click(css("aside .primary"))
+    :new_week => {
+      tab.click("New week")
+      tab.click("Start digging")
+    }
+  }
+}
+
+// A Monday on which this deed can be done.
+fn tab_ready_for(deed: Deed) -> BrowserTab {
+  tab = open_tab("/")
+  tab.click("Pick up the chest at E1")
+  tab.press("escape")
+  if deed == :move_on { open_and_skip(tab) }
+  tab
+}
+
+test "a deed changes the saved game just when that's the game that's shown" {
+  (deed, is_behind) = (each(Deed.all), each(true, false))
+  tab = tab_ready_for(deed)
+
+  // The deed would be allowed in the other tab's game too, which is a day ahead.
+  if is_behind {
+    saved = tab.stored(:local, "game") else panic("a move has been made")
+    ahead = saved.replace(`"moves":[`, `"moves":["open","move_on",`)
+    tab.store(:local, "game", ahead, is_heard: false)
+  }
+
+  before = tab.stored(:local, "game")
+  carry_out(tab, deed)
+  expect (tab.stored(:local, "game") == before) == is_behind
+  if is_behind {
+    expect tab.texts(css(".days [aria-current] span")) == ["Tue"] and not tab.is_visible("Pause")
+  }
+}
+
+test "the game goes on when nothing can be saved" {
+  deed = each(Deed.all)
+  tab = tab_ready_for(deed)
+  tab.set_storage_full(true)
+  if deed != :move_on {
+    build(tab, "Straight", "up and down", "D2")
+    expect tab.has_text(css("body"), "Your changes couldn't be saved on this device.")
+  }
+
+  before = tab.texts(css("main"))
+  carry_out(tab, deed)
+  expect tab.texts(css("main")) != before
 }
