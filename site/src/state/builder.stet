@@ -82,7 +82,7 @@ pub fn use_spot(spot: Spot) {
 
 pub fn lift(piece: Piece) {
   let_go()
-  play.make_move(:lift(piece))
+  if not play.make_move(:lift(piece)) { return }
   choose(@hand.find(piece.card) else return)
 }
 

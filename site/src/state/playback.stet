@@ -42,7 +42,7 @@ fn go_to(seconds: F64) {
 
 pub fn open_up() {
   builder.let_go()
-  play.make_move(:open)
+  if not play.make_move(:open) { return }
   if not Window.matches_media("(prefers-reduced-motion: reduce)") { start_over() }
 }
 
@@ -66,7 +66,7 @@ pub fn move_on() {
   play.make_move(:move_on)
 }
 
-pub fn start_week(deal: DealNumber) {
+pub fn start_week(deal: DealNumber) -> Bool {
   skip()
   builder.let_go()
   play.start_week(deal)

@@ -58,8 +58,7 @@ view DealForm() {
   var deal: DealNumber? = 1 + Random.below(last_deal)
 
   fn start() {
-    playback.start_week(@deal else return)
-    @is_choosing_deal = false
+    if playback.start_week(@deal else return) { @is_choosing_deal = false }
   }
 
   <form on.submit={start()}>

@@ -50,7 +50,7 @@ pub view Hand() {
       class="primary"
       on.click={
         playback.open_up()
-        Window.focus("play")
+        if playback.report is not none { Window.focus("play") }
       }
     >
       <Icon name={icons.door_open}/>"Open the dungeon"
