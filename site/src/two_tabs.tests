@@ -1,5 +1,5 @@
 // One saved game, open in more than one tab.
-import test_tabs { BrowserTab, css, open_tab }
+import test_tabs { BrowserTab, css, open_tab, wait }
 import ./steps { build, open_and_skip }
 
 with test_tabs
@@ -86,4 +86,26 @@ test "the game goes on when nothing can be saved" {
   before = tab.texts(css("main"))
   carry_out(tab, deed)
   expect tab.texts(css("main")) != before
+}
+
+test "a pause in Monday's visit doesn't hide the review that another tab gets on Tuesday" {
+  (tab, other) = (open_tab("/"), open_tab("/"))
+  tab.click("Open the dungeon")
+  wait(3s)
+  tab.click("Pause")
+  other.click("Build for Tuesday")
+  open_and_skip(other)
+  wait(1s)
+  expect tab.texts(css(".total")) == ["5 of 15 stars"] and tab.is_visible("Watch again")
+}
+
+test "the guest book doesn't open by itself after another tab has started a new week" {
+  (tab, other) = (open_tab("/"), open_tab("/"))
+  open_and_skip(tab)
+  tab.click("Monday: 6 stars")
+  carry_out(other, :new_week)
+  wait(1s)
+  if tab.count(css("dialog")) > 0 { tab.click("Close") }
+  open_and_skip(tab)
+  expect tab.count(css("dialog")) == 0
 }
