@@ -109,3 +109,32 @@ test "the guest book doesn't open by itself after another tab has started a new 
   open_and_skip(tab)
   expect tab.count(css("dialog")) == 0
 }
+
+type Pastime = watching | paused | wound_back | reading
+
+test "whatever a tab was doing, it shows another tab's moves as that tab does" {
+  set_time_limit(120s)
+  (pastime, first_deed) = (each(Pastime.all), each(Deed.move_on, Deed.new_week))
+  (tab, other) = (open_tab("/"), open_tab("/"))
+  tab.set_frame_rate(4)
+  tab.click("Open the dungeon")
+  wait(2s)
+  match pastime {
+    :watching => {}
+    :paused => tab.click("Pause")
+    :wound_back => tab.type("Time", "0")
+    :reading => {
+      tab.click("Skip")
+      tab.click("Monday: 6 stars")
+    }
+  }
+
+  for i, deed in [first_deed, :dry_run, :open, :move_on, :open] {
+    if deed == :open { open_and_skip(other) } else { carry_out(other, deed) }
+    wait(1s)
+
+    // What they were reading may stay open until they close it.
+    if i == 0 and tab.count(css("dialog")) > 0 { tab.click("Close") }
+    expect tab.screen() == other.screen()
+  }
+}
