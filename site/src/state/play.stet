@@ -5,7 +5,10 @@ import ../rules/deck { DealNumber }
 import ../rules/game { Game }
 import ../rules/week { Move }
 
-live saved = storage.slot("game", Game {})
+// How often another tab has changed the game.
+pub var outside_changes = 0
+
+live saved = storage.slot("game", Game {}, on.outside_change: @outside_changes += 1)
 live best = storage.slot("best", 0)
 
 pub live game = @saved.value

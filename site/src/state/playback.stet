@@ -36,6 +36,13 @@ task roll {
   }
 }
 
+// A place in one visit means nothing in the next.
+task follow_other_tabs {
+  restart on play.outside_changes
+
+  skip()
+}
+
 fn go_to(seconds: F64) {
   @position = if seconds < @duration { seconds } else { none }
 }

@@ -17,7 +17,7 @@ fn published_report(day: Day) -> Report? {
 }
 
 pub view Masthead() {
-  var day_to_read: Day? = none
+  var being_read: Report? = none
   var shows_help = false
 
   <header class="masthead">
@@ -36,7 +36,7 @@ pub view Masthead() {
           }
           aria-current={if day == play.week.day { "date" } else { none }}
           disabled={stars is none}
-          on.click={@day_to_read = day}
+          on.click={@being_read = published_report(day)}
         >
           <span>{day.title[..3]}</span>
           <b>
@@ -55,10 +55,10 @@ pub view Masthead() {
     </div>
   </header>
   if @shows_help { <Help on.close={@shows_help = false}/> }
-  if @day_to_read is some(day) and published_report(day) is some(report) {
-    <dialog.Dialog class="guest-book" aria-label="The guest book" on.close={@day_to_read = none}>
+  if @being_read is some(report) {
+    <dialog.Dialog class="guest-book" aria-label="The guest book" on.close={@being_read = none}>
       <Review report={report}/>
-      <button on.click={@day_to_read = none}>"Close"</button>
+      <button on.click={@being_read = none}>"Close"</button>
     </dialog.Dialog>
   }
 }
