@@ -68,3 +68,23 @@ test "a new week can be started in the middle of a visit, and a number repeats i
   start_deal(tab, "1")
   expect hand(tab) == first_hand and tab.texts(css(".days b"))[0] == "·"
 }
+
+// Plays from Monday's dungeon as it stands, and stops as this day's guests arrive.
+fn play_until(tab: BrowserTab, last_day: Day) {
+  for day in Day.all[1..Int(last_day) + 1] {
+    open_and_skip(tab)
+    tab.click("Build for {day.title}")
+  }
+
+  tab.click("Open the dungeon")
+}
+
+test "a week counts as the best though the landlord never asked for the verdict" {
+  tab = open_tab("/")
+  close_the_loop(tab)
+  play_until(tab, :sunday)
+  tab.click("Skip")
+  start_deal(tab, "42")
+  finish_week(tab)
+  expect tab.texts(css(".record")) == ["Deal 42. Your best week is 70 stars."]
+}
