@@ -88,3 +88,30 @@ test "a week counts as the best though the landlord never asked for the verdict"
   finish_week(tab)
   expect tab.texts(css(".record")) == ["Deal 42. Your best week is 70 stars."]
 }
+
+type Leaving = mid_visit | at_review | after_reload | from_another_tab | after_moving_on
+
+test "the best week is the best that had all seven reviews, however it was left" {
+  set_time_limit(120s)
+  (last_day, leaving) = (each(Day.saturday, Day.sunday), each(Leaving.all))
+  var tab = open_tab("/")
+  close_the_loop(tab)
+  play_until(tab, last_day)
+  match leaving {
+    :mid_visit => {}
+    :at_review => tab.click("Skip")
+    :after_reload => tab.reload()
+    :from_another_tab => tab = open_tab("/")
+    :after_moving_on => {
+      tab.click("Skip")
+      tab.click(css("aside .primary"))
+    }
+  }
+
+  // The loop has 62 stars by Saturday, which also beats the untouched dungeon's week.
+  start_deal(tab, "42")
+  finish_week(tab)
+  expect tab.texts(css(".score")) == ["30 of 105 stars"]
+  expect tab.texts(css(".record"))
+    == ["Deal 42. Your best week is {if last_day == :sunday { 70 } else { 30 }} stars."]
+}
