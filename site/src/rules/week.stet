@@ -88,6 +88,14 @@ pub fn Week.hand(self) -> List<Card> {
 
 pub fn Week.stars(self) -> Int { @reports.sum(report => report.rating.total()) }
 
+// The week's stars are settled as soon as Sunday's guests come in.
+pub fn Week.final_stars(self) -> Int? {
+  claim (result is not none) == (@reports.size == Day.all.size)
+  claim if result is some(stars) { stars == @stars() }
+
+  if @day == :sunday and @stage != :building { @stars() } else { none }
+}
+
 // Whether two weeks have come to the same point, with the same reviews and dry runs.
 pub spec fn has_same_record(a: Week, b: Week) -> Bool {
   (a.day, a.stage, a.dry_runs_left) == (b.day, b.stage, b.dry_runs_left)

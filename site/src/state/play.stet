@@ -36,7 +36,7 @@ fn change_game(make_change: pure fn(edit Game)) -> Bool {
 
 pub fn make_move(move: Move) -> ignorable Bool {
   if not change_game(it => it.play(move)) { return false }
-  if @week.stage == :over and @week.stars() > @best_stars { @best.set(@week.stars()) }
+  if @week.final_stars() is some(stars) { @best.change(it => it = max(it, stars)) }
   true
 }
 
