@@ -1,5 +1,10 @@
 // Picking up a piece that has another close beside it.
+import json
 import test_tabs { BrowserTab, css, open_blank_tab, wait }
+import ./rules/game { Game }
+import ./rules/piece { Card, Piece, movable_pieces }
+import ./rules/sketch { at, edge }
+import ./words/names { card_name, spot_phrase }
 
 with test_tabs
 
@@ -36,4 +41,46 @@ test "a click on a chest picks up the chest, and not the door beside it" {
   tab.pointer_down()
   tab.pointer_up()
   expect tab.texts(css(".dealt[aria-pressed=true]")) == ["Chest"]
+}
+
+// Saturday's four doors are in the walls, floors and a ceiling of rooms that hold something.
+fn crowded_game(in_library: Card) -> Game {
+  var game = Game {}
+  for _ in 0..5 { game.moves += [:open, :move_on] }
+  game.play(:lift(Piece { card: :key(:heart), spot: :room(at("E2")) }))
+  for piece in [
+    Piece { card: :door(:sun), spot: :passage(edge("C1", "D1")) },
+    Piece { card: :door(:moon), spot: :passage(edge("C1", "C2")) },
+    Piece { card: :door(:star), spot: :passage(edge("E1", "E2")) },
+    Piece { card: :key(:moon), spot: :room(at("C2")) },
+    Piece { card: in_library, spot: :room(at("C1")) },
+  ] {
+    game.play(:place(piece))
+  }
+
+  game
+}
+
+test "every part of a piece's picture picks up that piece" {
+  set_time_limit(120s)
+  tab = tab_of_width(each(320, 1280))
+  for card in [Card.chest, :key(:heart), :key(:star)] {
+    game = crowded_game(card)
+    tab.store(:local, "game", json.encode(game))
+    pieces = movable_pieces(game.week().dungeon)
+    expect pieces.size == 7 and tab.count(css(".piece")) == 7
+    for piece in pieces {
+      button = "Pick up the {card_name(piece.card)} {spot_phrase(piece.spot)}"
+      picture = match (piece.card, piece.spot) {
+        (:door(emblem), _) => "[data-door={emblem.name}]"
+        (:key(emblem), _) => "[data-key={emblem.name}]"
+        (_, :room(cell)) => "[data-chest={cell.name()}]"
+        else => panic("a chest is in a room")
+      }
+
+      for (across, down) in [(0.15, 0.15), (0.85, 0.15), (0.5, 0.5), (0.15, 0.85), (0.85, 0.85)] {
+        point_at_picture(tab, button, picture, across, down)
+      }
+    }
+  }
 }
