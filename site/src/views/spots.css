@@ -25,9 +25,24 @@ button {
 .plot:is(:hover, :focus-visible) { border-style: solid; background: none; color: transparent }
 
 /* The dot is smaller than its button, so that a dungeon full of passages can still be seen. */
-.doorway { z-index: 1; width: max(5.4cqw, 24px); height: max(5.4cqw, 24px); border-radius: 50%; background: none }
+.doorway { z-index: 2; width: max(5.4cqw, 24px); height: max(5.4cqw, 24px); border-radius: 50%; background: none }
 .doorway::after { content: ""; width: 1.8cqw; height: 1.8cqw; border-radius: 50%; background: #fff; box-shadow: 0 0 0 2px #17121c, 0 0 8px 3px #fff }
 .doorway:is(:hover, :focus-visible)::after { opacity: 0 }
 
-.piece { width: max(5.2cqw, 22px); height: max(5.6cqw, 26px); border-radius: 1.2cqw; cursor: grab }
+/* A piece's button is larger than its picture, so two may overlap. Its ::after is the size of the
+   picture, and lies over its neighbors' buttons, which a `translate` would prevent. */
+.piece {
+  --width: max(5.2cqw, 22px);
+  --height: max(5.6cqw, 26px);
+  width: var(--width);
+  height: var(--height);
+  margin: calc(var(--height) / -2) calc(var(--width) / -2);
+  translate: none;
+  border-radius: 1.2cqw;
+  cursor: grab;
+}
+
+.piece::after { content: ""; z-index: 1; width: 3.4cqw; height: 4cqw }
+.door::after { width: 2.5cqw; height: 4.9cqw }
+.trapdoor::after { width: 4.9cqw; height: 2.5cqw }
 .piece:hover { background: #ffffff26; box-shadow: 0 0 0 2px #fff }
