@@ -57,6 +57,8 @@ pub fn tally_of(diary: [Entry]) -> Tally {
 
 // This is rounded down, so that the figure that's shown is the one that's judged.
 pub fn Tally.retraced_percent(self) -> Int {
+  claim if @steps > 0 { result * @steps <= 100 * @retraced < (result + 1) * @steps }
+
   if @steps == 0 { 0 } else { @retraced * 100 / @steps }
 }
 

@@ -14,4 +14,10 @@ test "each figure is held to its own target" {
   expect rating == Rating { anticipation: 3, shortcuts: 4, backtracking: 2 } and rating.total() == 9
 }
 
+test "the share that's retraced is rounded down before it's judged, as How to play says" {
+  hopes = Hopes { anticipation: 1, shortcuts: 1 }
+  expect rate(Tally { steps: 24, retraced: 5 }, hopes, false).backtracking == 5
+  expect rate(Tally { steps: 19, retraced: 4 }, hopes, false).backtracking == 4
+}
+
 expect Tally {}.retraced_percent() == 0

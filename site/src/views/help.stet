@@ -44,7 +44,7 @@ pub view Help(on.close) {
       </li>
       <li>
         <b>"Little backtracking."</b>
-        " Five stars if at most {easy_percent}% of their steps are down a passage they've walked before, and one fewer for each further {percent_a_star}% or part of it."
+        " Five stars if at most {easy_percent}% of their steps are down a passage they've walked before, and one fewer for each further {percent_a_star}% or part of it. The share is first rounded down to a whole percent."
       </li>
     </ul>
     <p>
