@@ -5,6 +5,7 @@ import ./deck { DealNumber, shuffled_deck }
 import ./dungeon { Dungeon }
 import ./grid { Cell, Edge, lobby }
 import ./hall { Hall }
+import ./keys { Emblem }
 import ./layout { Layout }
 import ./piece { Card, Piece, pick_up, put_down }
 import ./report { Report, open_up }
@@ -117,6 +118,23 @@ pub fn Week.play(edit self, move: Move) -> Bool {
     (old @stage == :building or not result) and has_same_record(self, old self)
   }
 
+  // A key or a door goes where the landlord puts it, and no other is disturbed.
+  claim every emblem: Emblem {
+    @dungeon.keys.place(emblem) == match move {
+      :place(Piece { card, spot: :room(cell) }) if result and card == :key(emblem) => :floor(cell)
+      :lift(Piece { card, .. }) if result and card == :key(emblem) => :pocket(:landlord)
+      else => old @dungeon.keys.place(emblem)
+    }
+  }
+
+  claim every emblem: Emblem {
+    @dungeon.doors.get(emblem) == match move {
+      :place(Piece { card, spot: :passage(edge) }) if result and card == :door(emblem) => some(edge)
+      :lift(Piece { card, .. }) if result and card == :door(emblem) => none
+      else => old @dungeon.doors.get(emblem)
+    }
+  }
+
   // Nothing else changes the dungeon, so each evening the keys are where the landlord left them.
   claim move is :place(_) | :lift(_) or identical(@dungeon, old @dungeon)
 
@@ -141,6 +159,7 @@ pub fn Week.play(edit self, move: Move) -> Bool {
 
   claim if move == :move_on and result {
     @stage == (if old @day == :sunday { :over } else { :building })
+      and (@stage == :over or @dry_runs_left == dry_runs_a_day)
   }
 
   match (@stage, move) {
