@@ -25,7 +25,7 @@ pub fn Chart.has_more_to_explore(self, pocket: [Emblem]) -> Bool {
 }
 
 // The order in which a party tries the sides of a room, when nothing else decides.
-pub type Habit = [Side; 4]
+pub type Habit = [Side; 4] where it.has(:up) and it.has(:right) and it.has(:down) and it.has(:left)
 
 // A route is never empty, and each of its ways starts where the one before it ended.
 pub type Route = List<Way> where it.size > 0
@@ -69,7 +69,9 @@ fn Chart.passable_ways(self, from: Cell, pocket: [Emblem], habit: Habit) -> List
   }
 
   ways = @rooms.get(from) else return []
-  ways.filter(way => way.is_passable(pocket)).sorted_by(way => habit.find(way.side) else 0)
+  ways
+    .filter(way => way.is_passable(pocket))
+    .sorted_by(way => habit.find(way.side) else panic("a habit has every side"))
 }
 
 spec fn has_route(routes: [Route], to: Cell, steps: Int) -> Bool {

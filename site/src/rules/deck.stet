@@ -12,6 +12,8 @@ const batch_count = 10
 
 // Every four halls have a bend, a straight, a fork and one drain, so no deal is hopeless.
 pub fn shuffled_deck(number: DealNumber) -> List<Hall> {
+  claim result.size == 4 * batch_count
+
   var rng = random.new(number)
   var themes = List<Theme>()
   var deck = List<Hall>()

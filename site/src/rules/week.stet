@@ -38,11 +38,13 @@ pub type Week {
   // While guests are in, the latest review is of the dungeon as it stands.
   claim if @stage != :building { identical(@reports[Int(@day)].visit.walk.dungeon, @dungeon) }
   claim @dry_runs_left <= dry_runs_a_day
+  // The deck has a full hand for each day that's to come.
+  claim @deck.size >= (hand_size + 1) * (Int(Day.sunday) - Int(@day))
 
 // Monday's hand has the extra hall too, so it always has what the first loop needs.
 pub fn Week.new(number: DealNumber) -> Week {
   var week = Week { dungeon: inherited_dungeon(), deck: shuffled_deck(number) }
-  week.draw_up_to(hand_size + 1)
+  draw_up_to(edit week.halls, edit week.deck, hand_size + 1)
   week
 }
 
@@ -70,8 +72,13 @@ fn inherited_dungeon() -> Dungeon {
   dungeon
 }
 
-fn Week.draw_up_to(edit self, size: Int) {
-  while @halls.size < size { @halls.push(@deck.pop() else return) }
+fn draw_up_to(edit halls: List<Hall>, edit deck: List<Hall>, size: Size) {
+  proved require size <= deck.size
+  claim halls.size == max(size, old halls.size) and deck.size >= old deck.size - size
+
+  while halls.size < size {
+    halls.push(deck.pop() else panic("the deck outlasts the week"))
+  }
 }
 
 // Doors, keys and chests are in the hand just when they've been dealt and aren't in the dungeon, so
@@ -198,5 +205,5 @@ fn Week.move_on(edit self) {
 
   was_good = @reports[Int(@day)].rating.total() >= good_review
   (@day, @stage, @dry_runs_left) = (tomorrow, :building, dry_runs_a_day)
-  @draw_up_to(if was_good { hand_size + 1 } else { hand_size })
+  draw_up_to(edit @halls, edit @deck, if was_good { hand_size + 1 } else { hand_size })
 }

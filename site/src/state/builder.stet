@@ -83,7 +83,7 @@ pub fn use_spot(spot: Spot) {
 pub fn lift(piece: Piece) {
   let_go()
   if not play.make_move(:lift(piece)) { return }
-  choose(@hand.find(piece.card) else return)
+  choose(@hand.find(piece.card) else panic("what's picked up goes to the hand"))
 }
 
 pub fn undo() {
