@@ -89,6 +89,11 @@ test "a save that can't be read starts a new game" {
   tab.store(:local, "game", `{"deal": -4, "moves": 7}`)
   tab.reload()
   expect room_count(tab) == 6 and hand(tab).size == 4
+
+  // The first move is saved, and the text that it replaces is kept.
+  build(tab, "Straight", "right and left", "D3")
+  tab.reload()
+  expect room_count(tab) == 7 and tab.stored(:local, "game.unread") == `{"deal": -4, "moves": 7}`
 }
 
 test "the briefing gives the day's targets" {

@@ -1,11 +1,11 @@
 import random
 import ./chart { Habit }
 import ./dungeon { Dungeon }
-import ./grid { lobby }
+import ./grid { Edge, Side, lobby }
 import ./keys { Emblem, Keys, Place }
 import ./report { open_up }
 import ./sketch { at, dungeon_of, reachable, scattered }
-import ./visit { make_visit }
+import ./visit { Visit, make_visit }
 
 const leftward: Habit = [:left, :down, :right, :up]
 
@@ -77,9 +77,24 @@ fn freed_by(take dungeon: Dungeon, keys: Keys, lifted: Emblem) -> List<Emblem> {
   others.filter(emblem => keys.place(emblem) is :floor(cell) and rooms.has(cell))
 }
 
+// The step on which they first stood at a door, and how far clockwise from up it was.
+fn when_met(visit: Visit, emblem: Emblem) -> (Int, Int) {
+  door = visit.walk.dungeon.doors[emblem]
+  for now, step in visit.walk.steps {
+    for turns, side in [Side.up, :right, :down, :left] {
+      if step.cell.neighbor(side) is some(next) and Edge.between(step.cell, next) == door {
+        return (now, turns)
+      }
+    }
+  }
+
+  panic("they never came to the {emblem.name} door")
+}
+
 fn expect_fair_blame(dungeon: Dungeon, keys: Keys) {
   doors = doors_in_the_way(dungeon, keys)
-  culprit = make_visit(dungeon, keys, leftward).snag?.emblem
+  visit = make_visit(dungeon, keys, leftward)
+  culprit = visit.snag?.emblem
   expect (culprit is none) == doors.is_empty()
   emblem = culprit else return
   expect doors.has(emblem)
@@ -87,6 +102,7 @@ fn expect_fair_blame(dungeon: Dungeon, keys: Keys) {
   for other in doors {
     rival = freed_by(dungeon, keys, other)
     expect freed.size >= rival.size
+    if freed.size == rival.size { expect when_met(visit, emblem) <= when_met(visit, other) }
 
     // The landlord is never sent to a door that's only waiting for another.
     if rival.has(emblem) { expect freed.has(other) }

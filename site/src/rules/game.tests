@@ -59,3 +59,18 @@ test "any saved game can be read back and played" (game: Game) {
   expect json.try_decode<Game>(json.encode(game)) == game
   expect game.week().reports.size <= 7
 }
+
+const saved_week: Str = embed "saved_week.json"
+
+// If this fails, games that people have saved have changed: a review has other stars, or a hall
+// that they built is no longer dealt, and drops out of their dungeon. Don't just update it.
+test "a week that an earlier version saved still plays out the same" {
+  game = json.try_decode<Game>(saved_week) else panic("the saved week can't be read")
+  var week = Week(game.deal)
+  for move in game.moves { expect week.play(move) }
+  expect week.stage == :over and week.dungeon.layout.halls.size == 34
+  expect week.reports.map(report => report.rating.total()) == [15, 14, 13, 14, 11, 14, 12]
+  expect week.reports.map(report => report.tally.anticipation) == [20, 20, 31, 43, 22, 42, 33]
+  expect week.reports.map(report => report.tally.shortcuts) == [12, 20, 20, 32, 44, 58, 62]
+  expect week.reports.map(report => report.tally.retraced) == [2, 2, 3, 4, 3, 8, 10]
+}

@@ -1,3 +1,4 @@
+import ./deck { last_deal }
 import ./grid { Side }
 import ./hall { Shape }
 import ./piece { movable_pieces, spots_for }
@@ -80,5 +81,17 @@ test "whatever is played, each door, key and chest is in the hand or the dungeon
     expect cards.count(card => card == :chest) == week.day.chests
     expect cards.count(card => card is :door(_)) == week.day.locks
     for emblem in week.day.emblems() { expect cards.count(card => card == :key(emblem)) == 1 }
+  }
+}
+
+test "every deal there is can be set up, with a bend, a straight, a fork and a drain in each four" {
+  set_time_limit(120s)
+  for number in 1..=last_deal {
+    week = Week(number)
+    expect week.halls.size == 4
+    for four in (week.deck + week.halls).chunks(4) {
+      expect [Shape.bend, :straight, :fork].all(shape => four.any(hall => hall.shape == shape))
+      expect four.count(hall => hall.has_drain) == 1
+    }
   }
 }
