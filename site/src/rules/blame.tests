@@ -126,7 +126,7 @@ test "the blame is fair wherever four keys are" {
   }
 }
 
-test "the blame is fair in drawn dungeons" (seed: u16) {
+fn expect_fair_blame_when_drawn(seed: u16) {
   var rng = random.new(seed)
   var dungeon = Dungeon(scattered(4 + rng.below(12), edit rng).layout)
   var keys = Keys()
@@ -134,10 +134,16 @@ test "the blame is fair in drawn dungeons" (seed: u16) {
   // Doors near the lobby are the likeliest to stop the guests at the same time.
   passages = dungeon.layout.passages().sorted_by(door => not door.touches(lobby))
   rooms = dungeon.layout.halls.keys()[1..]
-  for i, emblem in rng.sample(Emblem.all, 4) {
+  for i, emblem in rng.sample(Emblem.all, min(4, passages.size)) {
     _ = dungeon.hang_door(emblem, passages[i + rng.below(2) * rng.below(passages.size - i)])
     keys.put(emblem, :floor(rooms[rng.below(rooms.size)]))
   }
 
   expect_fair_blame(dungeon, keys)
+}
+
+test "the blame is fair in drawn dungeons" (seed: u16) { expect_fair_blame_when_drawn(seed) }
+
+test "the blame is fair in a drawn dungeon that has fewer passages than doors" {
+  expect_fair_blame_when_drawn(14245)
 }
