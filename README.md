@@ -19,6 +19,20 @@ number gives a friend the same halls. "How to play", on the page, has the scorin
 
 It's written in Stet, whose pages are experimental. It has only been tried in Chromium.
 
+## Questions for the owner
+
+- **Should backtracking be judged exactly?** The share is rounded down first, so 5 steps of 24, or
+  20.8%, meet the target of 20%. Judging it exactly would cost some visits a star, in saved games
+  too, where that can take away a hall that's been built.
+- **Should a saved game survive a change to the rules or the deck?** It's played again on loading,
+  so its reviews would change, and a move that's no longer allowed would drop out without a word.
+  A test stops such a change if it alters one sample week. The alternative is to save a version
+  with each game, and keep the old rules.
+- **Should the page say when it can't read a saved game?** It starts deal 1 without a word, and
+  keeps the old text in the browser under "game.unread".
+- **Does the last minute of play matter?** A browser that's killed may lose it. Stet has storage
+  that lasts through that, but saved games would have to be moved there.
+
 ## Where the brief was silent
 
 - The slime makes one whole circuit before the guests come. A key that has no drain after it stays
@@ -30,6 +44,10 @@ It's written in Stet, whose pages are experimental. It has only been tried in Ch
 - If several doors stop them, the blame goes to the one that holds up the most others, by shutting
   in their keys, or the keys of doors that do. So it never goes to a door that's only waiting for
   another. In a tie it goes to the door whose room they came to first, and then clockwise from up.
+- A dry run shows for the rest of the evening, whenever the dungeon is as it was for that run.
+- A week counts toward the best as soon as Sunday's guests come in.
+- Tabs share one game. If a tab has missed another's moves, its next move isn't made: it catches up,
+  and says so.
 
 ## The rules that it keeps
 
@@ -69,21 +87,29 @@ These are also proved:
   dungeon, with that day's guests. Its diary has the visit's rooms and keys, step by step, and marks
   a step as retraced just when they'd walked that passage before.
 - **The stars.** A stuck visit gets 3. Otherwise a figure gets five just when it meets its target,
-  and a better figure never gets fewer.
-- **Moves.** No move panics, or changes a hall or a review. A dry run uses up one of at most three,
-  and changes nothing else.
+  and a better figure never gets fewer. For backtracking, the figure is the percentage rounded down.
+- **Moves.** No move panics, or changes a hall or a review. A key or a door that's put down goes in
+  the spot that was chosen, one that's picked up leaves the dungeon, and no other moves. The deck
+  lasts the week.
+- **Dry runs.** Each evening starts with three. A dry run uses up one, and changes nothing else in the
+  week. The saved game notes the dungeon that was tried, until the guests come.
 - **Undo.** It removes this evening's latest change from the saved moves, if there is one. Played
-  again, they come to the same day, with the same reviews and the same dry runs left.
+  again, they come to the same day, with the same reviews and the same dry runs left. That the
+  dungeon is then as it was before is only tested.
 
 The proofs stop at site/src/rules, and suppose that memory doesn't run out. All of this is only
 tested:
 
-- The points, and the stars between one and five. They're compared with a separate, plain version of
-  a visit on drawn dungeons, in rules/plain_visit.tests. So are the routes.
+- The points, the count of retraced steps, and the stars between one and five. They're compared with
+  a separate, plain version of a visit on drawn dungeons, in rules/plain_visit.tests. So are the
+  routes.
 - Which doorways each shape of hall has.
-- Dealing the cards, that a card can be put on any spot that's offered, and that no door, key or
-  chest is lost or doubled.
-- Reading and writing the saved game, the controls, and all that's drawn or said.
+- Setting up a week, which is tried for every deal, and dealing the cards.
+- That a card can be put on any spot that's offered, that a hall or a chest goes in the spot that
+  was chosen, and that no door, key or chest is lost or doubled.
+- Telling whether a dungeon is one that has had a dry run.
+- Reading and writing the saved game and the best week, playing in several tabs, the controls, and
+  all that's drawn or said.
 
 ## The code
 
@@ -96,8 +122,9 @@ tested:
 | state/ | The saved game, the card that's held, and the playback |
 | views/ | The markup and drawings, each with its style sheet |
 
-A saved game is its deal and its moves, which are played again on loading. So a change to the rules
-or the deck changes the games that people have saved.
+A saved game is its deal, its moves and the evening's dry runs. The moves are played again on
+loading, so a change to the rules or the deck changes the games that people have saved.
+rules/saved_week.json is one such game, which a test plays through.
 
 The page uses Stet's look, icons, dialogs, toasts and shortcuts. It leaves out these parts:
 

@@ -1,5 +1,5 @@
-// A game as it's saved: the deal and the moves. All else is worked out by playing them again, so no
-// saved text can put the dungeon in a state that the rules don't allow.
+// A game as it's saved: the deal, the moves and the evening's dry runs. All else is worked out by
+// playing the moves again, so no saved text can put the dungeon in a state that the rules forbid.
 import json { Json }
 import ./deck { DealNumber }
 import ./dungeon { Dungeon }

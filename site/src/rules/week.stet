@@ -43,6 +43,8 @@ pub type Week {
 
 // Monday's hand has the extra hall too, so it always has what the first loop needs.
 pub fn Week.new(number: DealNumber) -> Week {
+  claim result.dry_runs_left == dry_runs_a_day
+
   var week = Week { dungeon: inherited_dungeon(), deck: shuffled_deck(number) }
   draw_up_to(edit week.halls, edit week.deck, hand_size + 1)
   week
