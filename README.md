@@ -19,19 +19,36 @@ number gives a friend the same halls. "How to play", on the page, has the scorin
 
 It's written in Stet, whose pages are experimental. It has only been tried in Chromium.
 
-## Questions for the owner
+## Requests and walls
 
-- **Should backtracking be judged exactly?** The share is rounded down first, so 5 steps of 24, or
-  20.8%, meet the target of 20%. Judging it exactly would cost some visits a star, in saved games
-  too, where that can take away a hall that's been built.
-- **Should a saved game survive a change to the rules or the deck?** It's played again on loading,
-  so its reviews would change, and a move that's no longer allowed would drop out without a word.
-  A test stops such a change if it alters one sample week. The alternative is to save a version
-  with each game, and keep the old rules.
-- **Should the page say when it can't read a saved game?** It starts deal 1 without a word, and
-  keeps the old text in the browser under "game.unread".
-- **Does the last minute of play matter?** A browser that's killed may lose it. Stet has storage
-  that lasts through that, but saved games would have to be moved there.
+Each party has a request, which is a figure of that evening's dungeon and the night that follows.
+They give a rosette just when the figure is at least what they wanted and their visit isn't stuck.
+
+| Day | The figure | Wanted |
+|-|-|-|
+| Monday | Drains that hold a key at dawn | 1 |
+| Tuesday | The same | 2 |
+| Wednesday | Different rooms that the slime passes through, lobby included | 16 |
+| Thursday | Keys that were left in a room and are never swallowed | 2 |
+| Friday | The most steps that one key rides in the slime. One that's never dropped counts 0 | 10 |
+| Saturday | Steps to the furthest room from the lobby, by the shortest way, with doors open | 10 |
+| Sunday | As on Monday | 4 |
+
+- Each rosette adds two walls to the hand from the next evening on. Using them is optional.
+- A wall bricks up a passage that has no door, and no door can hang where a wall stands. For the
+  slime and the guests, that passage isn't there.
+- A wall can't go where it would cut a room off from the lobby, with doors taken as open.
+- Like a door, a wall can be picked up or moved on any evening.
+- Rosettes count for nothing in the stars, the halls that are dealt or the best week.
+
+## Settled rules and limits
+
+- Backtracking is rounded down before it's judged, so 5 steps of 24, or 20.8%, meet a target of 20%.
+- Saves have no versions, so **no change may alter a saved game's stars or halls.** A game from
+  before there were requests gains the rosettes and walls that it would have earned.
+- If a saved game can't be read, the page starts deal 1 without a word, and keeps the old text in
+  the browser under "game.unread".
+- A browser that's killed may lose the last minute of play.
 
 ## Where the brief was silent
 
