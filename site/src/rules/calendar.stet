@@ -2,6 +2,7 @@
 import ./chart { Habit }
 import ./keys { Emblem }
 import ./rating { Hopes, Target }
+import ./request { Request }
 
 // The targets were set with a searching player, which met most of them, and seldom all.
 pub table Day | title: Str  | locks: Int | chests: Int | anticipation: Target | shortcuts: Target {
@@ -29,4 +30,14 @@ pub table habit_on(day: Day) -> Habit {
   :friday    => [:left, :right, :up, :down]
   :saturday  => [:down, :right, :left, :up]
   :sunday    => [:right, :up, :left, :down]
+}
+
+pub table request_on(day: Day) -> Request {
+  :monday    => Request { measure: :drains_with_keys, wanted: 1 }
+  :tuesday   => Request { measure: :drains_with_keys, wanted: 2 }
+  :wednesday => Request { measure: :rooms_on_circuit, wanted: 16 }
+  :thursday  => Request { measure: :keys_spared, wanted: 2 }
+  :friday    => Request { measure: :longest_ride, wanted: 10 }
+  :saturday  => Request { measure: :furthest_room, wanted: 10 }
+  :sunday    => Request { measure: :drains_with_keys, wanted: 4 }
 }

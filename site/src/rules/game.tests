@@ -74,3 +74,9 @@ test "a week that an earlier version saved still plays out the same" {
   expect week.reports.map(report => report.tally.shortcuts) == [12, 20, 20, 32, 44, 58, 62]
   expect week.reports.map(report => report.tally.retraced) == [2, 2, 3, 4, 3, 8, 10]
 }
+
+test "that week gains the rosette that it would have earned" {
+  week = (json.try_decode<Game>(saved_week) else panic("the saved week can't be read")).week()
+  expect week.reports.map(report => report.figure) == [1, 1, 15, 1, 4, 7, 1]
+  expect week.reports[0].has_rosette and week.rosettes() == 1
+}

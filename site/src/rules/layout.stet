@@ -165,3 +165,21 @@ pub fn Layout.rooms_from(self, start: Cell, avoiding: [Cell]) -> List<Cell> {
 
   rooms
 }
+
+// The fewest steps from the lobby to each room, whatever doors there are.
+pub fn Layout.steps_from_lobby(self) -> Map<Cell, Int> {
+  var steps = Map<Cell, Int>()
+  steps[lobby] = 0
+  var furthest: List<Cell> = [lobby]
+  for distance in 1..=cell_count {
+    onward = furthest.flat_map(cell => Side.all.filter_map(side => @through(cell, side)))
+    furthest.clear()
+    for cell in onward {
+      if steps.has(cell) { continue }
+      steps[cell] = distance
+      furthest.push(cell)
+    }
+  }
+
+  steps
+}

@@ -1,5 +1,6 @@
-// All that follows from opening the dungeon: the slime's night, the visit and the rating.
-import ./calendar { Day, habit_on }
+// All that follows from opening the dungeon: the slime's night, the visit, the rating and the
+// rosette.
+import ./calendar { Day, habit_on, request_on }
 import ./diary { Entry, write_diary }
 import ./dungeon { Dungeon }
 import ./rating { Rating, Tally, is_visit_sized, rate, tally_of }
@@ -14,6 +15,9 @@ pub type Report {
   pub readonly diary: List<Entry>,
   pub readonly tally: Tally,
   pub readonly rating: Rating,
+  // The figure that the day's request is about.
+  pub readonly figure: Int,
+  pub readonly has_rosette: Bool,
 }
   // The night is the slime's, in the dungeon that was visited. So it's the one that was forecast.
   claim @night == spend_night(@visit.walk.dungeon.layout, @visit.walk.dungeon.keys)
@@ -26,6 +30,13 @@ pub type Report {
   claim @tally == tally_of(@diary)
   claim @rating == rate(@tally, @day.hopes(), @visit.snag is not none)
   claim if @visit.snag is not none { @rating.total() == 3 }
+  // A rosette is given just when the day's request is met, on a visit that isn't stuck.
+  claim @figure == request_on(@day).measure.figure(@visit.walk.dungeon.layout, @night)
+  claim @has_rosette == (@figure >= request_on(@day).wanted and @visit.snag is none)
+  // So nobody is paid for shutting the guests out of a hall.
+  claim if @has_rosette {
+    every cell, _ in @visit.walk.dungeon.layout.halls { @visit.walk.chart.has_entered(cell) }
+  }
 
 pub fn open_up(dungeon: Dungeon, day: Day) -> Report {
   claim terminates
@@ -37,5 +48,8 @@ pub fn open_up(dungeon: Dungeon, day: Day) -> Report {
   diary = write_diary(visit.walk)
   tally = tally_of(diary)
   rating = rate(tally, day.hopes(), visit.snag is not none)
-  Report { day, night, visit, diary, tally, rating }
+  request = request_on(day)
+  figure = request.measure.figure(dungeon.layout, night)
+  has_rosette = figure >= request.wanted and visit.snag is none
+  Report { day, night, visit, diary, tally, rating, figure, has_rosette }
 }

@@ -98,6 +98,8 @@ pub fn Week.hand(self) -> List<Card> {
 
 pub fn Week.stars(self) -> Int { @reports.sum(report => report.rating.total()) }
 
+pub fn Week.rosettes(self) -> Int { @reports.count(report => report.has_rosette) }
+
 // The week's stars are settled as soon as Sunday's guests come in.
 pub fn Week.final_stars(self) -> Int? {
   claim (result is not none) == (@reports.size == Day.all.size)
