@@ -1,9 +1,13 @@
 // Things that a player does, for the page tests to share.
-import test_tabs { BrowserTab, css }
+import test_tabs { BrowserTab, css, open_tab }
+import ./rules/calendar { Day }
 
 pub fn hand(tab: BrowserTab) -> List<Text> { tab.texts(css(".dealt")) }
 
 pub fn key_list(tab: BrowserTab) -> List<Text> { tab.texts(css(".key-list li")) }
+
+// The figure that the booking gives for tonight's request.
+pub fn so_far(tab: BrowserTab) -> Text { tab.texts(css(".so-far")).join(" ") }
 
 pub fn choose(tab: BrowserTab, name: Str) {
   position = hand(tab).find(name) else panic("there's no {name} in the hand")
@@ -29,4 +33,17 @@ pub fn close_the_loop(tab: BrowserTab) {
 pub fn open_and_skip(tab: BrowserTab) {
   tab.click("Open the dungeon")
   tab.click("Skip")
+}
+
+// Opens the dungeon as it stands, and goes on to the next evening.
+pub fn skip_to(tab: BrowserTab, tomorrow: Day) {
+  open_and_skip(tab)
+  tab.click("Build for {tomorrow.title}")
+}
+
+pub fn tuesday_after_loop() -> BrowserTab {
+  tab = open_tab("/")
+  close_the_loop(tab)
+  skip_to(tab, :tuesday)
+  tab
 }

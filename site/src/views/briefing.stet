@@ -7,6 +7,7 @@ import ../rules/slime { spend_night }
 import ../words/criteria { Criterion }
 import ../words/names { capitalized, place_phrase }
 import ./guests { PartyHeading }
+import ./requests { TonightsRequest }
 import ./sprites { KeyIcon }
 
 table arrow(side: Side) -> Str {
@@ -16,10 +17,12 @@ table arrow(side: Side) -> Str {
   :left  => "←"
 }
 
-pub view Briefing(day: Day) {
+pub view Briefing(day: Day, dungeon: Dungeon) {
   <section class="panel" aria-label="The next guests">
     <p class="eyebrow">"Booked for {day.title}"</p>
     <PartyHeading day={day}/>
+    <p class="eyebrow">"For a rosette, they ask"</p>
+    <TonightsRequest day={day} dungeon={dungeon}/>
     <p class="habit">
       "They go to the nearest new room. In a tie, they pick one with loot in sight, or else try "
       for side in habit_on(day) {

@@ -12,9 +12,19 @@
 .guest-book > button { margin: 0; width: 100% }
 .guest-book[open] { display: grid; gap: 10px; width: min(400px, 94vw); padding: 12px }
 
+/* Here the days share a line with the menu, which leaves no room for its words. */
+@media (860px < width <= 1040px) {
+  .menu span { display: none }
+}
+
 @media (max-width: 860px) {
   .masthead { gap: 4px }
   .masthead h1 { font-size: 1.15rem }
   .days { order: 1; width: 100% }
   .days button { flex: 1 }
+}
+
+@media (max-width: 350px) {
+  .masthead h1 { gap: 4px; font-size: 1rem }
+  .menu button { padding-inline: 7px }
 }

@@ -7,6 +7,7 @@ import ../state/play
 import ../state/playback
 import ./ending { ask_for_new_week }
 import ./help { Help }
+import ./requests { RequestsDialog }
 import ./review { Review }
 import ./sprites { SlimeIcon }
 
@@ -18,6 +19,7 @@ fn published_report(day: Day) -> Report? {
 
 pub view Masthead() {
   var being_read: Report? = none
+  var shows_requests = false
   var shows_help = false
 
   <header class="masthead">
@@ -46,6 +48,9 @@ pub view Masthead() {
       }
     </nav>
     <div class="menu">
+      <button class="ghost" aria-label="The week's requests" on.click={@shows_requests = true}>
+        <Icon name={icons.award}/><span class="wide-only">"Requests"</span>
+      </button>
       <button class="ghost" aria-label="How to play" on.click={@shows_help = true}>
         <Icon name={icons.book_open}/><span class="wide-only">"How to play"</span>
       </button>
@@ -54,6 +59,7 @@ pub view Masthead() {
       </button>
     </div>
   </header>
+  if @shows_requests { <RequestsDialog on.close={@shows_requests = false}/> }
   if @shows_help { <Help on.close={@shows_help = false}/> }
   if @being_read is some(report) {
     <dialog.Dialog class="guest-book" aria-label="The guest book" on.close={@being_read = none}>

@@ -24,7 +24,7 @@ pub view Sidebar() {
       else => {
         if dry_run.report is some(report) { <DryRunNotes report={report}/> }
         <Forecast day={play.week.day} dungeon={builder.preview}/>
-        <Briefing day={play.week.day}/>
+        <Briefing day={play.week.day} dungeon={builder.preview}/>
       }
     }
   </aside>

@@ -1,0 +1,41 @@
+// The parties' requests: tonight's, and the whole week's.
+import widgets/dialog
+import ../rules/calendar { Day, request_on }
+import ../rules/dungeon { Dungeon }
+import ../rules/slime { spend_night }
+import ../words/parties { party_name }
+import ../words/requests { measure_name, progress, wish }
+
+pub view TonightsRequest(day: Day, dungeon: Dungeon) {
+  live request = request_on(day)
+  live figure = @request.measure.figure(dungeon.layout, spend_night(dungeon.layout, dungeon.keys))
+
+  <div class="request">
+    <p class="wish">"“{wish(day)}”"</p>
+    <p class="measure">{measure_name(@request.measure)}</p>
+    <p class="so-far" class.met={@figure >= @request.wanted}>{progress(day, @figure)}</p>
+  </div>
+}
+
+pub view WeeksRequests() {
+  <ol class="requests">
+    for day in Day.all {
+      <li class="request">
+        <p class="eyebrow">"{day.title}: {party_name(day)}"</p>
+        <p class="wish">"“{wish(day)}”"</p>
+        <p class="measure">{measure_name(request_on(day).measure)}</p>
+        <p class="wanted">"{request_on(day).wanted} or more"</p>
+      </li>
+    }
+  </ol>
+}
+
+pub view RequestsDialog(on.close) {
+  <dialog.Dialog class="bookings" aria-label="The week's requests" on.close={on.close()}>
+    <header>
+      <h2>"The week's requests"</h2>
+      <button on.click={on.close()}>"Close"</button>
+    </header>
+    <WeeksRequests/>
+  </dialog.Dialog>
+}
