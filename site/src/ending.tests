@@ -28,7 +28,7 @@ test "the Guide adds up the week, and the result can be copied" {
   tab.click("Copy the result")
   wait(1s)
   expect tab.copied()
-    == "The Slime Has the Key, deal 1\nA Respectable Pit: 70 of 105 stars\n15 · 11 · 10 · 9 · 9 · 8 · 8"
+    == "The Slime Has the Key, deal 1\nA Respectable Pit: 70 of 105 stars, 1 rosette of 7\n15 · 11 · 10 · 9 · 9 · 8 · 8"
 
   start_deal(tab, "42")
   finish_week(tab)
@@ -42,7 +42,7 @@ test "an earlier review can be read again" {
   open_and_skip(tab)
   tab.click("Build for Tuesday")
   expect tab.is_disabled("Tuesday: no review yet")
-  tab.click("Monday: 6 stars")
+  tab.click("Monday: 6 stars and a rosette")
   expect tab.texts(css("dialog .total")) == ["6 of 15 stars"]
   tab.click("Close")
   expect tab.count(css(".review")) == 0

@@ -1,5 +1,5 @@
 // The parties' requests, and the rosettes that they give.
-import test_tabs { css, open_tab }
+import test_tabs { BrowserTab, css, open_tab, wait }
 import ./steps { build, choose, close_the_loop, open_and_skip, skip_to, so_far, tuesday_after_loop }
 
 with test_tabs
@@ -56,4 +56,60 @@ test "the whole week's requests can be read at any time" {
 
   tab.click("Close")
   expect tab.count(css("dialog")) == 0
+}
+
+fn outcome(tab: BrowserTab) -> Text { tab.texts(css(".outcome")).join(" ") }
+
+test "a rosette is revealed with the review, and then shows beside the day's stars" {
+  tab = open_tab("/")
+  close_the_loop(tab)
+  tab.click("Dry run (3)")
+  expect outcome(tab) == "Rosette earned! Drains that hold a key at dawn: 1 of 1."
+  expect tab.count(css(".days .rosette")) == 0
+  tab.click("Open the dungeon")
+  expect outcome(tab) == "" and tab.count(css(".rosette")) == 0
+  tab.click("Skip")
+  expect outcome(tab) == "Rosette earned! Drains that hold a key at dawn: 1 of 1."
+  expect tab.count(css(".days [aria-current] .rosette")) == 1
+  tab.click("Build for Tuesday")
+  open_and_skip(tab)
+  expect outcome(tab)
+    == "No rosette: the request isn't met. Drains that hold a key at dawn: 1 of 2."
+  expect tab.count(css(".days .rosette")) == 1 and tab.is_visible("Tuesday: 11 stars")
+  tab.click("Monday: 15 stars and a rosette")
+  expect tab.count(css("dialog .outcome .rosette")) == 1
+}
+
+test "a stuck visit gives no rosette, though the request is met" {
+  tab = open_tab("/")
+  tab.click("Pick up the heart door between D1 and E1")
+  tab.click("Put the heart door between C1 and D1")
+  expect so_far(tab) == "1 of 1"
+  refusal = "No rosette: the visit is stuck. Drains that hold a key at dawn: 1 of 1."
+  tab.click("Dry run (3)")
+  expect outcome(tab) == refusal
+  open_and_skip(tab)
+  expect outcome(tab) == refusal
+  expect tab.is_visible("Monday: 3 stars") and tab.count(css(".rosette")) == 0
+}
+
+test "a visit that's stuck and falls short gives both reasons" {
+  tab = open_tab("/")
+  tab.click("Pick up the heart key at E2")
+  open_and_skip(tab)
+  expect outcome(tab)
+    == "No rosette: the visit is stuck, and the request isn't met. Drains that hold a key at dawn: 0 of 1."
+}
+
+const saved_week: Str = embed "rules/saved_week.json"
+
+test "a week that was saved before there were requests has its rosettes in the verdict" {
+  tab = open_tab("/")
+  tab.store(:local, "game", saved_week)
+  tab.reload()
+  expect tab.texts(css(".rosettes")) == ["1 rosette of 7"]
+  tab.click("Copy the result")
+  wait(1s)
+  expect tab.copied()
+    == "The Slime Has the Key, deal 12\nDungeon of the Year: 93 of 105 stars, 1 rosette of 7\n15 · 14 · 13 · 14 · 11 · 14 · 12"
 }

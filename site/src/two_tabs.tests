@@ -102,7 +102,7 @@ test "a pause in Monday's visit doesn't hide the review that another tab gets on
 test "the guest book doesn't open by itself after another tab has started a new week" {
   (tab, other) = (open_tab("/"), open_tab("/"))
   open_and_skip(tab)
-  tab.click("Monday: 6 stars")
+  tab.click("Monday: 6 stars and a rosette")
   carry_out(other, :new_week)
   wait(1s)
   if tab.count(css("dialog")) > 0 { tab.click("Close") }
@@ -125,7 +125,7 @@ test "whatever a tab was doing, it shows another tab's moves as that tab does" {
     :wound_back => tab.type("Time", "0")
     :reading => {
       tab.click("Skip")
-      tab.click("Monday: 6 stars")
+      tab.click("Monday: 6 stars and a rosette")
     }
   }
 

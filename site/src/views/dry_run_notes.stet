@@ -2,6 +2,7 @@
 import ../rules/report { Report }
 import ../words/reviews { explanation }
 import ./figures { Figures }
+import ./requests { Outcome }
 
 pub view DryRunNotes(report: Report) {
   <section class="panel notes" aria-label="The dry run" role="status">
@@ -11,5 +12,6 @@ pub view DryRunNotes(report: Report) {
     } else {
       <Figures tally={report.tally} day={report.day}/>
     }
+    <Outcome report={report}/>
   </section>
 }

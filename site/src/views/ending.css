@@ -16,4 +16,5 @@
 .publisher { font-size: 0.75rem; font-weight: 700; letter-spacing: 0.12em; text-transform: uppercase; color: #8c2f28 }
 .entry { font: italic 1.05rem/1.35 var(--font-serif) }
 .score b { font: 700 2.8rem/1 var(--font-serif); color: #8c2f28 }
+.rosettes { display: flex; align-items: center; gap: 6px; font-weight: 600 }
 .record { font-size: 0.8rem }

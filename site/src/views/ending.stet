@@ -5,8 +5,8 @@ import widgets/toasts
 import ../rules/deck { DealNumber, last_deal }
 import ../state/play
 import ../state/playback
-import ../words/guide { boast, listing_for, most_stars }
-import ./sprites { Key, Slime }
+import ../words/guide { boast, listing_for, most_stars, rosette_count }
+import ./sprites { Key, RosetteIcon, Slime }
 
 var is_choosing_deal = false
 
@@ -40,6 +40,7 @@ pub view Ending() {
     <h2>{@listing.title}</h2>
     <p class="entry">{@listing.entry}</p>
     <p class="score"><b>{play.week.stars()}</b>" of {most_stars} stars"</p>
+    <p class="rosettes"><RosetteIcon/>{rosette_count(play.week)}</p>
     <p class="record">"Deal {play.game.deal}. Your best week is {play.best_stars} stars."</p>
   </article>
   <button class="primary" on.click={ask_for_new_week()}>"Play another week"</button>

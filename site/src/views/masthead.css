@@ -7,7 +7,7 @@
 .days button:enabled:hover { background: var(--line) }
 .days button[aria-current] { box-shadow: inset 0 0 0 1.5px var(--slime) }
 .days span { font-size: 0.7rem; color: var(--faint) }
-.days b { font-size: 0.85rem; color: var(--gold) }
+.days b { --rosette-size: 1.1em; display: flex; align-items: center; font-size: 0.85rem; color: var(--gold) }
 
 .guest-book > button { margin: 0; width: 100% }
 .guest-book[open] { display: grid; gap: 10px; width: min(400px, 94vw); padding: 12px }

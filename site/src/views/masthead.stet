@@ -1,4 +1,4 @@
-// The title, and the week's stars so far, each of which opens its page of the guest book.
+// The title, and each day's stars and rosette so far, which open its page of the guest book.
 import icons { Icon }
 import widgets/dialog
 import ../rules/calendar { Day }
@@ -9,7 +9,7 @@ import ./ending { ask_for_new_week }
 import ./help { Help }
 import ./requests { RequestsDialog }
 import ./review { Review }
-import ./sprites { SlimeIcon }
+import ./sprites { RosetteIcon, SlimeIcon }
 
 // The latest review is held back while its visit is being watched.
 fn published_report(day: Day) -> Report? {
@@ -27,11 +27,12 @@ pub view Masthead() {
     <nav class="days" aria-label="The guest book">
       for day in Day.all {
         stars = published_report(day)?.rating.total()
+        has_rosette = published_report(day)?.has_rosette else false
         <button
           class="plain"
           aria-label={
             if stars is some(total) {
-              "{day.title}: {total} stars"
+              "{day.title}: {total} stars{if has_rosette { " and a rosette" } else { "" }}"
             } else {
               "{day.title}: no review yet"
             }
@@ -43,6 +44,7 @@ pub view Masthead() {
           <span>{day.title[..3]}</span>
           <b>
             if stars is some(total) { "{total}★" } else { "·" }
+            if has_rosette { <RosetteIcon/> }
           </b>
         </button>
       }

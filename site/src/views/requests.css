@@ -5,6 +5,8 @@
 .so-far, .wanted { font-weight: 600; color: var(--gold); font-variant-numeric: tabular-nums }
 .met { color: var(--slime) }
 
+.outcome { display: flex; align-items: center; gap: 8px; padding-top: 8px; border-top: 1px solid color-mix(in srgb, currentColor 19%, transparent); font-size: 0.85rem; font-weight: 600; line-height: 1.3 }
+
 .requests { display: grid; grid-template-columns: repeat(auto-fit, minmax(min(300px, 100%), 1fr)); gap: 8px; margin: 0; padding: 0; list-style: none }
 
 .bookings[open] { display: grid; gap: 12px; width: min(480px, 94vw) }

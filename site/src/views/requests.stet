@@ -1,10 +1,12 @@
-// The parties' requests: tonight's, and the whole week's.
+// The parties' requests: tonight's, how one went, and the whole week's.
 import widgets/dialog
 import ../rules/calendar { Day, request_on }
 import ../rules/dungeon { Dungeon }
+import ../rules/report { Report }
 import ../rules/slime { spend_night }
 import ../words/parties { party_name }
-import ../words/requests { measure_name, progress, wish }
+import ../words/requests { measure_name, outcome, progress, wish }
+import ./sprites { RosetteIcon }
 
 pub view TonightsRequest(day: Day, dungeon: Dungeon) {
   live request = request_on(day)
@@ -15,6 +17,13 @@ pub view TonightsRequest(day: Day, dungeon: Dungeon) {
     <p class="measure">{measure_name(@request.measure)}</p>
     <p class="so-far" class.met={@figure >= @request.wanted}>{progress(day, @figure)}</p>
   </div>
+}
+
+pub view Outcome(report: Report) {
+  <p class="outcome">
+    if report.has_rosette { <RosetteIcon/> }
+    <span>{outcome(report)}</span>
+  </p>
 }
 
 pub view WeeksRequests() {

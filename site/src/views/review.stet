@@ -4,6 +4,7 @@ import ../rules/visit { Snag }
 import ../words/criteria { Criterion }
 import ../words/reviews { comment, explanation, quotation }
 import ./guests { PartyHeading }
+import ./requests { Outcome }
 import ./sprites { KeyIcon }
 
 pub view Review(report: Report) {
@@ -15,6 +16,7 @@ pub view Review(report: Report) {
     <PartyHeading day={report.day}/>
     <blockquote>"“{quotation(report)}”"</blockquote>
     if report.visit.snag is some(snag) { <Blame snag={snag}/> } else { <Marks report={report}/> }
+    <Outcome report={report}/>
   </article>
 }
 

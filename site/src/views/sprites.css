@@ -9,6 +9,7 @@
 .open .padlock { opacity: 0.4; scale: 0.7 }
 
 .inline { width: 1.7em; height: 1.7em; flex: none; overflow: visible }
+.rosette { width: var(--rosette-size, 1.7em); height: var(--rosette-size, 1.7em) }
 
 @media (prefers-reduced-motion: no-preference) {
   .jelly { animation: wobble 0.8s ease-in-out infinite alternate }

@@ -1,4 +1,4 @@
-// The doors, keys and chests, and the slime. Each is drawn at the origin.
+// The doors, keys and chests, the slime and the rosette. Each is drawn at the origin.
 import ../rules/keys { Emblem }
 
 pub table color_of(emblem: Emblem) -> Literal {
@@ -82,7 +82,7 @@ pub view Slime() {
   </g>
 }
 
-// These two sit in a line of text.
+// These sit in a line of text.
 
 pub view KeyIcon(emblem: Emblem) {
   <svg class="inline" viewBox="-16 -17 32 35" aria-hidden="true"><Key emblem={emblem}/></svg>
@@ -90,4 +90,12 @@ pub view KeyIcon(emblem: Emblem) {
 
 pub view SlimeIcon() {
   <svg class="inline" viewBox="-24 -36 51 44" aria-hidden="true"><Slime/></svg>
+}
+
+pub view RosetteIcon() {
+  <svg class="inline rosette" viewBox="-13 -12 26 30" aria-hidden="true">
+    <path class="outlined" d="M-7 4l-3 12 5-2 3 4 2-9 2 9 3-4 5 2-3-12z" fill="#3f7fd6"/>
+    <path class="outlined" transform="scale(1.4)" d={outline_of(:sun)} fill="#6db4f4"/>
+    <circle class="outlined" r="4.5" fill="#ffd04a"/>
+  </svg>
 }

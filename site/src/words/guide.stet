@@ -1,4 +1,5 @@
 // What the Good Dungeon Guide makes of a whole week.
+import ../rules/calendar { Day }
 import ../rules/deck { DealNumber }
 import ../rules/week { Week }
 
@@ -14,8 +15,12 @@ pub table listing_for(stars: Int) -> Listing {
   else      => Listing { title: "A Hole in the Ground", entry: "The slime is charming, and deserves better." }
 }
 
+pub fn rosette_count(week: Week) -> Text {
+  "{week.rosettes().with_noun("rosette", "rosettes")} of {Day.all.size}"
+}
+
 // A few lines to send to a friend, who can play the same deal.
 pub fn boast(week: Week, deal: DealNumber) -> Text {
   days = week.reports.map(report => "{report.rating.total()}").join(" · ")
-  "The Slime Has the Key, deal {deal}\n{listing_for(week.stars()).title}: {week.stars()} of {most_stars} stars\n{days}"
+  "The Slime Has the Key, deal {deal}\n{listing_for(week.stars()).title}: {week.stars()} of {most_stars} stars, {rosette_count(week)}\n{days}"
 }

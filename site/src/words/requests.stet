@@ -1,5 +1,6 @@
 // What each party asks for, and what's said of how it went.
 import ../rules/calendar { Day, request_on }
+import ../rules/report { Report }
 import ../rules/request { Measure }
 
 // The request, in the party's own voice.
@@ -25,3 +26,16 @@ pub table measure_name(measure: Measure) -> Str {
 }
 
 pub fn progress(day: Day, figure: Int) -> Text { "{figure} of {request_on(day).wanted}" }
+
+// Whether the rosette is earned, and if it isn't, each reason why.
+pub fn outcome(report: Report) -> Text {
+  request = request_on(report.day)
+  verdict = match (report.has_rosette, report.visit.snag, report.figure < request.wanted) {
+    (true, _, _) => "Rosette earned!"
+    (_, none, _) => "No rosette: the request isn't met."
+    (_, _, false) => "No rosette: the visit is stuck."
+    else => "No rosette: the visit is stuck, and the request isn't met."
+  }
+
+  "{verdict} {measure_name(request.measure)}: {progress(report.day, report.figure)}."
+}
