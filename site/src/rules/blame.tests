@@ -4,7 +4,7 @@ import ./dungeon { Dungeon }
 import ./grid { Edge, Side, lobby }
 import ./keys { Emblem, Keys, Place }
 import ./report { open_up }
-import ./sketch { at, dungeon_of, reachable, scattered }
+import ./sketch { at, dungeon_of, reachable, scattered, walled }
 import ./visit { Visit, make_visit }
 
 const leftward: Habit = [:left, :down, :right, :up]
@@ -126,9 +126,9 @@ test "the blame is fair wherever four keys are" {
   }
 }
 
-fn expect_fair_blame_when_drawn(seed: u16) {
+fn expect_fair_blame_when_drawn(seed: u16, wall_count: Int = 0) {
   var rng = random.new(seed)
-  var dungeon = Dungeon(scattered(4 + rng.below(12), edit rng).layout)
+  var dungeon = walled(Dungeon(scattered(4 + rng.below(12), edit rng).layout), wall_count, edit rng)
   var keys = Keys()
 
   // Doors near the lobby are the likeliest to stop the guests at the same time.
@@ -146,4 +146,17 @@ test "the blame is fair in drawn dungeons" (seed: u16) { expect_fair_blame_when_
 
 test "the blame is fair in a drawn dungeon that has fewer passages than doors" {
   expect_fair_blame_when_drawn(14245)
+}
+
+test "the blame is fair in drawn dungeons that have walls" (seed: u16) {
+  expect_fair_blame_when_drawn(seed, wall_count: 2)
+}
+
+test "a door doesn't shut in a key that's on the other side of a wall" {
+  // Without the wall, both doors lead to both keys, and the tie goes to the heart door.
+  dungeon = dungeon_of("C1┌ C2└ D2─ E2┘ E1┐", "heart:D1-E1 sun:D1-C1 wall:D2-E2")
+  var keys = Keys()
+  keys.put(:heart, :floor(at("C2")))
+  keys.put(:sun, :floor(at("D2")))
+  expect make_visit(dungeon, keys, leftward).snag?.emblem == :sun
 }

@@ -1,4 +1,4 @@
-// The dungeon as the landlord leaves it at dusk: its halls, and the doors, keys and chests in them.
+// The dungeon as the landlord leaves it at dusk: its layout, and the doors, keys and chests in it.
 import ./grid { Cell, Edge, lobby }
 import ./hall { Hall }
 import ./keys { Emblem, Keys }
@@ -17,6 +17,8 @@ pub type Dungeon {
   claim every a, edge in @doors {
     every b, other in @doors { a == b or edge != other }
   }
+  // A door and a wall never share a place.
+  claim every _, edge in @doors { not @layout.walls.has(edge) }
   // A key is either in one of the halls or still with the landlord.
   claim every emblem: Emblem {
     match @keys.place(emblem) {
@@ -61,6 +63,10 @@ pub fn Dungeon.can_take_door(self, edge: Edge) -> Bool {
   @layout.passages().has(edge) and @door_on(edge) is none
 }
 
+pub fn Dungeon.can_take_wall(self, edge: Edge) -> Bool {
+  @door_on(edge) is none and @layout.can_spare(edge)
+}
+
 // Each of these changes returns false, and does nothing, if it isn't allowed.
 
 pub fn Dungeon.build(edit self, hall: Hall, cell: Cell) -> Bool { @layout.build(hall, cell) }
@@ -69,6 +75,10 @@ pub fn Dungeon.hang_door(edit self, emblem: Emblem, edge: Edge) -> Bool {
   if @doors.has(emblem) or not @can_take_door(edge) { return false }
   @doors[emblem] = edge
   true
+}
+
+pub fn Dungeon.put_up_wall(edit self, edge: Edge) -> Bool {
+  @door_on(edge) is none and @layout.brick_up(edge)
 }
 
 pub fn Dungeon.leave_key(edit self, emblem: Emblem, cell: Cell) -> Bool {
@@ -86,6 +96,8 @@ pub fn Dungeon.leave_chest(edit self, cell: Cell) -> Bool {
 pub fn Dungeon.lift_door(edit self, emblem: Emblem) -> Bool {
   @doors.swap_remove(emblem) is not none
 }
+
+pub fn Dungeon.lift_wall(edit self, edge: Edge) -> Bool { @layout.unbrick(edge) }
 
 pub fn Dungeon.lift_key(edit self, emblem: Emblem) -> Bool {
   if @keys.place(emblem) is not :floor(_) { return false }

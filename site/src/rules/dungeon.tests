@@ -30,3 +30,24 @@ test "doors and chests can be picked up, once" {
   expect dungeon.lift_chest(at("F1")) and not dungeon.lift_chest(at("F1"))
   expect dungeon.doors.is_empty() and dungeon.chests == [at("D2")]
 }
+
+const ring = "C1┌ C2└ D2─ E2┘ E1┐ F1╴"
+
+test "a wall needs a passage that has no door, and that isn't the only way to a room" {
+  var dungeon = dungeon_of(ring, "heart:D1-E1")
+  expect not dungeon.put_up_wall(edge("D1", "E1"))
+  expect not dungeon.put_up_wall(edge("D1", "D2"))
+  expect not dungeon.put_up_wall(edge("E1", "F1"))
+  expect not dungeon.put_up_wall(Edge { first: at("D1"), second: at("C1") })
+
+  // The other way round is through a door whose key is nowhere, but doors are taken as open.
+  expect dungeon.put_up_wall(edge("C1", "D1"))
+  expect not dungeon.put_up_wall(edge("C1", "D1")) and not dungeon.put_up_wall(edge("C2", "D2"))
+}
+
+test "no door hangs where a wall stands, until the wall is picked up" {
+  var dungeon = dungeon_of(ring, "wall:C1-D1")
+  expect not dungeon.hang_door(:sun, edge("C1", "D1"))
+  expect dungeon.lift_wall(edge("C1", "D1")) and not dungeon.lift_wall(edge("C1", "D1"))
+  expect dungeon.hang_door(:sun, edge("C1", "D1"))
+}

@@ -1,31 +1,55 @@
-// The halls that have been built, and the passages that join them.
+// The halls that have been built, the passages that join them, and the walls that brick some up.
 import ./grid { Cell, Edge, Side, cell_count, lobby }
 import ./hall { Hall }
 
-pub type Layout { pub readonly halls: Map<Cell, Hall> }
+pub type Layout { pub readonly halls: Map<Cell, Hall>, pub readonly walls: Set<Edge> }
   claim @halls.has(lobby)
-  // No hall is sealed off. Each is joined to one that was built before it, and so to the lobby.
-  claim every i, cell in @halls.keys() { cell == lobby or is_joined_to_earlier(@halls, i) }
+  // A wall stands where there would otherwise be a passage.
+  claim every wall in @walls {
+    wall == Edge.between(wall.first, wall.second)
+      and any side: Side { has_opening(@halls, wall.first, side, wall.second) }
+  }
+  // No hall is cut off. Rooms that include the lobby, and have no passage out, are all the halls.
+  claim every rooms: List<Cell> {
+    if is_sealed(@halls, @walls, rooms) {
+      every cell, _ in @halls { rooms.has(cell) }
+    }
+  }
 
-spec fn is_joined_to_earlier(halls: Map<Cell, Hall>, i: Int) -> Bool {
-  0 <= i < halls.size and any j in 0..i {
-    any side: Side { has_passage(halls, halls.keys()[j], side, halls.keys()[i]) }
+spec fn is_sealed(halls: Map<Cell, Hall>, walls: Set<Edge>, rooms: [Cell]) -> Bool {
+  rooms.has(lobby) and every from in rooms {
+    every side: Side {
+      every to: Cell {
+        if has_passage(halls, walls, from, side, to) { rooms.has(to) }
+      }
+    }
   }
 }
 
-// There's a passage between two halls that are side by side, if either has a doorway there.
-spec fn has_passage(halls: Map<Cell, Hall>, from: Cell, side: Side, to: Cell) -> Bool {
+// There's an opening between two halls that are side by side, if either has a doorway there.
+spec fn has_opening(halls: Map<Cell, Hall>, from: Cell, side: Side, to: Cell) -> Bool {
   (to.column, to.row) == (from.column + side.across, from.row + side.downward)
     and halls.get(from) is some(here)
     and halls.get(to) is some(there)
     and (here.has_doorway(side) or there.has_doorway(side.opposite))
 }
 
+// It's a passage unless it's bricked up.
+spec fn has_passage(
+  halls: Map<Cell, Hall>,
+  walls: Set<Edge>,
+  from: Cell,
+  side: Side,
+  to: Cell,
+) -> Bool {
+  has_opening(halls, from, side, to) and not walls.has(Edge.between(from, to))
+}
+
 // A layout starts as a lobby, with a doorway on each side and the stairs above.
 pub fn Layout.new() -> Layout {
   var halls = Map<Cell, Hall>()
   halls[lobby] = Hall { shape: :fork, facing: :up, theme: :lobby }
-  Layout { halls }
+  Layout { halls, walls: Set() }
 }
 
 // Where a doorway meets another hall, the builders knock through, so one doorway is enough.
@@ -34,12 +58,16 @@ fn Layout.would_join(self, hall: Hall, cell: Cell, side: Side) -> Bool {
   hall.has_doorway(side) or other.has_doorway(side.opposite)
 }
 
-// The room that a passage on this side of `cell` leads to, if there's such a passage.
+// The room that a passage on this side of `cell` leads to, if there's such a passage. The
+// slime and the guests find their way only by this, so to them a wall is like any other.
 pub fn Layout.through(self, cell: Cell, side: Side) -> Cell? {
-  claim every to: Cell { (result == to) == has_passage(@halls, cell, side, to) }
+  claim every to: Cell {
+    (result == to) == has_passage(@halls, @walls, cell, side, to)
+  }
 
   hall = try @halls.get(cell)
-  if @would_join(hall, cell, side) { cell.neighbor(side) } else { none }
+  to = try cell.neighbor(side)
+  if @would_join(hall, cell, side) and not @walls.has(Edge.between(cell, to)) { to } else { none }
 }
 
 pub fn Layout.are_joined(self, a: Cell, b: Cell) -> Bool {
@@ -63,18 +91,6 @@ pub proof fn halls_are_connected(layout: Layout, rooms: [Cell]) {
   }
 
   claim every cell, _ in layout.halls { rooms.has(cell) }
-
-  // By induction on the order in which they were built.
-  spec cells = layout.halls.keys()
-  prove every i in 0..cells.size { rooms.has(cells[i]) } by {
-    prove every j in 0..i {
-      every side: Side {
-        if has_passage(layout.halls, cells[j], side, cells[i]) {
-          layout.through(cells[j], side) == cells[i] and rooms.has(cells[j]) and rooms.has(cells[i])
-        }
-      }
-    }
-  }
 }
 
 pub fn Layout.passages(self) -> List<Edge> {
@@ -142,6 +158,23 @@ pub fn Layout.build(edit self, hall: Hall, cell: Cell) -> Bool {
   true
 }
 
+// Whether this is a passage, and every room could still be reached without it.
+pub fn Layout.can_spare(self, edge: Edge) -> Bool {
+  if not @passages().has(edge) { return false }
+  steps = @steps_from_lobby(avoiding: edge)
+  @halls.all((cell, _) => steps.has(cell))
+}
+
+// Returns false, and does nothing, if the passage can't be spared.
+pub fn Layout.brick_up(edit self, edge: Edge) -> Bool {
+  if not @can_spare(edge) { return false }
+  @walls.add(edge)
+  true
+}
+
+// Returns false if there's no wall there.
+pub fn Layout.unbrick(edit self, edge: Edge) -> Bool { @walls.swap_remove(edge) }
+
 // The rooms that can be reached from `start`, whatever doors there are, without entering some.
 pub fn Layout.rooms_from(self, start: Cell, avoiding: [Cell]) -> List<Cell> {
   claim terminates
@@ -166,13 +199,18 @@ pub fn Layout.rooms_from(self, start: Cell, avoiding: [Cell]) -> List<Cell> {
   rooms
 }
 
-// The fewest steps from the lobby to each room, whatever doors there are.
-pub fn Layout.steps_from_lobby(self) -> Map<Cell, Int> {
+fn Layout.rooms_beside(self, cell: Cell, avoiding: Edge?) -> List<Cell> {
+  Side.all.filter_map(side => @through(cell, side)).filter(to => Edge.between(cell, to) != avoiding)
+}
+
+// The fewest steps from the lobby to each room, whatever doors there are. A room is left out if
+// the only way to it is by the passage that's avoided.
+pub fn Layout.steps_from_lobby(self, avoiding: Edge? = none) -> Map<Cell, Int> {
   var steps = Map<Cell, Int>()
   steps[lobby] = 0
   var furthest: List<Cell> = [lobby]
   for distance in 1..=cell_count {
-    onward = furthest.flat_map(cell => Side.all.filter_map(side => @through(cell, side)))
+    onward = furthest.flat_map(cell => @rooms_beside(cell, avoiding))
     furthest.clear()
     for cell in onward {
       if steps.has(cell) { continue }

@@ -1,4 +1,5 @@
-import ./sketch { at, edge, hall_like, layout_of }
+import random
+import ./sketch { at, edge, hall_like, layout_of, scattered, walled }
 
 fn doorways(symbol: Str) -> List<Side> {
   Side.all.filter(side => hall_like(symbol).has_doorway(side))
@@ -38,4 +39,28 @@ test "a hall can't be built on another, or where nobody could reach it" {
 test "the plot doesn't wrap round at its edges" {
   expect at("A2").neighbor(:left) is none and at("G5").neighbor(:down) is none
   expect at("G2").neighbor(:left) == at("F2")
+}
+
+fn count_joined_to_lobby(passages: [Edge]) -> Int {
+  var rooms = Set.of([lobby])
+  for _ in passages {
+    for Edge { first, second } in passages {
+      if rooms.has(first) or rooms.has(second) { rooms.extend([first, second]) }
+    }
+  }
+
+  rooms.size
+}
+
+test "walls take away just their passages, and one is refused just if it would cut a room off" {
+  set_time_limit(120s)
+  var rng = random.new(each(0..30))
+  unwalled = scattered(8 + rng.below(27), edit rng)
+  layout = walled(unwalled, rng.below(13), edit rng).layout
+  passages = layout.passages()
+  expect passages == unwalled.layout.passages().filter(passage => not layout.walls.has(passage))
+  for passage in passages {
+    rest = passages.filter(other => other != passage)
+    expect layout.can_spare(passage) == (count_joined_to_lobby(rest) == layout.halls.size)
+  }
 }

@@ -7,7 +7,7 @@ import ./grid { Cell, Edge, lobby }
 import ./keys { Emblem, Keys }
 import ./rating { Rating, Tally }
 import ./report { open_up }
-import ./sketch { Digging, Lock, furnished, grown, scattered }
+import ./sketch { Digging, Lock, furnished, grown, scattered, walled }
 
 // The steps from the nearest of `starts` to each room that these passages lead to.
 fn distances(passages: [Edge], starts: [Cell]) -> Map<Cell, Int> {
@@ -143,4 +143,11 @@ test "they are in large dungeons too, which have loops and long waits" {
   set_time_limit(120s)
   var rng = random.new(each(0..120))
   expect_the_plain_visit(scattered(8 + rng.below(27), edit rng), Day.all[rng.below(7)])
+}
+
+test "they are with walls too, whose passages the plain visit doesn't have" {
+  set_time_limit(120s)
+  var rng = random.new(each(0..60))
+  dungeon = walled(scattered(14 + rng.below(21), edit rng), 1 + rng.below(12), edit rng)
+  expect_the_plain_visit(dungeon, Day.all[rng.below(7)])
 }

@@ -3,7 +3,7 @@ import ./calendar { Day, request_on }
 import ./dungeon { Dungeon }
 import ./grid { Cell, lobby }
 import ./report { open_up }
-import ./sketch { Digging, Lock, dungeon_of, furnished, grown, scattered }
+import ./sketch { Digging, Lock, dungeon_of, furnished, grown, scattered, walled }
 import ./slime { circuit, spend_night }
 
 fn figure_of(measure: Measure, halls: Str, furniture: Str = "") -> Int {
@@ -110,9 +110,13 @@ test "the figure and the rosette are the plain version's" (
   expect_the_plain_rosette(furnished(grown(diggings), locks, []), day)
 }
 
-test "they are in large dungeons too, on every day" {
+test "they are in large dungeons too, on every day, with walls and without" {
   set_time_limit(120s)
   var rng = random.new(each(0..40))
   dungeon = scattered(8 + rng.below(27), edit rng)
-  for day in Day.all { expect_the_plain_rosette(dungeon, day) }
+  with_walls = walled(dungeon, 1 + rng.below(12), edit rng)
+  for day in Day.all {
+    expect_the_plain_rosette(dungeon, day)
+    expect_the_plain_rosette(with_walls, day)
+  }
 }

@@ -62,7 +62,8 @@ pub fn grown(diggings: [Digging]) -> Layout {
   layout
 }
 
-// Furnishes a layout from words such as "sun:D1-E1" for a door, "sun:C2" for a key and "chest:E1".
+// Furnishes a layout from words such as "sun:D1-E1" for a door, "sun:C2" for a key, "chest:E1" and
+// "wall:C1-D1".
 pub fn dungeon_of(halls: Str, furniture: Str = "") -> Dungeon {
   var dungeon = Dungeon(layout_of(halls))
   for word in furniture.words() {
@@ -70,6 +71,7 @@ pub fn dungeon_of(halls: Str, furniture: Str = "") -> Dungeon {
     does_fit = match (Emblem.from_name(thing), place.cut('-')) {
       (some(emblem), (a, some(b))) => dungeon.hang_door(emblem, edge(a, b))
       (some(emblem), (_, none)) => dungeon.leave_key(emblem, at(place))
+      (none, (a, some(b))) => dungeon.put_up_wall(edge(a, b))
       (none, _) => dungeon.leave_chest(at(place))
     }
 
@@ -112,6 +114,16 @@ pub fn scattered(hall_count: Int, edit rng: random.Rng) -> Dungeon {
   })
 
   furnished(grown(diggings), locks, rng.bytes(4))
+}
+
+// Puts up this many walls at random, or as many as there's a place for.
+pub fn walled(take dungeon: Dungeon, wall_count: Int, edit rng: random.Rng) -> Dungeon {
+  for _ in 0..wall_count {
+    offered = dungeon.layout.passages().filter(passage => dungeon.can_take_wall(passage))
+    expect dungeon.put_up_wall(rng.choice(offered) else break)
+  }
+
+  dungeon
 }
 
 // The rooms that anyone could reach with a full map, picking up keys as they go.

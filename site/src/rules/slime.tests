@@ -1,5 +1,6 @@
+import random
 import ./grid { Column, Row }
-import ./sketch { Digging, at, grown, layout_of, names }
+import ./sketch { Digging, at, dungeon_of, grown, layout_of, names, scattered, walled }
 
 fn route(words: Str) -> Text { names(circuit(layout_of(words)).map(leg => leg.cell)) }
 
@@ -59,5 +60,17 @@ fn by_left_turns(layout: Layout) -> List<Cell> {
 
 test "the circuit is the one that left turns give" (diggings: List<Digging>) {
   layout = grown(diggings)
+  expect circuit(layout).map(leg => leg.cell) == by_left_turns(layout)
+}
+
+test "the slime follows a new wall like any other" {
+  layout = dungeon_of(ring, "wall:D3-E3").layout
+  expect names(circuit(layout).map(leg => leg.cell))
+    == "D1 E1 E2 E3 E2 E1 D1 C1 C2 C3 D3 C3 C2 C1 D1"
+}
+
+test "the circuit is the one that left turns give, among walls too" (seed: u16) {
+  var rng = random.new(seed)
+  layout = walled(scattered(8 + rng.below(14), edit rng), 1 + rng.below(4), edit rng).layout
   expect circuit(layout).map(leg => leg.cell) == by_left_turns(layout)
 }
