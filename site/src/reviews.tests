@@ -27,7 +27,7 @@ test "an untouched dungeon is walked there and back, and reviewed to match" {
     == ["0", "3", "7", "8"]
   expect tab.is_visible("A review of 11 stars or more earns an extra hall.")
   tab.click("Build for Tuesday")
-  expect hand(tab) == ["Straight", "Bend", "Bend", "Fork", "Sun door", "Sun key"]
+  expect hand(tab) == ["Straight", "Bend", "Bend", "Fork", "Sun door", "Sun key", "Wall ×2"]
 }
 
 test "the closed loop gets every star, and an extra hall" {
@@ -44,7 +44,7 @@ test "the closed loop gets every star, and an extra hall" {
   expect treads(tab) == [7, 1, 0]
   expect tab.attribute(css(".tread.shortcut"), "d") == "M567 194L447 194"
   tab.click("Build for Tuesday")
-  expect hand(tab)[4..] == ["Sun door", "Sun key"] and tab.is_disabled("Undo")
+  expect hand(tab)[4..] == ["Sun door", "Sun key", "Wall ×2"] and tab.is_disabled("Undo")
 
   // The night and the visit leave no mess: the key is back where the landlord put it.
   expect tab.is_visible("Pick up the heart key at E2")

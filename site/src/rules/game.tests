@@ -33,8 +33,9 @@ test "Undo brings back the dungeon as it was, as far as dusk, and nothing else" 
     week = game.week()
     match deed {
       :build => {
-        card = week.hand().last() else continue
-        spot = spots_for(week.dungeon, card).first() else continue
+        card =
+          week.hand().last_where(held => not spots_for(week.dungeon, held).is_empty()) else continue
+        spot = spots_for(week.dungeon, card)[0]
         game.play(:place(Piece { card, spot }))
         if week.stage == :building { this_evening.push(week) }
       }

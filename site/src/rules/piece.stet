@@ -5,7 +5,7 @@ import ./grid { Cell, Edge, all_cells }
 import ./hall { Hall }
 import ./keys { Emblem }
 
-pub type Card = hall(Hall) | door(Emblem) | key(Emblem) | chest
+pub type Card = hall(Hall) | door(Emblem) | key(Emblem) | chest | wall
 Card is Json
 
 pub type Spot = room(Cell) | passage(Edge)
@@ -21,6 +21,7 @@ pub fn put_down(edit dungeon: Dungeon, piece: Piece) -> Bool {
     (:door(emblem), :passage(edge)) => dungeon.hang_door(emblem, edge)
     (:key(emblem), :room(cell)) => dungeon.leave_key(emblem, cell)
     (:chest, :room(cell)) => dungeon.leave_chest(cell)
+    (:wall, :passage(edge)) => dungeon.put_up_wall(edge)
     else => false
   }
 }
@@ -32,6 +33,7 @@ pub fn pick_up(edit dungeon: Dungeon, piece: Piece) -> Bool {
     (:door(emblem), _) => dungeon.lift_door(emblem)
     (:key(emblem), _) => dungeon.lift_key(emblem)
     (:chest, :room(cell)) => dungeon.lift_chest(cell)
+    (:wall, :passage(edge)) => dungeon.lift_wall(edge)
     else => false
   }
 }
@@ -48,7 +50,7 @@ pub fn movable_pieces(dungeon: Dungeon) -> List<Piece> {
     }
   }
 
-  pieces
+  pieces + dungeon.layout.walls.map(edge => Piece { card: :wall, spot: :passage(edge) })
 }
 
 // Two dungeons are alike if they have the same pieces, whatever order those were put down in.
@@ -61,12 +63,15 @@ pub fn spots_for(dungeon: Dungeon, card: Card) -> List<Spot> {
   match card {
     :hall(hall) => rooms_where(cell => dungeon.layout.can_build(hall, cell))
     :key(_) | :chest => rooms_where(cell => dungeon.has_space(cell))
-    :door(_) => dungeon.layout.passages()
-      .filter(edge => dungeon.can_take_door(edge))
-      .map(edge => Spot.passage(edge))
+    :door(_) => passages_where(dungeon, edge => dungeon.can_take_door(edge))
+    :wall => passages_where(dungeon, edge => dungeon.can_take_wall(edge))
   }
 }
 
 fn rooms_where(is_wanted: fn(Cell) -> Bool) -> List<Spot> {
   all_cells().filter(is_wanted).map(cell => Spot.room(cell))
+}
+
+fn passages_where(dungeon: Dungeon, is_wanted: fn(Edge) -> Bool) -> List<Spot> {
+  dungeon.layout.passages().filter(is_wanted).map(edge => Spot.passage(edge))
 }

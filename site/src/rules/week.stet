@@ -17,6 +17,7 @@ const hand_size = 3
 pub const good_review = 11
 
 pub const dry_runs_a_day = 3
+pub const walls_a_rosette = 2
 
 pub type Move = place(Piece) | lift(Piece) | dry_run | open | move_on
 Move is Json
@@ -83,8 +84,14 @@ fn draw_up_to(edit halls: List<Hall>, edit deck: List<Hall>, size: Size) {
   }
 }
 
-// Doors, keys and chests are in the hand just when they've been dealt and aren't in the dungeon, so
-// none can be lost or doubled.
+// Today's rosette isn't paid for until tomorrow evening.
+pub fn Week.walls_in_hand(self) -> Int {
+  walls_a_rosette * @reports[..Int(@day)].count(report => report.has_rosette)
+    - @dungeon.layout.walls.size
+}
+
+// Doors, keys, chests and walls are in the hand just when they've been dealt and aren't in the
+// dungeon, so none can be lost or doubled. One card stands for all the walls.
 pub fn Week.hand(self) -> List<Card> {
   var cards = List<Card>()
   for emblem in @day.emblems() {
@@ -93,6 +100,7 @@ pub fn Week.hand(self) -> List<Card> {
   }
 
   for _ in @dungeon.chests.size..@day.chests { cards.push(:chest) }
+  if @walls_in_hand() > 0 { cards.push(:wall) }
   @halls.map(hall => Card.hall(hall)) + cards
 }
 

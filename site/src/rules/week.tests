@@ -40,6 +40,23 @@ test "a card that hasn't been dealt can't be played" {
   expect build(edit week, :straight, :up, "D2") and not build(edit week, :straight, :up, "D3")
 }
 
+fn wall(a: Str, b: Str) -> Piece { Piece { card: :wall, spot: :passage(edge(a, b)) } }
+
+test "a wall has to be earned on an earlier day, and can be picked up only where it stands" {
+  var week = Week(1)
+  expect build(edit week, :straight, :right, "D3") and build(edit week, :bend, :left, "E3")
+  expect build(edit week, :fork, :up, "D2") and build(edit week, :bend, :right, "B2")
+  expect not week.play(:place(wall("C1", "C2")))
+  expect week.play(:open) and week.rosettes() == 1 and week.walls_in_hand() == 0
+  expect week.play(:move_on) and week.walls_in_hand() == 2
+  expect week.play(:place(wall("C1", "C2"))) and week.play(:place(wall("D3", "E3")))
+
+  // There's a place for a third, but no wall for it until one is picked up.
+  expect week.dungeon.can_take_wall(edge("D2", "E2")) and not week.play(:place(wall("D2", "E2")))
+  expect not week.play(:lift(wall("D2", "E2"))) and week.play(:lift(wall("C1", "C2")))
+  expect week.play(:place(wall("D2", "E2")))
+}
+
 test "nothing moves while guests are in, and the week ends after Sunday" {
   var week = Week(1)
   for day in Day.all {
@@ -69,7 +86,7 @@ fn indulge(edit week: Week, whim: Whim) {
   }
 }
 
-test "whatever is played, each door, key and chest is in the hand or the dungeon" (
+test "whatever is played, each door, key, chest and wall is in the hand or the dungeon" (
   number: DealNumber,
   whims: List<Whim>,
 ) {
@@ -81,6 +98,10 @@ test "whatever is played, each door, key and chest is in the hand or the dungeon
     expect cards.count(card => card == :chest) == week.day.chests
     expect cards.count(card => card is :door(_)) == week.day.locks
     for emblem in week.day.emblems() { expect cards.count(card => card == :key(emblem)) == 1 }
+    rosettes = week.reports.count(report => report.has_rosette and Int(report.day) < Int(week.day))
+    standing = movable_pieces(week.dungeon).count(piece => piece.card == :wall)
+    expect standing + week.walls_in_hand() == 2 * rosettes and standing <= 2 * rosettes
+    expect week.hand().count(card => card == :wall) == Int(standing < 2 * rosettes)
   }
 }
 

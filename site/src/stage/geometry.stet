@@ -46,7 +46,7 @@ pub fn footing_in(cell: Cell) -> Point { corner_of(cell).shifted(cell_width / 2.
 // Where a room's drain, key or chest is.
 pub fn alcove_in(cell: Cell) -> Point { corner_of(cell).shifted(91.0, floor) }
 
-// The middle of a door.
+// The middle of a door, or of a new wall.
 pub fn middle_of_passage(edge: Edge) -> Point {
   if edge.is_in_floor() {
     corner_of(edge.second).shifted(cell_width / 2.0, 1.0)

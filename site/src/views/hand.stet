@@ -10,7 +10,7 @@ import ../words/hints { hint }
 import ../words/names { capitalized, card_description, card_name }
 import ./footprints { Legend }
 import ./rooms { Interior, Masonry }
-import ./sprites { Chest, Door, Key }
+import ./sprites { Chest, Door, Key, Wall }
 
 pub view Hand() {
   <div class="hint" role="status">
@@ -25,6 +25,7 @@ pub view Hand() {
       is_held = builder.held_position == position
       <CardButton
         card={if is_held { builder.held else dealt } else { dealt }}
+        count={if dealt == :wall { play.week.walls_in_hand() } else { none }}
         aria-pressed={is_held}
         on.click={
           builder.choose(position)
@@ -58,8 +59,13 @@ pub view Hand() {
   </div>
 }
 
-view CardButton(card: Card, ...button) {
-  <button class="plain dealt" aria-label={card_description(card)} ...>
+// `count` is for a card that stands for several.
+view CardButton(card: Card, count: Int?, ...button) {
+  <button
+    class="plain dealt"
+    aria-label="{card_description(card)}{count.map(n => ", {n} in hand") else ""}"
+    ...
+  >
     <svg viewBox="-10 -10 140 122" aria-hidden="true">
       match card {
         :hall(hall) => {
@@ -75,8 +81,9 @@ view CardButton(card: Card, ...button) {
         :door(emblem) => <g transform="translate(60 52) scale(2.3)"><Door emblem={emblem}/></g>
         :key(emblem) => <g transform="translate(60 52) scale(2.9)"><Key emblem={emblem}/></g>
         :chest => <g transform="translate(60 88) scale(2.9)"><Chest/></g>
+        :wall => <g transform="translate(60 52) scale(2.3)"><Wall is_flat={true}/></g>
       }
     </svg>
-    <span>{capitalized(card_name(card))}</span>
+    <span>"{capitalized(card_name(card))}{count.map(n => " ×{n}") else ""}"</span>
   </button>
 }

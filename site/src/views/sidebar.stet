@@ -1,7 +1,7 @@
 // What's beside the map, which depends on the time of day.
 import icons { Icon }
 import ../rules/report { Report }
-import ../rules/week { good_review }
+import ../rules/week { good_review, walls_a_rosette }
 import ../state/builder
 import ../state/dry_run
 import ../state/play
@@ -53,5 +53,8 @@ view Onward(report: Report) {
         "A review of {good_review} stars or more earns an extra hall."
       }
     </p>
+    if report.has_rosette {
+      <p class="footnote">"The rosette adds {walls_a_rosette} walls to your next hand."</p>
+    }
   }
 }

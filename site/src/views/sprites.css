@@ -3,6 +3,9 @@
 .key-edge { stroke: #17121c; stroke-width: 6 }
 .key-stem { stroke-width: 3.2 }
 
+.brickwork { fill: #e2571e; stroke: #17121c; stroke-width: 2 }
+.joints { fill: none; stroke: #fff1dc; stroke-width: 2.2 }
+
 .flat { rotate: 90deg }
 .bars, .padlock { transition: 0.35s }
 .open .bars { translate: 0 -19px; scale: 1 0.14 }

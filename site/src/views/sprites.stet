@@ -1,4 +1,4 @@
-// The doors, keys and chests, the slime and the rosette. Each is drawn at the origin.
+// The doors, keys, chests and walls, the slime and the rosette. Each is drawn at the origin.
 import ../rules/keys { Emblem }
 
 pub table color_of(emblem: Emblem) -> Literal {
@@ -45,6 +45,23 @@ pub view Door(emblem: Emblem, is_flat: Bool = false, is_open: Bool = false) {
       <path transform="scale(0.9)" d={outline_of(emblem)} fill={color_of(emblem)}/>
     </g>
   </g>
+}
+
+// Fresh brickwork. Its courses lie level in a floor too, so it isn't turned as a door is.
+pub view Wall(is_flat: Bool = false) {
+  if is_flat {
+    <rect class="brickwork" x="-24" y="-13" width="48" height="26"/>
+    <path
+      class="joints"
+      d="M-23-4.3h46m-46 8.6h46M-8-12v8m16 0v-8M-16-4v8M0-4v8m16 0v-8M-8 4v8m16 0V4"
+    />
+  } else {
+    <rect class="brickwork" x="-13" y="-24" width="26" height="48"/>
+    <path
+      class="joints"
+      d="M-12-14.4h24m-24 9.6h24m-24 9.6h24m-24 9.6h24M4-23v9M-4-14v9M4-5V5M-4 5v9m8 0v9"
+    />
+  }
 }
 
 // The origin is the middle of its base.

@@ -3,10 +3,13 @@ import ../rules/piece { Card }
 import ../rules/week { Week }
 import ./names { card_name, listed }
 
+const wall_rule = "A wall can't share with a door, or cut a room off from the lobby."
+
 pub fn hint(week: Week, held: Card?, has_spot: Bool) -> Text {
   card = held else return hint_for_empty_hands(week)
   if not has_spot {
-    return "There's nowhere for this {card_name(card)} just now."
+    nowhere = "There's nowhere for this {card_name(card)} just now."
+    return if card == :wall { "{nowhere} {wall_rule}" } else { nowhere }
   }
 
   match card {
@@ -14,6 +17,7 @@ pub fn hint(week: Week, held: Card?, has_spot: Bool) -> Text {
     :door(_) => "Choose a passage. Guests can see through the bars, so let them see something good."
     :key(_) => "Choose a room. The slime will carry the key along its trail to the next drain."
     :chest => "Choose a room. A chest is best when it's seen early and reached late."
+    :wall => "Choose a passage to brick up. {wall_rule}"
   }
 }
 
@@ -22,7 +26,8 @@ fn hint_for_empty_hands(week: Week) -> Text {
     return "You're the landlord, and guests love a loop. Pick a hall below, and join C3 to E2."
   }
 
-  fittings = week.hand().filter(card => card is not :hall(_))
+  // Walls are optional, so they're never asked for.
+  fittings = week.hand().filter(card => card is :door(_) | :key(_) | :chest)
   if fittings.size > 3 {
     return "You have {fittings.size} doors, keys and chests to place."
   }

@@ -19,6 +19,7 @@ pub fn card_name(card: Card) -> Text {
     :door(emblem) => "{emblem.name} door"
     :key(emblem) => "{emblem.name} key"
     :chest => "chest"
+    :wall => "wall"
   }
 }
 
