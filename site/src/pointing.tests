@@ -4,6 +4,7 @@ import test_tabs { BrowserTab, css, open_blank_tab, wait }
 import ./rules/game { Game }
 import ./rules/piece { Card, Piece, movable_pieces }
 import ./rules/sketch { at, edge }
+import ./steps { build, close_the_loop, skip_to }
 import ./words/names { card_name, spot_phrase }
 
 with test_tabs
@@ -23,6 +24,12 @@ fn point_at_picture(tab: BrowserTab, button: Str, picture: Str, across: F64, dow
     inner.x + inner.width * across - outer.x,
     inner.y + inner.height * down - outer.y,
   )
+}
+
+fn point_all_over(tab: BrowserTab, button: Str, picture: Str) {
+  for (across, down) in [(0.15, 0.15), (0.85, 0.15), (0.5, 0.5), (0.15, 0.85), (0.85, 0.85)] {
+    point_at_picture(tab, button, picture, across, down)
+  }
 }
 
 test "a click on a chest picks up the chest, and not the door beside it" {
@@ -78,9 +85,32 @@ test "every part of a piece's picture picks up that piece" {
         else => panic("a chest is in a room")
       }
 
-      for (across, down) in [(0.15, 0.15), (0.85, 0.15), (0.5, 0.5), (0.15, 0.85), (0.85, 0.85)] {
-        point_at_picture(tab, button, picture, across, down)
-      }
+      point_all_over(tab, button, picture)
     }
+  }
+}
+
+test "a chest with a wall beside it and a wall below can be picked up, and so can each wall" {
+  set_time_limit(120s)
+  tab = tab_of_width(each(320, 1280))
+  close_the_loop(tab)
+  build(tab, "Fork", "up, right and left", "D2")
+  skip_to(tab, :tuesday)
+  for button in [
+    "Pick up the chest at E1",
+    "Put the chest at C2",
+    "Wall, 2 in hand",
+    "Put the wall between C2 and D2",
+    "Wall, 1 in hand",
+    "Put the wall between C2 and C3",
+  ] {
+    tab.click(button)
+    wait(1s)
+  }
+
+  expect tab.count(css("[data-wall]")) == 2
+  point_all_over(tab, "Pick up the chest at C2", "[data-chest=C2]")
+  for rooms in ["C2 and D2", "C2 and C3"] {
+    point_all_over(tab, "Pick up the wall between {rooms}", "[data-wall='{rooms}']")
   }
 }

@@ -1,5 +1,5 @@
 // Earning walls and putting them up. The numbered cases are the ticket's.
-import test_tabs { BrowserTab, css, open_tab }
+import test_tabs { BrowserTab, css, open_blank_tab, open_tab, wait }
 import ./rules/calendar { Day }
 import ./steps {
   build, choose, close_the_loop, hand, key_list, open_and_skip, skip_to, so_far, tuesday_after_loop,
@@ -134,4 +134,76 @@ test "no hint asks for a wall to be placed" {
   choose(tab, "Sun key")
   tab.click("Put the sun key at C1")
   expect tab.has_text(css(".hint"), "or open up") and wall_cards(tab) == ["Wall ×2"]
+}
+
+fn has_only_wall(tab: BrowserTab, rooms: Str) -> Bool {
+  tab.count(css("[data-wall]")) == 1 and tab.attribute(css("[data-wall]"), "data-wall") == rooms
+}
+
+test "a wall can be put up, moved and taken back from the keyboard" {
+  tab = tuesday_after_loop()
+  tab.press("7")
+  tab.press("tab")
+  expect tab.is_focused("Put the wall between C1 and D1")
+  tab.press("enter")
+  expect has_only_wall(tab, "C1 and D1")
+  tab.press_in("Pick up the wall between C1 and D1", "enter")
+  tab.press("tab")
+  tab.press("tab")
+  tab.press("enter")
+  expect has_only_wall(tab, "C1 and C2")
+  tab.press("ctrl+z")
+  tab.press("ctrl+z")
+  expect has_only_wall(tab, "C1 and D1") and wall_cards(tab) == ["Wall ×1"]
+}
+
+test "a wall can be put up and moved by touch, on a phone" {
+  tab = open_blank_tab()
+  tab.add_touch_screen()
+  tab.resize(320, 640)
+  tab.visit("/")
+  close_the_loop(tab)
+  skip_to(tab, :tuesday)
+  for button in [
+    "Wall, 2 in hand",
+    "Put the wall between C1 and D1",
+    "Pick up the wall between C1 and D1",
+    "Put the wall between E1 and E2",
+  ] {
+    tab.tap(button)
+    wait(1s)
+  }
+
+  expect has_only_wall(tab, "E1 and E2") and not tab.overflows_horizontally(css("html"))
+}
+
+test "a dry run's footprints aren't drawn through a wall that's held over a passage" {
+  tab = tuesday_after_loop()
+  tab.click("Dry run (3)")
+  hold_wall(tab)
+  expect tab.count(css(".tread")) == 8
+  tab.hover("Put the wall between D3 and E3")
+  expect tab.count(css(".tread")) == 0
+  tab.hover("Undo")
+  expect tab.count(css(".tread")) == 8
+}
+
+test "two tabs that each hold a wall can't cut a room off between them" {
+  (tab, other) = (tuesday_after_loop(), open_tab("/"))
+  hold_wall(tab)
+  wall_up(other, "D3 and E3")
+  wait(1s)
+  expect has_only_wall(tab, "D3 and E3") and wall_cards(tab) == ["Wall ×1"]
+  expect tab.count(css("#spots .doorway")) == 0
+}
+
+// The build before walls wrote this.
+const saved_tuesday: Str = embed "rules/saved_tuesday.json"
+
+test "a game that was saved before there were walls gains them, and keeps its dry run" {
+  tab = open_tab("/")
+  tab.store(:local, "game", saved_tuesday)
+  tab.reload()
+  expect tab.is_visible("Monday: 6 stars and a rosette") and wall_cards(tab) == ["Wall ×2"]
+  expect tab.is_visible("Dry run: 5 of 15 stars") and tab.is_disabled("Dry run (2)")
 }

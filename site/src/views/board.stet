@@ -36,7 +36,9 @@ pub view Board() {
         }
       } else {
         <Plan dungeon={builder.preview}>
-          if dry_run.report is some(report) { <Footprints diary={report.diary}/> }
+          // The clerk's footprints could run through a wall that's only being held there.
+          has_same_walls = builder.preview.layout.walls == play.week.dungeon.layout.walls
+          if has_same_walls and dry_run.report is some(report) { <Footprints diary={report.diary}/> }
         </Plan>
       }
     </svg>

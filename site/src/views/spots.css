@@ -45,4 +45,6 @@ button {
 .piece::after { content: ""; z-index: 1; width: 3.4cqw; height: 4cqw }
 .door::after { width: 2.5cqw; height: 4.9cqw }
 .trapdoor::after { width: 4.9cqw; height: 2.5cqw }
+.wall::after { width: 2.9cqw; height: 5.3cqw }
+.flat-wall::after { width: 5.2cqw; height: 2.9cqw }
 .piece:hover { background: #ffffff26; box-shadow: 0 0 0 2px #fff }

@@ -12,9 +12,10 @@ pub view Spots() {
     }
     for piece in movable_pieces(play.week.dungeon) key piece {
       <MapButton
-        kind={match piece.spot {
-          :room(_) => "piece"
-          :passage(edge) => if edge.is_in_floor() { "piece trapdoor" } else { "piece door" }
+        kind={match (piece.card, piece.spot) {
+          (_, :room(_)) => "piece"
+          (:wall, :passage(edge)) => if edge.is_in_floor() { "piece flat-wall" } else { "piece wall" }
+          (_, :passage(edge)) => if edge.is_in_floor() { "piece trapdoor" } else { "piece door" }
         }}
         at={match piece.spot {
           :room(cell) => alcove_in(cell).shifted(0.0, -18.0)
