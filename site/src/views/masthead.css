@@ -3,7 +3,7 @@
 .menu { display: flex }
 
 .days { display: flex; gap: 3px }
-.days button { display: grid; gap: 0; justify-items: center; width: 44px; padding: 3px 0; border-radius: 7px; background: var(--panel); line-height: 1.2; opacity: 1 }
+.days button { display: grid; gap: 0; justify-items: center; width: 50px; padding: 3px 0; border-radius: 7px; background: var(--panel); line-height: 1.2; opacity: 1 }
 .days button:enabled:hover { background: var(--line) }
 .days button[aria-current] { box-shadow: inset 0 0 0 1.5px var(--slime) }
 .days span { font-size: 0.7rem; color: var(--faint) }
@@ -13,7 +13,7 @@
 .guest-book[open] { display: grid; gap: 10px; width: min(400px, 94vw); padding: 12px }
 
 /* Here the days share a line with the menu, which leaves no room for its words. */
-@media (860px < width <= 1040px) {
+@media (860px < width <= 1070px) {
   .menu span { display: none }
 }
 
@@ -27,4 +27,5 @@
 @media (max-width: 350px) {
   .masthead h1 { gap: 4px; font-size: 1rem }
   .menu button { padding-inline: 7px }
+  .days b { font-size: 0.75rem }
 }
