@@ -27,3 +27,10 @@ test "the rules can be opened and closed" {
   tab.press("escape")
   expect not tab.is_visible("At night, the slime does its round")
 }
+
+test "the rules give the week's requests, and what a rosette pays" {
+  tab = open_tab("/")
+  tab.click("How to play")
+  expect tab.texts(css("dialog .wanted")) == [1, 2, 16, 2, 10, 10, 4].map(n => "{n} or more")
+  expect tab.has_text(css("dialog"), "Each rosette adds 2 walls to your hand")
+}

@@ -2,8 +2,9 @@
 import widgets/dialog
 import widgets/shortcuts
 import ../rules/rating { easy_percent, longest_wait, percent_a_star }
-import ../rules/week { dry_runs_a_day, good_review }
+import ../rules/week { dry_runs_a_day, good_review, walls_a_rosette }
 import ../state/commands { tool_commands }
+import ./requests { WeeksRequests }
 
 pub view Help(on.close) {
   <dialog.Dialog class="help" aria-label="How to play" on.close={on.close()}>
@@ -16,7 +17,7 @@ pub view Help(on.close) {
       <section>
         <h3>"At dusk, you build"</h3>
         <p>
-          "Where a doorway meets another room, the builders knock through. Halls are there for good once you open, but doors, keys and chests can be moved on any evening. A room holds one drain, key or chest. A dry run shows how the visit would go, and you get {dry_runs_a_day} a day."
+          "Where a doorway meets another room, the builders knock through. Halls are there for good once you open, but doors, keys, chests and new walls can be moved on any evening. A room holds one drain, key or chest. A dry run shows how the visit would go, and you get {dry_runs_a_day} a day."
         </p>
       </section>
       <section>
@@ -50,6 +51,28 @@ pub view Help(on.close) {
     <p>
       "Anticipation and shortcuts each get one star, and another for every quarter of the day's target. A stuck visit gets 3 of the 15. Each evening your hand is made up to three halls, or to four after {good_review} stars or more."
     </p>
+    <h3>"Requests and rosettes"</h3>
+    <p>
+      "Each party also has a request, about the evening's dungeon and the night that follows. The booking shows its figure as you build. They give a rosette if the figure is at least what they wanted and the visit isn't stuck. A dry run tells you whether they would. Rosettes don't change the stars, and the Guide counts them out of seven."
+    </p>
+    <WeeksRequests/>
+    <p>
+      "A room counts once, however often the slime passes through, and the lobby is one. A ride runs from the room where a key is swallowed to the drain where it's dropped, so a key that's never dropped counts 0. The furthest room is measured by the shortest way, with doors taken as open."
+    </p>
+    <h3>"Walls"</h3>
+    <ul>
+      <li>
+        "Each rosette adds {walls_a_rosette} walls to your hand, from the next evening on. You don't have to use them."
+      </li>
+      <li>"A wall bricks up a passage that has no door, and no door can hang where a wall stands."</li>
+      <li>
+        "The slime follows it like any other wall, and can't slip under. Guests can't pass it or see through it. It's as if the passage weren't there."
+      </li>
+      <li>"A wall can't go where it would cut a room off from the lobby, with doors taken as open."</li>
+      <li>
+        "Like a door, it can be picked up or moved on any evening, and Undo takes that back. A dry run shows only with the walls that it was run with."
+      </li>
+    </ul>
     <div class="wide-only">
       <h3>"The keyboard"</h3>
       <p>"1 to 9 choose a card, Tab goes from spot to spot, and Enter puts it there."</p>
