@@ -38,7 +38,9 @@ pub view Board() {
         <Plan dungeon={builder.preview}>
           // The clerk's footprints could run through a wall that's only being held there.
           has_same_walls = builder.preview.layout.walls == play.week.dungeon.layout.walls
-          if has_same_walls and dry_run.report is some(report) { <Footprints diary={report.diary}/> }
+          if has_same_walls and dry_run.report is some(report) {
+            <Footprints diary={report.diary}/>
+          }
         </Plan>
       }
     </svg>

@@ -64,11 +64,15 @@ pub view Help(on.close) {
       <li>
         "Each rosette adds {walls_a_rosette} walls to your hand, from the next evening on. You don't have to use them."
       </li>
-      <li>"A wall bricks up a passage that has no door, and no door can hang where a wall stands."</li>
+      <li>
+        "A wall bricks up a passage that has no door, and no door can hang where a wall stands."
+      </li>
       <li>
         "The slime follows it like any other wall, and can't slip under. Guests can't pass it or see through it. It's as if the passage weren't there."
       </li>
-      <li>"A wall can't go where it would cut a room off from the lobby, with doors taken as open."</li>
+      <li>
+        "A wall can't go where it would cut a room off from the lobby, with doors taken as open."
+      </li>
       <li>
         "Like a door, it can be picked up or moved on any evening, and Undo takes that back. A dry run shows only with the walls that it was run with."
       </li>

@@ -14,7 +14,11 @@ pub view Spots() {
       <MapButton
         kind={match (piece.card, piece.spot) {
           (_, :room(_)) => "piece"
-          (:wall, :passage(edge)) => if edge.is_in_floor() { "piece flat-wall" } else { "piece wall" }
+          (:wall, :passage(edge)) => if edge.is_in_floor() {
+            "piece flat-wall"
+          } else {
+            "piece wall"
+          }
           (_, :passage(edge)) => if edge.is_in_floor() { "piece trapdoor" } else { "piece door" }
         }}
         at={match piece.spot {
