@@ -2,6 +2,8 @@
 import ./grid { Cell, Edge, Side, cell_count, lobby }
 import ./hall { Hall }
 
+part proofs/layout
+
 pub type Layout { pub readonly halls: Map<Cell, Hall>, pub readonly walls: Set<Edge> }
   claim @halls.has(lobby)
   // A wall stands where there would otherwise be a passage.
@@ -154,14 +156,63 @@ pub fn Layout.build(edit self, hall: Hall, cell: Cell) -> Bool {
   claim every other, built in old @halls { @halls.get(other) == built }
 
   if not @can_build(hall, cell) { return false }
+  spec before = @halls
   @halls[cell] = hall
+
+  // The old passages are all still there, and one more leads to the new hall, with no wall in it.
+  prove every rooms: List<Cell> {
+    if is_sealed(@halls, @walls, rooms) { is_sealed(before, @walls, rooms) }
+  }
+
+  prove every wall in @walls { not wall.touches(cell) }
+  prove any side: Side {
+    cell.neighbor(side) is some(near)
+      and before.has(near)
+      and has_passage(@halls, @walls, near, side.opposite, cell)
+  }
+
   true
+}
+
+pub spec fn Layout.is_passage(self, edge: Edge) -> Bool {
+  @are_joined(edge.first, edge.second) and edge == Edge.between(edge.first, edge.second)
+}
+
+spec fn Layout.leads(self, from: Cell, to: Cell, avoiding: Edge?) -> Bool {
+  @are_joined(from, to) and Edge.between(from, to) != avoiding
+}
+
+// Whether these rooms include the lobby, and have no way out but perhaps this one.
+spec fn Layout.has_only_exit(self, rooms: [Cell], edge: Edge) -> Bool {
+  rooms.has(lobby) and every from in rooms {
+    every to: Cell {
+      if @leads(from, to, edge) { rooms.has(to) }
+    }
+  }
+}
+
+// Whether some hall would be cut off from the lobby without this passage.
+pub spec fn Layout.depends_on(self, edge: Edge) -> Bool {
+  any rooms: List<Cell> {
+    @has_only_exit(rooms, edge) and any cell, _ in @halls { not rooms.has(cell) }
+  }
 }
 
 // Whether this is a passage, and every room could still be reached without it.
 pub fn Layout.can_spare(self, edge: Edge) -> Bool {
+  claim result == (@is_passage(edge) and not @depends_on(edge))
+
   if not @passages().has(edge) { return false }
   steps = @steps_from_lobby(avoiding: edge)
+  prove @has_only_exit(steps.keys(), edge)
+  prove every rooms: List<Cell> {
+    if @has_only_exit(rooms, edge) {
+      every cell, _ in steps { rooms.has(cell) }
+    }
+  } by {
+    no_step_leaves(self, rooms, edge, steps, cell_count)
+  }
+
   @halls.all((cell, _) => steps.has(cell))
 }
 
@@ -200,24 +251,109 @@ pub fn Layout.rooms_from(self, start: Cell, avoiding: [Cell]) -> List<Cell> {
 }
 
 fn Layout.rooms_beside(self, cell: Cell, avoiding: Edge?) -> List<Cell> {
+  claim every to: Cell { result.has(to) == @leads(cell, to, avoiding) }
+
   Side.all.filter_map(side => @through(cell, side)).filter(to => Edge.between(cell, to) != avoiding)
+}
+
+// Whether each room is next to one that's a step nearer, all the way back to the lobby.
+spec fn Layout.can_be_walked(self, steps: Map<Cell, Int>, avoiding: Edge?) -> Bool {
+  steps.get(lobby) == 0 and every cell, count in steps {
+    cell == lobby
+      or (0 < count <= cell_count and any before: Cell {
+        @leads(before, cell, avoiding) and steps.get(before) == count - 1
+      })
+  }
+}
+
+// Whether each room that this one leads to has been reached, and at most a step later.
+spec fn Layout.has_spread(
+  self,
+  steps: Map<Cell, Int>,
+  from: Cell,
+  count: Int,
+  avoiding: Edge?,
+) -> Bool {
+  every to: Cell {
+    if @leads(from, to, avoiding) { steps.get(to) is some(next) and next <= count + 1 }
+  }
 }
 
 // The fewest steps from the lobby to each room, whatever doors there are. A room is left out if
 // the only way to it is by the passage that's avoided.
 pub fn Layout.steps_from_lobby(self, avoiding: Edge? = none) -> Map<Cell, Int> {
+  claim terminates
+  claim never panics
+  claim @can_be_walked(result, avoiding)
+  claim every cell, count in result { @has_spread(result, cell, count, avoiding) }
+
   var steps = Map<Cell, Int>()
   steps[lobby] = 0
   var furthest: List<Cell> = [lobby]
   for distance in 1..=cell_count {
+    invariant @can_be_walked(steps, avoiding)
+    invariant every cell: Cell { furthest.has(cell) == (steps.get(cell) == distance - 1) }
+    invariant every cell, count in steps {
+      count < distance and (count == distance - 1 or @has_spread(steps, cell, count, avoiding))
+    }
+
+    // Each round finds a new room until there are none, so the rounds don't run out.
+    invariant furthest.is_empty() or steps.size >= distance
+
     onward = furthest.flat_map(cell => @rooms_beside(cell, avoiding))
+    spec before = steps
+    prove every cell, count in before {
+      every to: Cell {
+        if count == distance - 1 and @leads(cell, to, avoiding) { onward.has(to) }
+      }
+    }
+
+    prove every to in onward {
+      any cell: Cell {
+        @leads(cell, to, avoiding) and before.get(cell) == distance - 1
+      }
+    }
+
     furthest.clear()
-    for cell in onward {
+    for at, cell in onward {
+      invariant every room: Cell {
+        steps.get(room)
+          == if not before.has(room) and onward[..at].has(room) {
+            some(distance)
+          } else {
+            before.get(room)
+          }
+      }
+
+      invariant every room: Cell { furthest.has(room) == (steps.get(room) == distance) }
+      invariant steps.size == before.size + furthest.size
+
       if steps.has(cell) { continue }
       steps[cell] = distance
       furthest.push(cell)
     }
+
+    proof pigeonhole_in_range(steps.keys(), cell => cell.number(), 0, cell_count)
   }
 
   steps
+}
+
+// Whatever walls stand, there's a way to walk from the lobby to every hall.
+pub proof fn every_hall_is_reached(layout: Layout) {
+  claim if layout.steps_from_lobby() returns steps {
+    every cell, _ in layout.halls { steps.has(cell) }
+  }
+
+  if layout.steps_from_lobby() returns steps {
+    prove every cell, _ in steps {
+      every side: Side {
+        if layout.through(cell, side) is some(next) {
+          layout.leads(cell, next, none) and steps.has(next)
+        }
+      }
+    }
+
+    halls_are_connected(layout, steps.keys())
+  }
 }

@@ -1,5 +1,5 @@
 // The slime's nightly circuit. It slips under doors, so nothing here knows about them.
-import ./grid { Cell, Side, column_count, lobby, row_count }
+import ./grid { Cell, Edge, Side, column_count, lobby, row_count }
 import ./keys { Emblem, Keys, Place }
 import ./layout { Layout }
 
@@ -53,6 +53,10 @@ pub fn circuit(layout: Layout) -> List<Leg> {
   claim result.first() == first_leg
   claim every i in 1..result.size { result[i - 1].next(layout) == result[i] }
   claim every i in 1..result.size { layout.are_joined(result[i - 1].cell, result[i].cell) }
+  claim every i in 1..result.size {
+    not layout.walls.has(Edge.between(result[i - 1].cell, result[i].cell))
+  }
+
   claim result.last() is some(last) and last.cell == lobby and last.exit(layout) == :up
   claim every j in 0..result.size {
     every i in 0..j { result[i] != result[j] }

@@ -13,6 +13,10 @@ pub data Snag { emblem: Emblem, near: Cell, far: Cell, key: Place }
 pub type Visit { pub readonly walk: Walk, pub readonly snag: Snag? }
   // Stuck or not, they do all that they can, and then walk back to the stairs.
   claim has_tried_everything(@walk) and @walk.latest().cell == lobby
+  // They never go through a wall that the landlord put up.
+  claim every i in 1..@walk.steps.size {
+    not @walk.dungeon.layout.walls.has(Edge.between(@walk.steps[i - 1].cell, @walk.steps[i].cell))
+  }
   // A door is named just when there's a hall that they didn't get into.
   claim (@snag is none) == has_entered_every_hall(@walk)
   claim if @snag is some(snag) { is_to_blame(@walk, snag) }

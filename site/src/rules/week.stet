@@ -39,8 +39,14 @@ pub type Week {
   // While guests are in, the latest review is of the dungeon as it stands.
   claim if @stage != :building { identical(@reports[Int(@day)].visit.walk.dungeon, @dungeon) }
   claim @dry_runs_left <= dry_runs_a_day
+  // No wall stands that an earlier day's rosette didn't pay for.
+  claim @dungeon.layout.walls.size <= 2 * rosettes_before(@day, @reports)
   // The deck has a full hand for each day that's to come.
   claim @deck.size >= (hand_size + 1) * (Int(Day.sunday) - Int(@day))
+
+spec fn rosettes_before(day: Day, reports: [Report]) -> Int {
+  reports.count(report => report.has_rosette and Int(report.day) < Int(day))
+}
 
 // Monday's hand has the extra hall too, so it always has what the first loop needs.
 pub fn Week.new(number: DealNumber) -> Week {
@@ -86,6 +92,8 @@ fn draw_up_to(edit halls: List<Hall>, edit deck: List<Hall>, size: Size) {
 
 // Today's rosette isn't paid for until tomorrow evening.
 pub fn Week.walls_in_hand(self) -> Int {
+  claim result >= 0 and result + @dungeon.layout.walls.size == 2 * rosettes_before(@day, @reports)
+
   walls_a_rosette * @reports[..Int(@day)].count(report => report.has_rosette)
     - @dungeon.layout.walls.size
 }
@@ -93,6 +101,8 @@ pub fn Week.walls_in_hand(self) -> Int {
 // Doors, keys, chests and walls are in the hand just when they've been dealt and aren't in the
 // dungeon, so none can be lost or doubled. One card stands for all the walls.
 pub fn Week.hand(self) -> List<Card> {
+  claim result.has(:wall) == (@walls_in_hand() > 0)
+
   var cards = List<Card>()
   for emblem in @day.emblems() {
     if not @dungeon.doors.has(emblem) { cards.push(:door(emblem)) }
@@ -152,6 +162,28 @@ pub fn Week.play(edit self, move: Move) -> Bool {
       :lift(Piece { card, .. }) if result and card == :door(emblem) => none
       else => old @dungeon.doors.get(emblem)
     }
+  }
+
+  // So does a wall. One in hand can go in any passage that has no door and that no room depends on.
+  claim every edge: Edge {
+    wall = Piece { card: :wall, spot: :passage(edge) }
+    @dungeon.layout.walls.has(edge) == match move {
+      :place(piece) if result and piece == wall => true
+      :lift(piece) if result and piece == wall => false
+      else => old @dungeon.layout.walls.has(edge)
+    }
+  }
+
+  claim if old @stage == :building and move is :place(Piece { card: :wall, spot: :passage(edge) }) {
+    result
+      == (old @walls_in_hand() > 0
+        and old @dungeon.door_on(edge) is none
+        and old @dungeon.layout.is_passage(edge)
+        and not old @dungeon.layout.depends_on(edge))
+  }
+
+  claim if old @stage == :building and move is :lift(Piece { card: :wall, spot: :passage(edge) }) {
+    result == old @dungeon.layout.walls.has(edge)
   }
 
   // Nothing else changes the dungeon, so each evening the keys are where the landlord left them.
