@@ -38,7 +38,9 @@ proof fn everywhere_is_every_hall(walk: Walk) {
   claim has_been_everywhere(walk) == has_entered_every_hall(walk)
 
   if has_been_everywhere(walk) {
-    halls_are_connected(walk.dungeon.layout, walk.chart.rooms.keys())
+    spec rooms = walk.chart.rooms.keys()
+    prove every cell: Cell { rooms.has(cell) == walk.chart.has_entered(cell) }
+    halls_are_connected(walk.dungeon.layout, rooms)
   }
 }
 
