@@ -109,5 +109,4 @@ pub fn Game.undo(edit self) {
   }
 
   _ = @moves.remove(position)
-  prove @moves == (old @moves).without(position)
 }

@@ -234,6 +234,7 @@ pub fn Layout.rooms_from(self, start: Cell, avoiding: [Cell]) -> List<Cell> {
   var rooms: List<Cell> = [start]
   var done = 0
   while done < rooms.size {
+    // No room is listed twice, and there are only so many, so the search ends.
     invariant rooms.size <= cell_count and rooms.all_distinct(room => room.number())
     decreases cell_count - done
 

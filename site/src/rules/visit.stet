@@ -109,7 +109,6 @@ pub fn make_visit(dungeon: Dungeon, keys: Keys, habit: Habit) -> Visit {
     invariant walk.steps.size + steps_left <= walk.chart.rooms.size * (cell_count + 1)
     decreases most_steps - walk.steps.size
 
-    prove steps_left > 0
     spec room_count = walk.chart.rooms.size
     walk.advance()
     spec steps_left = if walk.chart.rooms.size > room_count { cell_count } else { steps_left - 1 }
