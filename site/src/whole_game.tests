@@ -99,3 +99,24 @@ test "nothing that's clicked at random breaks the page" {
   tab.set_frame_rate(4)
   tab.run_random_steps(150)
 }
+
+const walled_week: Str = embed "rules/walled_week.json"
+
+test "a week with every rosette and all twelve walls fits a phone, and gets its verdict" {
+  set_time_limit(120s)
+  tab = open_blank_tab()
+  tab.resize(320, 640)
+  tab.visit("/")
+  tab.store(:local, "game", walled_week)
+  tab.reload()
+  expect tab.count(css("[data-wall]")) == 12 and tab.texts(css(".so-far")) == ["4 of 4"]
+  tab.click("Open the dungeon")
+  expect tab.count(css(".days .rosette")) == 6
+  tab.click("Skip")
+  expect tab.count(css(".days .rosette")) == 7 and not tab.overflows_horizontally(css("html"))
+
+  // Sunday's rosette has no next hand to add to.
+  expect not tab.is_visible("The rosette adds 2 walls to your next hand.")
+  tab.click("See the Guide's verdict")
+  expect tab.texts(css(".rosettes")) == ["7 rosettes of 7"]
+}

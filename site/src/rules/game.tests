@@ -81,3 +81,16 @@ test "that week gains the rosette that it would have earned" {
   expect week.reports.map(report => report.figure) == [1, 1, 15, 1, 4, 7, 1]
   expect week.reports[0].has_rosette and week.rosettes() == 1
 }
+
+// It stops on Sunday evening, with every rosette so far and all twelve walls standing.
+const walled_week: Str = embed "walled_week.json"
+
+// Walls decide stars too, so a change to a request or to where a wall may go can alter this game.
+test "a saved week with walls still plays out the same" {
+  game = json.try_decode<Game>(walled_week) else panic("the walled week can't be read")
+  var week = Week(game.deal)
+  for move in game.moves + [Move.open] { expect week.play(move) }
+  expect week.dungeon.layout.halls.size == 28 and week.dungeon.layout.walls.size == 12
+  expect week.reports.map(report => report.rating.total()) == [3, 6, 4, 5, 3, 4, 4]
+  expect week.rosettes() == 7
+}
