@@ -2,12 +2,13 @@
 
 You're the landlord of a small dungeon that lives on good reviews, and you have a week of bookings.
 
-- **At dusk,** place the halls, doors, keys and chests that you're dealt. Choose a card, and then a
-  spot on the map. Doors, keys and chests can be moved on any evening, and you get three dry runs.
+- **At dusk,** place the halls, doors, keys, chests and walls in your hand. Choose a card, and then a
+  spot on the map. All but halls can be moved on any evening, and you get three dry runs.
 - **At night,** the slime follows the left-hand wall. It slips under doors, swallows keys and drops
   them at the next drain. The map shows its trail, and where each key will end up.
 - **By day,** adventurers explore. They give up to five stars each for anticipation, shortcuts and
-  how little they had to backtrack. You can pause the visit and wind it back.
+  how little they had to backtrack, and a rosette if their request is met. You can pause the visit
+  and wind it back.
 
 After Sunday, the Good Dungeon Guide gives its verdict. The game is saved in the browser, and a deal
 number gives a friend the same halls. "How to play", on the page, has the scoring and the keyboard.
@@ -40,6 +41,7 @@ They give a rosette just when the figure is at least what they wanted and their 
 - A wall can't go where it would cut a room off from the lobby, with doors taken as open.
 - Like a door, a wall can be picked up or moved on any evening.
 - Rosettes count for nothing in the stars, the halls that are dealt or the best week.
+- The booking gives tonight's figure, and "Requests" in the menu gives the whole week's requests.
 
 ## Settled rules and limits
 
@@ -47,7 +49,7 @@ They give a rosette just when the figure is at least what they wanted and their 
 - Saves have no versions, so **no change may alter a saved game's stars or halls.** A game from
   before there were requests gains the rosettes and walls that it would have earned.
 - If a saved game can't be read, the page starts deal 1 without a word, and keeps the old text in
-  the browser under "game.unread".
+  the browser under "game.unread". A build from before walls can't read a game that has one.
 - A browser that's killed may lose the last minute of play.
 
 ## Where the brief was silent
@@ -61,7 +63,8 @@ They give a rosette just when the figure is at least what they wanted and their 
 - If several doors stop them, the blame goes to the one that holds up the most others, by shutting
   in their keys, or the keys of doors that do. So it never goes to a door that's only waiting for
   another. In a tie it goes to the door whose room they came to first, and then clockwise from up.
-- A dry run shows for the rest of the evening, whenever the dungeon is as it was for that run.
+- A dry run shows for the rest of the evening, whenever the dungeon is as it was for that run. While
+  a wall is held over a passage, its footprints are put away and its notes stay.
 - A week counts toward the best as soon as Sunday's guests come in.
 - Tabs share one game. If a tab has missed another's moves, its next move isn't made: it catches up,
   and says so.
@@ -77,8 +80,8 @@ the page draws it once, and there, is only tested.
 
 **The slime is predictable.** It's proved that it leaves each room by the first opening along its
 left-hand wall, that it always gets back to the stairs, and that the night in every review is that
-circuit of that dungeon. Its circuit is worked out from the halls alone. That the trail and the
-forecast on the page match the night is only tested.
+circuit of that dungeon. Its circuit is worked out from the halls and walls alone. That the trail
+and the forecast on the page match the night is only tested.
 
 **Adventurers choose routes using only rooms that they've seen.** It's proved of every step of every
 visit that it's the first of a route chosen from their chart, the keys in their pocket and the day's
@@ -95,19 +98,35 @@ didn't, and its key is where the report says, which is somewhere that they could
 several such doors is named is only tested, by taking each off its hinges in turn. The wording of
 the review is only tested too.
 
+**No wall ever cuts a room off from the lobby, and neither slime nor guest goes through one.** It's
+proved that every hall of every dungeon can be walked to from the lobby, with doors taken as open,
+and that no step of the slime's circuit or of a visit crosses a wall. The guests' chart has no way
+through one either. It's also proved that a wall in hand is accepted in the evening just when the
+passage has no door and no hall would be cut off. That those are the spots that the page offers is
+only tested.
+
+**The walls standing and in hand always total twice the rosettes of earlier days.** That's proved of
+every week, with the number in hand never below zero, and the hand has a wall card just when that
+number is above zero. The count that's drawn on the card is only tested.
+
+**A rosette is given just when its request is met on a visit that isn't stuck.** It's proved that a
+review has a rosette just when the day's figure, for that dungeon and its night, is at least what's
+wanted, and the guests got into every hall. The table of requests and the counting of each figure
+are only tested, against a separate, plain version in rules/request.tests.
+
 These are also proved:
 
-- **The dungeon.** There's a passage just where two halls are side by side and either has a doorway,
-  and every hall is joined up to the lobby. A door hangs in a passage of its own, and the landlord
-  can't put a key or a chest in a room that has a drain, a key or a chest.
+- **The dungeon.** There's a passage just where two halls are side by side, either has a doorway and
+  no wall stands. A door hangs in a passage of its own, and the landlord can't put a key or a chest
+  in a room that has a drain, a key or a chest.
 - **A review.** The landlord can open up on any evening, and the review that's added is of that
   dungeon, with that day's guests. Its diary has the visit's rooms and keys, step by step, and marks
   a step as retraced just when they'd walked that passage before.
 - **The stars.** A stuck visit gets 3. Otherwise a figure gets five just when it meets its target,
   and a better figure never gets fewer. For backtracking, the figure is the percentage rounded down.
-- **Moves.** No move panics, or changes a hall or a review. A key or a door that's put down goes in
-  the spot that was chosen, one that's picked up leaves the dungeon, and no other moves. The deck
-  lasts the week.
+- **Moves.** No move panics, or changes a hall or a review. A key, a door or a wall that's put down
+  goes in the spot that was chosen, one that's picked up leaves the dungeon, and no other moves. The
+  deck lasts the week.
 - **Dry runs.** Each evening starts with three. A dry run uses up one, and changes nothing else in the
   week. The saved game notes the dungeon that was tried, until the guests come.
 - **Undo.** It removes this evening's latest change from the saved moves, if there is one. Played
@@ -135,13 +154,13 @@ tested:
 | rules/ | The game, as plain functions with their claims. Start at week.stet and report.stet |
 | rules/proofs/ | The longer lemmas, such as why a party is never lost |
 | stage/ | Where things are on the map, and a day laid out in time |
-| words/ | The parties, reviews and hints |
+| words/ | The parties, requests, reviews and hints |
 | state/ | The saved game, the card that's held, and the playback |
 | views/ | The markup and drawings, each with its style sheet |
 
 A saved game is its deal, its moves and the evening's dry runs. The moves are played again on
-loading, so a change to the rules or the deck changes the games that people have saved.
-rules/saved_week.json is one such game, which a test plays through.
+loading, so a change to the rules, the requests or the deck would change the games that people have
+saved. The .json files in rules/ are such games, which tests play through.
 
 The page uses Stet's look, icons, dialogs, toasts and shortcuts. It leaves out these parts:
 
@@ -149,4 +168,6 @@ The page uses Stet's look, icons, dialogs, toasts and shortcuts. It leaves out t
   a reload.
 - extra/zoomable puts its buttons over a corner of the map, which is a room to build in, and zooms
   on a double click. The whole map fits a phone, and the browser's own pinch works.
+- extra/data_table is for rows to sort, search or select. The week's requests are seven quotations in
+  a fixed order, so they're a list of the cards that the booking uses.
 - Tooltips don't show on a touch screen, so the hints are on the page.
