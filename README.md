@@ -2,8 +2,8 @@
 
 You're the landlord of a small dungeon that lives on good reviews, and you have a week of bookings.
 
-- **At dusk,** place the halls, doors, keys, chests and walls in your hand. Choose a card, and then a
-  spot on the map. All but halls can be moved on any evening, and you get three dry runs.
+- **At dusk,** place the halls, doors, keys, chests and walls in your hand. Choose a card, and then
+  a spot on the map. All but halls can be moved on any evening, and you get three dry runs.
 - **At night,** the slime follows the left-hand wall. It slips under doors, swallows keys and drops
   them at the next drain. The map shows its trail, and where each key will end up.
 - **By day,** adventurers explore. They give up to five stars each for anticipation, shortcuts and
@@ -168,6 +168,6 @@ The page uses Stet's look, icons, dialogs, toasts and shortcuts. It leaves out t
   a reload.
 - extra/zoomable puts its buttons over a corner of the map, which is a room to build in, and zooms
   on a double click. The whole map fits a phone, and the browser's own pinch works.
-- extra/data_table is for rows to sort, search or select. The week's requests are seven quotations in
-  a fixed order, so they're a list of the cards that the booking uses.
+- extra/data_table is for rows to sort, search or select. The week's requests are seven quotations
+  in a fixed order, so they're a list of the cards that the booking uses.
 - Tooltips don't show on a touch screen, so the hints are on the page.
