@@ -3,7 +3,8 @@
 You're the landlord of a small dungeon that lives on good reviews, and you have a week of bookings.
 
 - **At dusk,** place the halls, doors, keys, chests and walls in your hand. Choose a card, and then
-  a spot on the map. All but halls can be moved on any evening, and you get three dry runs.
+  a spot on the map. A hall can be moved until you open, and the rest on any evening. You get three
+  dry runs.
 - **At night,** the slime follows the left-hand wall. It slips under doors, swallows keys and drops
   them at the next drain. The map shows its trail, and where each key will end up.
 - **By day,** adventurers explore. They give up to five stars each for anticipation, shortcuts and
@@ -43,13 +44,32 @@ They give a rosette just when the figure is at least what they wanted and their 
 - Rosettes count for nothing in the stars, the halls that are dealt or the best week.
 - The booking gives tonight's figure, and "Requests" in the menu gives the whole week's requests.
 
+## Tonight's halls
+
+- A hall that was built this evening wears scaffolding, and can be picked up until the dungeon
+  opens. With no card held, choose its room. The starting rooms and earlier halls never move or turn.
+- It goes back to the hand and is held, turned as it stood, with its furnishings and its drain. Its
+  plot is bare earth again. That costs nothing, and Undo takes it back as one change.
+- A double click that builds a hall doesn't pick it up again.
+
+The ticket left two things open, which are decided here for the owner to confirm:
+
+- **A hall can't be picked up while it's the only way to another room,** with doors taken as open,
+  since no room may ever be cut off from the lobby. It keeps its scaffolding, and choosing it names
+  the rooms that depend on it.
+- **A key or a chest in the hall goes back to the hand with it,** and so does any door or wall
+  between it and a neighbor. Undo puts them all back, but building the hall again doesn't.
+
 ## Settled rules and limits
 
 - Backtracking is rounded down before it's judged, so 5 steps of 24, or 20.8%, meet a target of 20%.
+- A review that tells of a wait of more than 10 steps ends that sentence ", though only 10 count."
 - Saves have no versions, so **no change may alter a saved game's stars or halls.** A game from
   before there were requests gains the rosettes and walls that it would have earned.
 - If a saved game can't be read, the page starts deal 1 without a word, and keeps the old text in
   the browser under "game.unread". A build from before walls can't read a game that has one.
+- An older build needn't read a newer save. One from before halls could be picked up skips that move
+  without a word, so it may show other halls and stars.
 - A browser that's killed may lose the last minute of play.
 
 ## Where the brief was silent
