@@ -1,4 +1,5 @@
 import test_tabs { BrowserTab, css, open_tab }
+import ./rules/calendar { Day }
 import ./steps { build, choose, close_the_loop, hand, open_and_skip }
 
 with test_tabs
@@ -92,4 +93,19 @@ test "a double click opens the dungeon once, and doesn't skip the visit" {
   tab = open_tab("/")
   tab.double_click("Open the dungeon")
   expect tab.is_visible("Pause") and tab.count(css(".review")) == 0
+}
+
+const walled_week: Str = embed "rules/walled_week.json"
+
+test "an old save keeps its stars and rosettes, and its review says how much of a wait counts" {
+  tab = open_tab("/")
+  tab.store(:local, "game", walled_week)
+  tab.reload()
+  open_and_skip(tab)
+  for i, stars in [3, 6, 4, 5, 3, 4, 4] {
+    expect tab.is_visible("{Day.all[i].title}: {stars} stars and a rosette")
+  }
+
+  expect tab.texts(css(".comment"))[0]
+    == "We wondered about the sun door for 21 steps, though only 10 count."
 }

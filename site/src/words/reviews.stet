@@ -2,7 +2,7 @@
 import ../rules/calendar { Day }
 import ../rules/diary { Event }
 import ../rules/grid { Cell, Edge }
-import ../rules/rating { anticipation_points, shortcut_points }
+import ../rules/rating { anticipation_points, longest_wait, shortcut_points }
 import ../rules/report { Report }
 import ../rules/visit { Snag }
 import ./criteria { Criterion }
@@ -64,9 +64,9 @@ pub fn comment(report: Report, criterion: Criterion) -> Text {
   match criterion {
     :anticipation => match best_moment(report, anticipation_points) {
       some((_, :unlocked(emblem, wait))) =>
-        "We wondered about the {emblem.name} door for {steps(wait)}."
+        "We wondered about the {emblem.name} door for {waited(wait)}."
       some((cell, :looted(wait))) =>
-        "We had our eye on the chest in {room(report, cell)} for {steps(wait)}."
+        "We had our eye on the chest in {room(report, cell)} for {waited(wait)}."
       else => "There was nothing to look forward to."
     }
     :shortcuts => match best_moment(report, shortcut_points) {
@@ -96,6 +96,14 @@ fn best_moment(report: Report, points: fn(Event) -> Int) -> (Cell, Event)? {
 }
 
 fn steps(count: Int) -> Text { count.with_noun("step", "steps") }
+
+fn waited(count: Int) -> Text {
+  if count > longest_wait {
+    "{steps(count)}, though only {longest_wait} count"
+  } else {
+    steps(count)
+  }
+}
 
 fn room(report: Report, cell: Cell) -> Text {
   hall = report.visit.walk.dungeon.layout.halls.get(cell) else panic("they were in this room")
