@@ -93,6 +93,15 @@ pub fn Dungeon.leave_chest(edit self, cell: Cell) -> Bool {
   true
 }
 
+// Its doors, and any key or chest that's in it, have nowhere to be without it, so they go too.
+pub fn Dungeon.lift_hall(edit self, cell: Cell) -> Bool {
+  if not @layout.unbuild(cell) { return false }
+  @doors.retain((_, edge) => not edge.touches(cell))
+  @keys = @keys.moved(:floor(cell), :pocket(:landlord))
+  @chests.retain(other => other != cell)
+  true
+}
+
 pub fn Dungeon.lift_door(edit self, emblem: Emblem) -> Bool {
   @doors.swap_remove(emblem) is not none
 }

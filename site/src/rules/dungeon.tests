@@ -51,3 +51,18 @@ test "no door hangs where a wall stands, until the wall is picked up" {
   expect dungeon.lift_wall(edge("C1", "D1")) and not dungeon.lift_wall(edge("C1", "D1"))
   expect dungeon.hang_door(:sun, edge("C1", "D1"))
 }
+
+test "a hall takes with it what's in it and in its openings, and nothing else" {
+  inside = each("sun:D2", "chest:D2")
+  elsewhere = "heart:D1-E1 heart:C1 chest:F1"
+  var dungeon = dungeon_of(ring, "{elsewhere} {inside} sun:C2-D2 wall:D2-E2")
+  expect dungeon.lift_hall(at("D2")) and not dungeon.lift_hall(at("D2"))
+  expect dungeon == dungeon_of("C1┌ C2└ E1┐ E2┘ F1╴", elsewhere)
+}
+
+test "a hall stays, with all that's in it, if a wall has made it the only way to a room" {
+  var dungeon = dungeon_of(ring, "wall:C1-D1 sun:D2-E2 sun:D2")
+  before = copy dungeon
+  expect not dungeon.lift_hall(at("D2")) and dungeon == before
+  expect dungeon.lift_wall(edge("C1", "D1")) and dungeon.lift_hall(at("D2"))
+}

@@ -226,6 +226,21 @@ pub fn Layout.brick_up(edit self, edge: Edge) -> Bool {
 // Returns false if there's no wall there.
 pub fn Layout.unbrick(edit self, edge: Edge) -> Bool { @walls.swap_remove(edge) }
 
+// The other halls that can only be reached through this one.
+pub fn Layout.rooms_beyond(self, cell: Cell) -> List<Cell> {
+  reached = @rooms_from(lobby, avoiding: [cell])
+  @halls.keys().filter(other => other != cell and not reached.has(other))
+}
+
+// Takes a hall away, with the walls in its openings. Returns false, and does nothing, if there's no
+// hall there, or it's the lobby, or another would be cut off.
+pub fn Layout.unbuild(edit self, cell: Cell) -> Bool {
+  if cell == lobby or not @halls.has(cell) or not @rooms_beyond(cell).is_empty() { return false }
+  @halls.retain((other, _) => other != cell)
+  @walls.retain(wall => not wall.touches(cell))
+  true
+}
+
 // The rooms that can be reached from `start`, whatever doors there are, without entering some.
 pub fn Layout.rooms_from(self, start: Cell, avoiding: [Cell]) -> List<Cell> {
   claim terminates

@@ -64,3 +64,21 @@ test "walls take away just their passages, and one is refused just if it would c
     expect layout.can_spare(passage) == (count_joined_to_lobby(rest) == layout.halls.size)
   }
 }
+
+test "the lobby can't be taken away even when it's alone, and nor can bare earth" {
+  var layout = Layout()
+  expect not layout.unbuild(lobby) and not layout.unbuild(at("C1")) and layout == Layout()
+}
+
+test "taking a hall away takes just its passages, and is refused just if it would cut a room off" {
+  set_time_limit(120s)
+  var rng = random.new(each(0..30))
+  layout = walled(scattered(8 + rng.below(27), edit rng), rng.below(13), edit rng).layout
+  for cell in layout.halls.keys().filter(cell => cell != lobby) {
+    rest = layout.passages().filter(passage => not passage.touches(cell))
+    cut_off = layout.halls.size - 1 - count_joined_to_lobby(rest)
+    var after = copy layout
+    expect layout.rooms_beyond(cell).size == cut_off and after.unbuild(cell) == (cut_off == 0)
+    expect if cut_off == 0 { after.passages() == rest } else { after == layout }
+  }
+}
