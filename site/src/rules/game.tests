@@ -18,7 +18,7 @@ test "yesterday's moves can't be undone" {
   expect game.week().day == :tuesday and game.week().dungeon.chests.is_empty()
 }
 
-type Deed = build | try_out | open_up | move_on | undo
+type Deed = build | build_hall | lift_hall | try_out | open_up | move_on | undo
 type Deeds = List<Deed> where it.size <= 30
 
 fn reviewed(week: Week) -> List<Dungeon> { week.reports.map(report => report.visit.walk.dungeon) }
@@ -32,12 +32,16 @@ test "Undo brings back the dungeon as it was, as far as dusk, and nothing else" 
   for deed in deeds {
     week = game.week()
     match deed {
-      :build => {
-        card =
-          week.hand().last_where(held => not spots_for(week.dungeon, held).is_empty()) else continue
+      :build | :build_hall => {
+        cards = week.hand().filter(held => deed == :build or held is :hall(_))
+        card = cards.last_where(held => not spots_for(week.dungeon, held).is_empty()) else continue
         spot = spots_for(week.dungeon, card)[0]
         game.play(:place(Piece { card, spot }))
         if week.stage == :building { this_evening.push(week) }
+      }
+      :lift_hall => {
+        game.play(:lift(week.tonights_halls().first() else continue))
+        if game.week().dungeon != week.dungeon { this_evening.push(week) }
       }
       :try_out => game.play(:dry_run)
       :open_up => {
@@ -50,6 +54,7 @@ test "Undo brings back the dungeon as it was, as far as dusk, and nothing else" 
         game.undo()
         (undone, earlier) = (game.week(), this_evening.pop() else copy week)
         expect undone.dungeon == earlier.dungeon and undone.hand() == earlier.hand()
+        expect undone.built_tonight == earlier.built_tonight
         expect reviewed(undone) == reviewed(week) and undone.dry_runs_left == week.dry_runs_left
       }
     }

@@ -26,8 +26,12 @@ pub fn put_down(edit dungeon: Dungeon, piece: Piece) -> Bool {
   }
 }
 
-// Returns false, and does nothing, if the piece isn't there or is a hall.
+// Returns false, and does nothing, if the piece isn't there or is a hall that can't be spared.
 pub fn pick_up(edit dungeon: Dungeon, piece: Piece) -> Bool {
+  if piece is Piece { card: :hall(hall), spot: :room(cell) } {
+    return dungeon.layout.halls.get(cell) == hall and dungeon.lift_hall(cell)
+  }
+
   if not movable_pieces(dungeon).has(piece) { return false }
   match (piece.card, piece.spot) {
     (:door(emblem), _) => dungeon.lift_door(emblem)
@@ -38,6 +42,7 @@ pub fn pick_up(edit dungeon: Dungeon, piece: Piece) -> Bool {
   }
 }
 
+// The pieces that can be moved on any evening, which is all but the halls.
 pub fn movable_pieces(dungeon: Dungeon) -> List<Piece> {
   var pieces = dungeon.chests.map(cell => Piece { card: :chest, spot: :room(cell) })
   for emblem in Emblem.all {

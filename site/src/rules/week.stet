@@ -29,6 +29,8 @@ pub type Week {
   pub readonly stage: Stage = :building,
   pub readonly dungeon: Dungeon,
   pub readonly halls: List<Hall> = [],
+  // Where halls have been built this evening. Only those can be picked up.
+  pub readonly built_tonight: Set<Cell> = Set(),
   pub readonly reports: List<Report> = [],
   pub readonly dry_runs_left: Size = dry_runs_a_day,
   deck: List<Hall>,
@@ -114,6 +116,10 @@ pub fn Week.hand(self) -> List<Card> {
   @halls.map(hall => Card.hall(hall)) + cards
 }
 
+pub fn Week.tonights_halls(self) -> List<Piece> {
+  @built_tonight.map(cell => Piece { card: :hall(@dungeon.layout.halls[cell]), spot: :room(cell) })
+}
+
 pub fn Week.stars(self) -> Int { @reports.sum(report => report.rating.total()) }
 
 pub fn Week.rosettes(self) -> Int { @reports.count(report => report.has_rosette) }
@@ -138,8 +144,12 @@ pub fn Week.play(edit self, move: Move) -> Bool {
   claim never panics
   claim result or identical(self, old self)
 
-  // A hall stays where it's built, and a review stays as it's written.
-  claim every cell, hall in old @dungeon.layout.halls { @dungeon.layout.halls.get(cell) == hall }
+  // A hall stays as it stands unless it was built tonight, and a review stays as it's written.
+  claim every cell, hall in old @dungeon.layout.halls {
+    old @built_tonight.has(cell)
+      or (@dungeon.layout.halls.get(cell) == hall and not @built_tonight.has(cell))
+  }
+
   claim every i in 0..(old @reports.size) { identical(@reports[i], (old @reports)[i]) }
 
   // Building takes no time, and is for the evening.
@@ -147,11 +157,14 @@ pub fn Week.play(edit self, move: Move) -> Bool {
     (old @stage == :building or not result) and has_same_record(self, old self)
   }
 
-  // A key or a door goes where the landlord puts it, and no other is disturbed.
+  // A key or a door goes where the landlord puts it. No other is disturbed, unless its hall is
+  // picked up.
   claim every emblem: Emblem {
     @dungeon.keys.place(emblem) == match move {
       :place(Piece { card, spot: :room(cell) }) if result and card == :key(emblem) => :floor(cell)
       :lift(Piece { card, .. }) if result and card == :key(emblem) => :pocket(:landlord)
+      :lift(Piece { card: :hall(_), spot: :room(cell) })
+        if result and old @dungeon.keys.place(emblem) == :floor(cell) => :pocket(:landlord)
       else => old @dungeon.keys.place(emblem)
     }
   }
@@ -160,6 +173,8 @@ pub fn Week.play(edit self, move: Move) -> Bool {
     @dungeon.doors.get(emblem) == match move {
       :place(Piece { card, spot: :passage(edge) }) if result and card == :door(emblem) => some(edge)
       :lift(Piece { card, .. }) if result and card == :door(emblem) => none
+      :lift(Piece { card: :hall(_), spot: :room(cell) })
+        if result and old @dungeon.doors.get(emblem) is some(edge) and edge.touches(cell) => none
       else => old @dungeon.doors.get(emblem)
     }
   }
@@ -170,6 +185,7 @@ pub fn Week.play(edit self, move: Move) -> Bool {
     @dungeon.layout.walls.has(edge) == match move {
       :place(piece) if result and piece == wall => true
       :lift(piece) if result and piece == wall => false
+      :lift(Piece { card: :hall(_), spot: :room(cell) }) if result and edge.touches(cell) => false
       else => old @dungeon.layout.walls.has(edge)
     }
   }
@@ -215,10 +231,11 @@ pub fn Week.play(edit self, move: Move) -> Bool {
 
   match (@stage, move) {
     (:building, :place(piece)) => return @place(piece)
-    (:building, :lift(piece)) => return pick_up(edit @dungeon, piece)
+    (:building, :lift(piece)) => return @lift(piece)
     (:building, :dry_run) if @dry_runs_left > 0 => @dry_runs_left -= 1
     (:building, :open) => {
       @reports.push(open_up(@dungeon, @day))
+      @built_tonight.clear()
       @stage = :opened
     }
     (:opened, :move_on) => @move_on()
@@ -231,11 +248,24 @@ pub fn Week.play(edit self, move: Move) -> Bool {
 fn Week.place(edit self, piece: Piece) -> Bool {
   require @stage == :building
 
-  :hall(hall) = piece.card else return @hand().has(piece.card) and put_down(edit @dungeon, piece)
+  Piece { card: :hall(hall), spot: :room(cell) } =
+    piece else return @hand().has(piece.card) and put_down(edit @dungeon, piece)
 
   position = @halls.find_where(held => held.turned_to(hall.facing) == hall) else return false
   if not put_down(edit @dungeon, piece) { return false }
   _ = @halls.remove(position)
+  @built_tonight.add(cell)
+  true
+}
+
+fn Week.lift(edit self, piece: Piece) -> Bool {
+  require @stage == :building
+
+  Piece { card: :hall(hall), spot: :room(cell) } = piece else return pick_up(edit @dungeon, piece)
+
+  if not @built_tonight.has(cell) or not pick_up(edit @dungeon, piece) { return false }
+  @built_tonight.swap_remove(cell)
+  @halls.push(hall)
   true
 }
 

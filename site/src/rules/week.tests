@@ -3,7 +3,8 @@ import ./grid { Side }
 import ./hall { Shape }
 import ./piece { movable_pieces, spots_for }
 import ./rating { Tally }
-import ./sketch { at, edge }
+import ./sketch { at, edge, names }
+import ./slime { circuit }
 
 fn build(edit week: Week, shape: Shape, facing: Side, cell: Str) -> Bool {
   hall = week.halls.first_where(held => held.shape == shape) else return false
@@ -68,7 +69,36 @@ test "nothing moves while guests are in, and the week ends after Sunday" {
   expect week.stage == :over and not week.play(:open) and week.reports.size == 7
 }
 
-type Whim = place(card: u8, spot: u8, facing: Side) | lift(piece: u8) | end_day
+fn standing_hall(week: Week, cell: Cell) -> Piece {
+  Piece { card: :hall(week.dungeon.layout.halls[cell]), spot: :room(cell) }
+}
+
+fn lift_hall(edit week: Week, cell: Str) -> Bool { week.play(:lift(standing_hall(week, at(cell)))) }
+
+fn slime_route(week: Week) -> Text { names(circuit(week.dungeon.layout).map(leg => leg.cell)) }
+
+test "the first hall of the loop can be moved, and the slime's circuit follows" {
+  var week = Week(1)
+  expect build(edit week, :straight, :right, "D3") and build(edit week, :bend, :left, "E3")
+  expect lift_hall(edit week, "D3") and week.halls.size == 3
+  expect slime_route(week) == "D1 E1 E2 E3 E2 E1 D1 C1 C2 C3 C2 C1 D1"
+  expect build(edit week, :straight, :right, "D2")
+  expect slime_route(week) == "D1 E1 E2 E3 E2 D2 C2 C3 C2 C1 D1"
+}
+
+test "a hall can't be picked up as another, or once guests have come" {
+  var week = Week(1)
+  expect build(edit week, :straight, :right, "D3")
+  hall = week.dungeon.layout.halls[at("D3")]
+  for other in [hall.turned_to(:up), Hall { ..hall, has_drain: true }] {
+    expect not week.play(:lift(Piece { card: :hall(other), spot: :room(at("D3")) }))
+  }
+
+  expect week.play(:open) and not lift_hall(edit week, "D3")
+  expect week.play(:move_on) and not lift_hall(edit week, "D3") and not lift_hall(edit week, "C3")
+}
+
+type Whim = place(card: u8, spot: u8, facing: Side) | lift(piece: u8) | lift_hall(age: u8) | end_day
 
 fn indulge(edit week: Week, whim: Whim) {
   (hand, pieces) = (week.hand(), movable_pieces(week.dungeon))
@@ -82,6 +112,12 @@ fn indulge(edit week: Week, whim: Whim) {
     }
     :lift(piece) if not pieces.is_empty() =>
       expect week.play(:lift(pieces[Int(piece) % pieces.size]))
+    :lift_hall(age) => {
+      // It's one of the five latest, so it's often tonight's and sometimes not.
+      cell = week.dungeon.layout.halls.keys().reversed()[Int(age) % 5]
+      is_free = week.built_tonight.has(cell) and week.dungeon.layout.rooms_beyond(cell).is_empty()
+      expect week.play(:lift(standing_hall(week, cell))) == is_free
+    }
     else => expect week.play(:open) and week.play(:move_on)
   }
 }
@@ -102,6 +138,30 @@ test "whatever is played, each door, key, chest and wall is in the hand or the d
     standing = movable_pieces(week.dungeon).count(piece => piece.card == :wall)
     expect standing + week.walls_in_hand() == 2 * rosettes and standing <= 2 * rosettes
     expect week.hand().count(card => card == :wall) == Int(standing < 2 * rosettes)
+  }
+}
+
+// Every hall of the game, wherever it is and however it's turned.
+fn all_halls(week: Week) -> List<Text> {
+  halls = week.deck + week.halls + week.dungeon.layout.halls.values()
+  halls.map(hall => "{hall.shape.name} {hall.theme.name} {hall.has_drain}").sorted()
+}
+
+test "whatever is played, no hall is lost or doubled, and those that stood at dusk don't move" (
+  number: DealNumber,
+  whims: List<Whim>,
+) {
+  var week = Week(number)
+  var at_dusk = copy week.dungeon.layout.halls
+  for whim in whims {
+    if week.stage == :over { return }
+    reviews = week.reports.size
+    indulge(edit week, whim)
+    standing = week.dungeon.layout.halls
+    expect at_dusk.all((cell, hall) => standing.get(cell) == hall)
+    if week.reports.size > reviews { at_dusk = copy standing }
+    expect week.built_tonight == Set.of(standing.keys().filter(cell => not at_dusk.has(cell)))
+    expect all_halls(week) == all_halls(Week(number))
   }
 }
 
