@@ -8,6 +8,7 @@ import ./footprints { Culprits, Footprints }
 import ./landscape { Hour, Landscape }
 import ./plan { Plan }
 import ./rooms { RoomPaints }
+import ./scaffolding { Scaffolding }
 import ./show { Cast, Setting, Speech }
 import ./spots { Spots }
 
@@ -36,6 +37,8 @@ pub view Board() {
         }
       } else {
         <Plan dungeon={builder.preview}>
+          for cell in play.week.built_tonight.keys() key cell { <Scaffolding cell={cell}/> }
+
           // The clerk's footprints could run through a wall that's only being held there.
           has_same_walls = builder.preview.layout.walls == play.week.dungeon.layout.walls
           if has_same_walls and dry_run.report is some(report) {
