@@ -1,7 +1,9 @@
 // Picking up a hall that was built this evening. The numbered cases are the ticket's.
 import test_tabs { BrowserTab, css, open_tab }
 import ./rules/grid { all_cells }
-import ./steps { close_the_loop }
+import ./steps {
+  build, choose, close_the_loop, hand, key_list, open_and_skip, skip_to, so_far, tuesday_after_loop,
+}
 
 with test_tabs
 
@@ -11,6 +13,22 @@ fn cells_with(tab: BrowserTab, attribute: Str) -> List<Text> {
 }
 
 fn marked(tab: BrowserTab) -> List<Text> { cells_with(tab, "data-scaffolding") }
+
+fn stands(tab: BrowserTab, cell: Str) -> Bool { cells_with(tab, "data-cell").has(cell) }
+
+fn held(tab: BrowserTab) -> Text? {
+  card = css(".dealt[aria-pressed=true]")
+  if tab.count(card) == 0 { none } else { tab.attribute(card, "aria-label") }
+}
+
+fn trail(tab: BrowserTab) -> Text? { tab.attribute(css(".smear"), "d") }
+
+fn loop_without_d3() -> BrowserTab {
+  tab = open_tab("/")
+  close_the_loop(tab)
+  tab.click("Pick up the straight at D3")
+  tab
+}
 
 test "tonight's halls wear scaffolding, until the dungeon opens" {
   tab = open_tab("/")
@@ -24,4 +42,148 @@ test "tonight's halls wear scaffolding, until the dungeon opens" {
   tab.click("Skip")
   tab.click("Build for Tuesday")
   expect marked(tab).is_empty()
+}
+
+test "case 1: the loop's first hall is picked up and held as it stood, and the trail follows" {
+  never_built = open_tab("/", browser: "another")
+  expect never_built.count(css(".hall")) == 0
+  build(never_built, "Bend", "up and left", "E3")
+  tab = loop_without_d3()
+  expect hand(tab) == ["Bend", "Fork", "Straight"] and held(tab) == "Straight, open right and left"
+  expect not stands(tab, "D3") and stands(tab, "E3") and marked(tab) == ["E3"]
+  expect trail(tab) == trail(never_built)
+
+  // No other hall is offered until this one is let go of.
+  expect tab.count(css(".hall")) == 0
+  tab.press("escape")
+  expect tab.count(css(".hall")) == 1 and tab.is_visible("Pick up the bend at E3")
+}
+
+test "case 2: it's built somewhere else, and stays there once the guests are in" {
+  tab = loop_without_d3()
+  tab.click("Put the straight at D2")
+  expect marked(tab) == ["D2", "E3"] and tab.count(css(".hall")) == 2
+  tab.click("Open the dungeon")
+  expect marked(tab).is_empty() and tab.count(css(".hall")) == 0
+  tab.click("Skip")
+  expect tab.texts(css(".figure"))
+    == ["17 of 15 points", "8 of 12 points", "4 of 12 steps retraced, 33%"]
+  expect tab.is_visible("Monday: 11 stars and a rosette")
+}
+
+test "case 3: Undo puts it back, and then takes back the hall that was built after it" {
+  tab = loop_without_d3()
+  tab.click("Undo")
+  expect marked(tab) == ["D3", "E3"] and hand(tab) == ["Bend", "Fork"] and held(tab) is none
+  tab.click("Undo")
+  expect stands(tab, "D3") and not stands(tab, "E3")
+}
+
+test "case 4: a dry run is put away with the hall, and shows again when it's put back" {
+  tab = open_tab("/")
+  close_the_loop(tab)
+  tab.click("Dry run (3)")
+  expect tab.is_visible("Dry run: 15 of 15 stars")
+  tab.click("Pick up the straight at D3")
+  expect tab.count(css(".notes, .tread")) == 0 and not tab.is_disabled("Dry run (2)")
+  tab.click("Put the straight at D3")
+  expect tab.is_visible("Dry run: 15 of 15 stars") and tab.is_disabled("Dry run (2)")
+}
+
+test "case 5: a hall that's picked up and kept lasts through reloads, as if it was never built" {
+  tab = open_tab("/")
+  close_the_loop(tab)
+  build(tab, "Fork", "up, right and left, with a drain", "D2")
+  tab.reload()
+  tab.click("Pick up the fork at D2")
+  tab.reload()
+  expect tab.is_visible("Fork, open up, right and left, with a drain") and not stands(tab, "D2")
+  skip_to(tab, :tuesday)
+  expect tab.is_visible("Monday: 15 stars and a rosette")
+  expect hand(tab)[..5].sorted() == ["Bend", "Bend", "Fork", "Fork", "Sun door"]
+  expect tab.count(css(".dealt .drain")) == 1
+  expect tab.is_visible("Fork, open up, right and left, with a drain")
+  expect marked(tab).is_empty() and tab.count(css(".hall")) == 0
+}
+
+test "case 6: the forecast and the request's figure follow a drain that's moved" {
+  tab = tuesday_after_loop()
+  build(tab, "Fork", "up, right and left, with a drain", "F1")
+  choose(tab, "Sun key")
+  tab.click("Put the sun key at C2")
+  expect so_far(tab) == "1 of 2"
+  expect key_list(tab)[1] == "Sun key stays in the slime! No drain comes after C2."
+  tab.click("Pick up the fork at F1")
+  tab.click("Put the fork at B1")
+  expect so_far(tab) == "2 of 2" and key_list(tab)[1] == "Sun key goes from C2 to the B1 drain."
+  open_and_skip(tab)
+  expect tab.is_visible("Tuesday: 12 stars and a rosette")
+}
+
+test "case 7: a double click that builds a hall doesn't pick it up again" {
+  tab = open_tab("/")
+  choose(tab, "Straight")
+  while held(tab) != "Straight, open right and left" { tab.click("Turn") }
+  tab.double_click("Put the straight at D3")
+  expect marked(tab) == ["D3"] and hand(tab).size == 3 and held(tab) is none
+}
+
+test "a hall's key, door and wall go back to the hand with it, and one Undo returns them all" {
+  tab = tuesday_after_loop()
+  build(tab, "Bend", "up and left", "D2")
+  for (card, button) in [
+    ("Sun key", "Put the sun key at D2"),
+    ("Sun door", "Put the sun door between D1 and D2"),
+    ("Wall ×2", "Put the wall between C2 and D2"),
+  ] {
+    choose(tab, card)
+    tab.click(button)
+  }
+
+  before = tab.screen()
+  tab.click("Pick up the bend at D2")
+  expect hand(tab)[3..] == ["Bend", "Sun door", "Sun key", "Wall ×2"]
+  expect held(tab) == "Bend, open up and left" and tab.count(css(".piece")) == 3
+  tab.click("Undo")
+  expect tab.screen() == before
+}
+
+test "a hall that's the only way to other rooms stays, and says which" {
+  tab = open_tab("/")
+  build(tab, "Straight", "right and left", "B2")
+  build(tab, "Bend", "right and down", "A2")
+  build(tab, "Bend", "up and right", "A3")
+  saved = tab.stored(:local, "game")
+  tab.click("Pick up the straight at B2")
+  expect tab.is_visible(
+    "The straight at B2 can't be picked up while it's the only way to A2 and A3."
+  )
+  expect tab.stored(:local, "game") == saved and held(tab) is none
+
+  // Another way round frees it.
+  build(tab, "Fork", "up, right and left", "B3")
+  tab.click("Pick up the straight at B2")
+  expect marked(tab) == ["A2", "A3", "B3"]
+}
+
+test "a hall can be picked up, turned and built again from the keyboard" {
+  tab = open_tab("/")
+  close_the_loop(tab)
+  tab.focus(css("#spots"))
+  tab.press("tab")
+  expect tab.is_focused("Pick up the straight at D3")
+  for key in ["enter", "r", "r", "tab"] { tab.press(key) }
+  expect tab.is_focused("Put the straight at B1")
+  tab.press("enter")
+  expect marked(tab) == ["B1", "E3"]
+}
+
+test "two tabs can't both pick up one hall" {
+  saved = loop_without_d3().stored(:local, "game") else panic("moves have been made")
+  behind = open_tab("/", browser: "another")
+  close_the_loop(behind)
+  behind.store(:local, "game", saved, is_heard: false)
+  behind.click("Pick up the straight at D3")
+  expect behind.stored(:local, "game") == saved
+  expect hand(behind) == ["Bend", "Fork", "Straight"] and held(behind) is none
 }

@@ -1,8 +1,10 @@
 // The card that the landlord is holding, and the spot that it's being held over.
+import widgets/toasts
 import ../rules/dungeon { Dungeon }
 import ../rules/grid { Side }
 import ../rules/hall { Hall }
 import ../rules/piece { Card, Piece, Spot, put_down, spots_for }
+import ../words/hints { why_hall_stays }
 import ./play
 
 // `hand` is the hand that the card was taken from. If that changes, even in another tab, the card
@@ -81,6 +83,11 @@ pub fn use_spot(spot: Spot) {
 }
 
 pub fn lift(piece: Piece) {
+  if why_hall_stays(play.week, piece) is some(reason) {
+    toasts.show(reason)
+    return
+  }
+
   let_go()
   if not play.make_move(:lift(piece)) { return }
   choose(@hand.find(piece.card) else panic("what's picked up goes to the hand"))

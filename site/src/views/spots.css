@@ -15,7 +15,7 @@ button {
   cursor: pointer;
 }
 
-.plot, .misfit { width: 12.4cqw; height: 10.2cqw; border-radius: 1cqw }
+.plot, .misfit, .hall { width: 12.4cqw; height: 10.2cqw; border-radius: 1cqw }
 .plot { border: 2px dashed #ffd04ab0; background: #ffd04a17 }
 .plot::after { content: "+" }
 .misfit { color: #e9d9b266 }
@@ -47,4 +47,5 @@ button {
 .trapdoor::after { width: 4.9cqw; height: 2.5cqw }
 .wall::after { width: 2.9cqw; height: 5.3cqw }
 .flat-wall::after { width: 5.2cqw; height: 2.9cqw }
-.piece:hover { background: #ffffff26; box-shadow: 0 0 0 2px #fff }
+.hall { cursor: grab }
+:is(.piece, .hall):hover { background: #ffffff26; box-shadow: 0 0 0 2px #fff }

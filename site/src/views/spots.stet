@@ -1,5 +1,5 @@
 // The buttons that lie over the map: pieces to pick up, and spots to put the held card in.
-import ../rules/piece { Card, Spot, movable_pieces }
+import ../rules/piece { Card, Piece, Spot, movable_pieces }
 import ../stage/geometry { Point, alcove_in, map_height, map_width, middle_of, middle_of_passage }
 import ../state/builder
 import ../state/play
@@ -9,32 +9,34 @@ pub view Spots() {
   <div id="spots" class="spots" role="group" aria-label="Spots on the map" tabindex="-1">
     if builder.held is some(card) {
       for spot in builder.offered_spots key spot { <Target card={card} spot={spot}/> }
+    } else {
+      for piece in play.week.tonights_halls() key piece { <Handle piece={piece}/> }
     }
-    for piece in movable_pieces(play.week.dungeon) key piece {
-      <MapButton
-        kind={match (piece.card, piece.spot) {
-          (_, :room(_)) => "piece"
-          (:wall, :passage(edge)) => if edge.is_in_floor() {
-            "piece flat-wall"
-          } else {
-            "piece wall"
-          }
-          (_, :passage(edge)) => if edge.is_in_floor() { "piece trapdoor" } else { "piece door" }
-        }}
-        at={match piece.spot {
-          :room(cell) => alcove_in(cell).shifted(0.0, -18.0)
-          :passage(edge) => middle_of_passage(edge)
-        }}
-        aria-label="Pick up the {card_name(piece.card)} {spot_phrase(piece.spot)}"
-        on.click={
-          // The second half of a double click would pick up what the first half put down.
-          if event.click_count > 1 { return }
-          builder.lift(piece)
-          Window.focus("spots")
-        }
-      />
-    }
+    for piece in movable_pieces(play.week.dungeon) key piece { <Handle piece={piece}/> }
   </div>
+}
+
+view Handle(piece: Piece) {
+  <MapButton
+    kind={match (piece.card, piece.spot) {
+      (:hall(_), _) => "hall"
+      (_, :room(_)) => "piece"
+      (:wall, :passage(edge)) => if edge.is_in_floor() { "piece flat-wall" } else { "piece wall" }
+      (_, :passage(edge)) => if edge.is_in_floor() { "piece trapdoor" } else { "piece door" }
+    }}
+    at={match (piece.card, piece.spot) {
+      (:hall(_), :room(cell)) => middle_of(cell)
+      (_, :room(cell)) => alcove_in(cell).shifted(0.0, -18.0)
+      (_, :passage(edge)) => middle_of_passage(edge)
+    }}
+    aria-label="Pick up the {card_name(piece.card)} {spot_phrase(piece.spot)}"
+    on.click={
+      // The second half of a double click would pick up what the first half put down.
+      if event.click_count > 1 { return }
+      builder.lift(piece)
+      if builder.held is not none { Window.focus("spots") }
+    }
+  />
 }
 
 view Target(card: Card, spot: Spot) {

@@ -1,7 +1,7 @@
-// A line under the map that says what to do next.
-import ../rules/piece { Card }
+// A line under the map that says what to do next, and why something can't be done.
+import ../rules/piece { Card, Piece }
 import ../rules/week { Week }
-import ./names { card_name, listed }
+import ./names { card_name, listed, spot_phrase }
 
 const wall_rule = "A wall can't share with a door, or cut a room off from the lobby."
 
@@ -37,4 +37,12 @@ fn hint_for_empty_hands(week: Week) -> Text {
   }
 
   "Build on, move any door, key or chest, try a dry run, or open up. Unused halls will keep."
+}
+
+// This is none unless the piece is a hall that other rooms depend on.
+pub fn why_hall_stays(week: Week, piece: Piece) -> Text? {
+  Piece { card: :hall(_), spot: :room(cell) } = piece else return none
+  beyond = week.dungeon.layout.rooms_beyond(cell).map(room => room.name())
+  if beyond.is_empty() { return none }
+  "The {card_name(piece.card)} {spot_phrase(piece.spot)} can't be picked up while it's the only way to {listed(beyond.sorted())}."
 }
