@@ -4,7 +4,7 @@ import test_tabs { BrowserTab, css, open_blank_tab, wait }
 import ./rules/game { Game }
 import ./rules/piece { Card, Piece, movable_pieces }
 import ./rules/sketch { at, edge }
-import ./steps { build, close_the_loop, skip_to }
+import ./steps { build, choose, close_the_loop, key_list, skip_to }
 import ./words/names { card_name, spot_phrase }
 
 with test_tabs
@@ -113,4 +113,94 @@ test "a chest with a wall beside it and a wall below can be picked up, and so ca
   for rooms in ["C2 and D2", "C2 and C3"] {
     point_all_over(tab, "Pick up the wall between {rooms}", "[data-wall='{rooms}']")
   }
+}
+
+// Tuesday's new hall at D2 holds a key, and has a door or a wall on three of its sides.
+fn hem_in_new_hall(tab: BrowserTab) {
+  close_the_loop(tab)
+  build(tab, "Fork", "up, right and left, with a drain", "B2")
+  skip_to(tab, :tuesday)
+  build(tab, "Fork", "up, right and left", "D2")
+  for (card, button) in [
+    ("Sun key", "Put the sun key at D2"),
+    ("Sun door", "Put the sun door between C2 and D2"),
+    ("Wall ×2", "Put the wall between D1 and D2"),
+    ("Wall ×1", "Put the wall between D2 and E2"),
+  ] {
+    choose(tab, card)
+    tab.click(button)
+    wait(1s)
+  }
+}
+
+test "a crowded new hall is picked up by its middle, and what's in it by its picture" {
+  set_time_limit(120s)
+  tab = tab_of_width(each(320, 1280))
+  hem_in_new_hall(tab)
+  point_all_over(tab, "Pick up the sun key at D2", "[data-key=sun]")
+  point_all_over(tab, "Pick up the sun door between C2 and D2", "[data-door=sun]")
+  for rooms in ["D1 and D2", "D2 and E2"] {
+    point_all_over(tab, "Pick up the wall between {rooms}", "[data-wall='{rooms}']")
+  }
+
+  for (across, down) in [(0.25, 0.3), (0.55, 0.3), (0.5, 0.5), (0.25, 0.75), (0.55, 0.75)] {
+    point_at_picture(tab, "Pick up the fork at D2", "[data-scaffolding=D2]", across, down)
+  }
+
+  tab.pointer_down()
+  tab.pointer_up()
+  expect tab.texts(css(".dealt[aria-pressed=true]")) == ["Fork"]
+}
+
+test "a crowded new hall can be moved by touch, on a phone" {
+  set_time_limit(120s)
+  tab = open_blank_tab()
+  tab.add_touch_screen()
+  tab.resize(320, 640)
+  tab.visit("/")
+  hem_in_new_hall(tab)
+  tab.tap("Pick up the fork at D2")
+  wait(1s)
+  expect tab.count(css("[data-cell=D2]")) == 0
+  tab.tap("Put the fork at F2")
+  expect tab.count(css("[data-scaffolding=F2]")) == 1
+    and not tab.overflows_horizontally(css("html"))
+}
+
+// The mouse stays where it was clicked, as a player's does.
+fn tab_with_drain_picked_up() -> BrowserTab {
+  tab = tab_of_width(1280)
+  build(tab, "Fork", "up, right and left", "F2")
+  expect key_list(tab) == ["Heart key goes from E2 to the F2 drain."]
+  wait(1s)
+  tab.point_at("Pick up the fork at F2", 30.0, 40.0)
+  tab.pointer_down()
+  tab.pointer_up()
+  wait(1s)
+  tab.point_at("Put the fork at F2", 32.0, 41.0)
+  tab
+}
+
+test "a hall that's picked up is gone at once, though the mouse is still over its plot" {
+  tab = tab_with_drain_picked_up()
+  expect tab.count(css("[data-cell=F2]")) == 0
+  expect key_list(tab) == ["Heart key goes from E2 to the C3 drain."]
+
+  // It's shown there again if it's turned, or the mouse comes back.
+  if each(true, false) {
+    tab.press("r")
+  } else {
+    tab.hover("Undo")
+    tab.hover("Put the fork at F2")
+  }
+
+  expect tab.count(css("[data-cell=F2]")) == 1
+}
+
+test "a double click on a new hall picks it up, and doesn't build it again" {
+  tab = tab_of_width(1280)
+  close_the_loop(tab)
+  wait(1s)
+  tab.double_click("Pick up the straight at D3")
+  expect tab.texts(css(".dealt[aria-pressed=true]")) == ["Straight"]
 }

@@ -14,6 +14,10 @@ data Grip { hand: List<Card>, position: Int, card: Card }
 var last_grip: Grip? = none
 var pointed_at: Spot? = none
 
+// The plot that a hall has just been picked up from. The mouse is still over it, so a preview there
+// would look as if nothing had happened. There's none until the mouse leaves or the hall is turned.
+var vacated: Spot? = none
+
 pub live hand = if play.week.stage == :building { play.week.hand() } else { List<Card>() }
 
 live grip = if @last_grip?.hand == @hand { @last_grip } else { none }
@@ -34,7 +38,7 @@ pub live offered_spots = match @held {
 }
 
 // The dungeon as it would be if the held card were put down where it's being held.
-pub live preview = previewed(play.week.dungeon, @held, @pointed_at)
+pub live preview = previewed(play.week.dungeon, @held, if @pointed_at == @vacated { none } else { @pointed_at })
 
 fn previewed(take dungeon: Dungeon, card: Card?, spot: Spot?) -> Dungeon {
   if (card, spot) is (some(placed), some(there)) {
@@ -49,7 +53,7 @@ pub fn choose(position: Int) {
   card = @hand.get(position) else return
   if @held_position != position {
     @last_grip = Grip { hand: @hand, position, card }
-    @pointed_at = none
+    point_at(none)
   } else if card is :hall(_) {
     turn()
   } else {
@@ -57,15 +61,19 @@ pub fn choose(position: Int) {
   }
 }
 
-pub fn let_go() { (@last_grip, @pointed_at) = (none, none) }
+pub fn let_go() { (@last_grip, @pointed_at, @vacated) = (none, none, none) }
 
 pub fn turn() {
   if @grip is some(grip) and grip.card is :hall(hall) {
     @last_grip = Grip { ..grip, card: :hall(hall.turned_to(hall.facing.clockwise)) }
+    @vacated = none
   }
 }
 
-pub fn point_at(spot: Spot?) { @pointed_at = spot }
+pub fn point_at(spot: Spot?) {
+  @pointed_at = spot
+  if spot != @vacated { @vacated = none }
+}
 
 // A hall that doesn't fit is turned until it does, so that the landlord sees it before it's built.
 pub fn use_spot(spot: Spot) {
@@ -82,7 +90,7 @@ pub fn use_spot(spot: Spot) {
   }
 }
 
-pub fn lift(piece: Piece) {
+pub fn lift(piece: Piece, is_by_pointer: Bool) {
   if why_hall_stays(play.week, piece) is some(reason) {
     toasts.show(reason)
     return
@@ -91,6 +99,7 @@ pub fn lift(piece: Piece) {
   let_go()
   if not play.make_move(:lift(piece)) { return }
   choose(@hand.find(piece.card) else panic("what's picked up goes to the hand"))
+  if is_by_pointer and piece.card is :hall(_) { @vacated = piece.spot }
 }
 
 pub fn undo() {

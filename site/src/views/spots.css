@@ -47,5 +47,10 @@ button {
 .trapdoor::after { width: 4.9cqw; height: 2.5cqw }
 .wall::after { width: 2.9cqw; height: 5.3cqw }
 .flat-wall::after { width: 5.2cqw; height: 2.9cqw }
-.hall { cursor: grab }
+
+/* On a phone, those buttons can cover a whole hall. So its ::after lies over them in the same way,
+   in the part of the room where no piece is drawn. */
+.hall { margin: -5.1cqw -6.2cqw; translate: none; cursor: grab }
+.hall::after { content: ""; position: absolute; z-index: 1; inset: 1.5cqw 4.7cqw 1.4cqw 2cqw }
+
 :is(.piece, .hall):hover { background: #ffffff26; box-shadow: 0 0 0 2px #fff }

@@ -33,7 +33,7 @@ view Handle(piece: Piece) {
     on.click={
       // The second half of a double click would pick up what the first half put down.
       if event.click_count > 1 { return }
-      builder.lift(piece)
+      builder.lift(piece, is_by_pointer: event.click_count > 0)
       if builder.held is not none { Window.focus("spots") }
     }
   />
