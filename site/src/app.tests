@@ -34,3 +34,10 @@ test "the rules give the week's requests, and what a rosette pays" {
   expect tab.texts(css("dialog .wanted")) == [1, 2, 16, 2, 10, 10, 4].map(n => "{n} or more")
   expect tab.has_text(css("dialog"), "Each rosette adds 2 walls to your hand")
 }
+
+test "the rules say how to pick up tonight's halls, and when that can't be done" {
+  tab = open_tab("/")
+  tab.click("How to play")
+  expect tab.has_text(css("dialog"), "With no card held, choose its room to pick it up.")
+  expect tab.is_visible("It can't be picked up while it's the only way to another room.")
+}

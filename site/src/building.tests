@@ -137,7 +137,10 @@ test "the hint follows what's in hand" {
   tab = open_tab("/")
   expect tab.has_text(css(".hint"), "join C3 to E2")
   close_the_loop(tab)
-  expect tab.has_text(css(".hint"), "or open up")
+  expect tab.texts(css(".hint")) == [
+    "Build on, move tonight's halls or any door, key, chest or wall, try a dry run, or open up. Unused halls will keep.",
+  ]
+
   tab.click("Pick up the heart key at E2")
   expect tab.has_text(css(".hint"), "to the next drain")
   tab.click("Pick up the chest at E1")

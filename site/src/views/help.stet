@@ -17,7 +17,7 @@ pub view Help(on.close) {
       <section>
         <h3>"At dusk, you build"</h3>
         <p>
-          "Where a doorway meets another room, the builders knock through. Halls are there for good once you open, but doors, keys, chests and new walls can be moved on any evening. A room holds one drain, key or chest. A dry run shows how the visit would go, and you get {dry_runs_a_day} a day."
+          "Where a doorway meets another room, the builders knock through. A hall can be moved until you open, and is then there for good. Doors, keys, chests and new walls can be moved on any evening. A room holds one drain, key or chest. A dry run shows how the visit would go, and you get {dry_runs_a_day} a day."
         </p>
       </section>
       <section>
@@ -33,6 +33,17 @@ pub view Help(on.close) {
         </p>
       </section>
     </div>
+    <h3>"Tonight's halls"</h3>
+    <ul>
+      <li>
+        "A hall that you built this evening wears scaffolding. With no card held, choose its room to pick it up. You can turn it and build it wherever it fits, or keep it."
+      </li>
+      <li>
+        "A key or a chest in it goes back to your hand too, and so does any door or wall between it and a neighbor."
+      </li>
+      <li>"It can't be picked up while it's the only way to another room."</li>
+      <li>"Picking it up costs nothing, and Undo takes that back as one change."</li>
+    </ul>
     <h3>"The stars"</h3>
     <ul>
       <li>
@@ -79,7 +90,7 @@ pub view Help(on.close) {
     </ul>
     <div class="wide-only">
       <h3>"The keyboard"</h3>
-      <p>"1 to 9 choose a card, Tab goes from spot to spot, and Enter puts it there."</p>
+      <p>"1 to 9 choose a card, Tab goes from spot to spot, and Enter puts it there. With no card held, Tab goes to tonight's halls and all else that can be moved, and Enter picks one up."</p>
       <shortcuts.Sheet commands={tool_commands}/>
     </div>
   </dialog.Dialog>

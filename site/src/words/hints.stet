@@ -36,7 +36,7 @@ fn hint_for_empty_hands(week: Week) -> Text {
     return "Still to place: {listed(fittings.map(card => "a {card_name(card)}"))}."
   }
 
-  "Build on, move any door, key or chest, try a dry run, or open up. Unused halls will keep."
+  "Build on, move tonight's halls or any door, key, chest or wall, try a dry run, or open up. Unused halls will keep."
 }
 
 // This is none unless the piece is a hall that other rooms depend on.
