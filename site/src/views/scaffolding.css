@@ -3,4 +3,4 @@
 .poles { stroke: #f0b868; stroke-width: 4 }
 
 .warning-board { fill: #ff7a1f; stroke: #17121c; stroke-width: 2 }
-.stripe { fill: #fff6e6 }
+.stripes { fill: #fff6e6 }

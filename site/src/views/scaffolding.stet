@@ -4,15 +4,15 @@ import ../stage/geometry { corner_of }
 
 const poles = "M8 2V92M112 2V92M8 42 38 10M112 42 82 10"
 
-// The striped board is what shows on a phone. It and the poles are on the masonry, so that they
-// don't hide the slime's trail.
+// The striped boards are what show on a phone. They and the poles are on the masonry, so that they
+// don't hide the slime's trail, and the gap between them is for a doorway in the ceiling.
 pub view Scaffolding(cell: Cell) {
   <g data-scaffolding={cell.name()} transform={corner_of(cell).translation()}>
     <path class="pole-edges" d={poles}/>
     <path class="poles" d={poles}/>
-    <rect class="warning-board" x="10" y="0" width="100" height="14" rx="2"/>
-    for stripe in 0..4 {
-      <path class="stripe" d="M{21 + stripe * 23} 1h12l-7 12h-12z"/>
+    for left in [4, 75] {
+      <rect class="warning-board" x={left} y="-1" width="41" height="16" rx="2"/>
+      <path class="stripes" d="M{left + 11} 0h9l-7 14h-9zm18 0h9l-7 14h-9z"/>
     }
   </g>
 }
