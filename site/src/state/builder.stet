@@ -38,7 +38,8 @@ pub live offered_spots = match @held {
 }
 
 // The dungeon as it would be if the held card were put down where it's being held.
-pub live preview = previewed(play.week.dungeon, @held, if @pointed_at == @vacated { none } else { @pointed_at })
+pub live preview =
+  previewed(play.week.dungeon, @held, if @pointed_at == @vacated { none } else { @pointed_at })
 
 fn previewed(take dungeon: Dungeon, card: Card?, spot: Spot?) -> Dungeon {
   if (card, spot) is (some(placed), some(there)) {

@@ -90,7 +90,9 @@ pub view Help(on.close) {
     </ul>
     <div class="wide-only">
       <h3>"The keyboard"</h3>
-      <p>"1 to 9 choose a card, Tab goes from spot to spot, and Enter puts it there. With no card held, Tab goes to tonight's halls and all else that can be moved, and Enter picks one up."</p>
+      <p>
+        "1 to 9 choose a card, Tab goes from spot to spot, and Enter puts it there. With no card held, Tab goes to tonight's halls and all else that can be moved, and Enter picks one up."
+      </p>
       <shortcuts.Sheet commands={tool_commands}/>
     </div>
   </dialog.Dialog>
