@@ -95,6 +95,17 @@ pub fn Dungeon.leave_chest(edit self, cell: Cell) -> Bool {
 
 // Its doors, and any key or chest that's in it, have nowhere to be without it, so they go too.
 pub fn Dungeon.lift_hall(edit self, cell: Cell) -> Bool {
+  claim every emblem: Emblem {
+    @doors.get(emblem) == match old @doors.get(emblem) {
+      some(edge) if result and edge.touches(cell) => none
+      else => old @doors.get(emblem)
+    }
+  }
+
+  claim every room: Cell {
+    @chests.has(room) == (old @chests.has(room) and not (result and room == cell))
+  }
+
   if not @layout.unbuild(cell) { return false }
   @doors.retain((_, edge) => not edge.touches(cell))
   @keys = @keys.moved(:floor(cell), :pocket(:landlord))

@@ -226,8 +226,26 @@ pub fn Layout.brick_up(edit self, edge: Edge) -> Bool {
 // Returns false if there's no wall there.
 pub fn Layout.unbrick(edit self, edge: Edge) -> Bool { @walls.swap_remove(edge) }
 
+// Whether these rooms include `start`, and have no way out but into those that are avoided.
+spec fn Layout.hems_in(self, rooms: [Cell], start: Cell, avoiding: [Cell]) -> Bool {
+  rooms.has(start) and every from in rooms {
+    every side: Side {
+      if @through(from, side) is some(to) { rooms.has(to) or avoiding.has(to) }
+    }
+  }
+}
+
+// Whether every way from the lobby to `other` goes through `cell`.
+pub spec fn Layout.is_only_way(self, cell: Cell, other: Cell) -> Bool {
+  other != cell
+    and @halls.has(other)
+    and any rooms: List<Cell> { @hems_in(rooms, lobby, [cell]) and not rooms.has(other) }
+}
+
 // The other halls that can only be reached through this one.
 pub fn Layout.rooms_beyond(self, cell: Cell) -> List<Cell> {
+  claim every other: Cell { result.has(other) == @is_only_way(cell, other) }
+
   reached = @rooms_from(lobby, avoiding: [cell])
   @halls.keys().filter(other => other != cell and not reached.has(other))
 }
@@ -235,9 +253,31 @@ pub fn Layout.rooms_beyond(self, cell: Cell) -> List<Cell> {
 // Takes a hall away, with the walls in its openings. Returns false, and does nothing, if there's no
 // hall there, or it's the lobby, or another would be cut off.
 pub fn Layout.unbuild(edit self, cell: Cell) -> Bool {
+  claim result
+    == (cell != lobby
+      and old @halls.has(cell)
+      and every other: Cell { not old @is_only_way(cell, other) })
+  claim result or identical(self, old self)
+  claim every other: Cell {
+    @halls.get(other) == if result and other == cell { none } else { old @halls.get(other) }
+  }
+
+  claim every edge: Edge {
+    @walls.has(edge) == (old @walls.has(edge) and not (result and edge.touches(cell)))
+  }
+
   if cell == lobby or not @halls.has(cell) or not @rooms_beyond(cell).is_empty() { return false }
+  spec before = self
   @halls.retain((other, _) => other != cell)
   @walls.retain(wall => not wall.touches(cell))
+  prove every rooms: List<Cell> {
+    if is_sealed(@halls, @walls, rooms) {
+      every other, _ in @halls { rooms.has(other) }
+    }
+  } by {
+    rest_stay_joined(before, cell, @halls, @walls, rooms)
+  }
+
   true
 }
 
@@ -245,12 +285,30 @@ pub fn Layout.unbuild(edit self, cell: Cell) -> Bool {
 pub fn Layout.rooms_from(self, start: Cell, avoiding: [Cell]) -> List<Cell> {
   claim terminates
   claim never panics
+  claim @hems_in(result, start, avoiding)
+  claim every others: List<Cell> {
+    if @hems_in(others, start, avoiding) {
+      every room in result { others.has(room) }
+    }
+  }
 
   var rooms: List<Cell> = [start]
   var done = 0
   while done < rooms.size {
     // No room is listed twice, and there are only so many, so the search ends.
     invariant rooms.size <= cell_count and rooms.all_distinct(room => room.number())
+    invariant rooms.has(start) and every from in rooms[..done] {
+      every side: Side {
+        if @through(from, side) is some(to) { rooms.has(to) or avoiding.has(to) }
+      }
+    }
+
+    invariant every others: List<Cell> {
+      if @hems_in(others, start, avoiding) {
+        every room in rooms { others.has(room) }
+      }
+    }
+
     decreases cell_count - done
 
     cell = rooms[done]

@@ -16,6 +16,8 @@ Piece is Json
 
 // Returns false, and does nothing, if the card doesn't fit the spot.
 pub fn put_down(edit dungeon: Dungeon, piece: Piece) -> Bool {
+  claim piece.card is :hall(_) or identical(dungeon.layout.halls, old dungeon.layout.halls)
+
   match (piece.card, piece.spot) {
     (:hall(hall), :room(cell)) => dungeon.build(hall, cell)
     (:door(emblem), :passage(edge)) => dungeon.hang_door(emblem, edge)

@@ -40,6 +40,16 @@ pub type Week {
   claim every i, report in @reports { Int(report.day) == i }
   // While guests are in, the latest review is of the dungeon as it stands.
   claim if @stage != :building { identical(@reports[Int(@day)].visit.walk.dungeon, @dungeon) }
+  // Tonight's halls are standing, and there are none once the dungeon has opened.
+  claim every cell in @built_tonight {
+    @stage == :building and cell != lobby and @dungeon.layout.halls.has(cell)
+  }
+  // A hall that was there for any visit still stands as it did, and isn't one of tonight's.
+  claim every report in @reports {
+    every cell, hall in report.visit.walk.dungeon.layout.halls {
+      @dungeon.layout.halls.get(cell) == hall and not @built_tonight.has(cell)
+    }
+  }
   claim @dry_runs_left <= dry_runs_a_day
   // No wall stands that an earlier day's rosette didn't pay for.
   claim @dungeon.layout.walls.size <= 2 * rosettes_before(@day, @reports)
@@ -52,7 +62,7 @@ spec fn rosettes_before(day: Day, reports: [Report]) -> Int {
 
 // Monday's hand has the extra hall too, so it always has what the first loop needs.
 pub fn Week.new(number: DealNumber) -> Week {
-  claim result.dry_runs_left == dry_runs_a_day
+  claim result.dry_runs_left == dry_runs_a_day and result.built_tonight.is_empty()
 
   var week = Week { dungeon: inherited_dungeon(), deck: shuffled_deck(number) }
   draw_up_to(edit week.halls, edit week.deck, hand_size + 1)
@@ -86,6 +96,7 @@ fn inherited_dungeon() -> Dungeon {
 fn draw_up_to(edit halls: List<Hall>, edit deck: List<Hall>, size: Size) {
   proved require size <= deck.size
   claim halls.size == max(size, old halls.size) and deck.size >= old deck.size - size
+  claim every i, held in old halls { halls.get(i) == held }
 
   while halls.size < size {
     halls.push(deck.pop() else panic("the deck outlasts the week"))
@@ -151,6 +162,51 @@ pub fn Week.play(edit self, move: Move) -> Bool {
   }
 
   claim every i in 0..(old @reports.size) { identical(@reports[i], (old @reports)[i]) }
+
+  // A hall goes between the hand and the plot that was chosen, and no other changes.
+  claim every cell: Cell {
+    @dungeon.layout.halls.get(cell) == match move {
+      :place(Piece { card: :hall(hall), spot }) if result and spot == :room(cell) => some(hall)
+      :lift(Piece { card: :hall(_), spot }) if result and spot == :room(cell) => none
+      else => old @dungeon.layout.halls.get(cell)
+    }
+  }
+
+  // It's tonight's from when it's built until the dungeon opens.
+  claim every cell, _ in @dungeon.layout.halls {
+    @built_tonight.has(cell)
+      == (move != :open
+        and (old @built_tonight.has(cell) or not old @dungeon.layout.halls.has(cell)))
+  }
+
+  // No hall is lost or doubled, or comes back as another.
+  claim match move {
+    :place(Piece { card: :hall(hall), spot }) if result => spot is :room(cell)
+      and not old @dungeon.layout.halls.has(cell)
+      and any i, held in old @halls {
+        held.turned_to(hall.facing) == hall and @halls == (old @halls).without(i)
+      }
+    :lift(Piece { card: :hall(hall), spot }) if result => spot is :room(cell)
+      and old @dungeon.layout.halls.get(cell) == hall
+      and @halls == old @halls + [hall]
+    :move_on => every i, held in old @halls { @halls.get(i) == held }
+    else => @halls == old @halls
+  }
+
+  // Any of tonight's halls can be picked up, unless it's the only way to another room.
+  claim if move is :lift(Piece { card: :hall(hall), spot: :room(cell) }) {
+    result
+      == (old @built_tonight.has(cell)
+        and old @dungeon.layout.halls.get(cell) == hall
+        and every other: Cell { not old @dungeon.layout.is_only_way(cell, other) })
+  }
+
+  // It takes with it no chest but its own.
+  claim if result and move is :lift(Piece { card: :hall(_), spot: :room(cell) }) {
+    every room: Cell {
+      @dungeon.chests.has(room) == (room != cell and old @dungeon.chests.has(room))
+    }
+  }
 
   // Building takes no time, and is for the evening.
   claim if move is :place(_) | :lift(_) {

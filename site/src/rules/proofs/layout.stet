@@ -1,4 +1,4 @@
-// Why a wall that's allowed cuts no room off.
+// Why no room is cut off by a wall that's allowed, or by a hall that's picked up.
 part of layout
 
 // By induction on the steps, each room that was reached is among those that have no other way out.
@@ -19,4 +19,37 @@ proof fn no_step_leaves(
   decreases max(most, 0)
 
   if most > 0 { no_step_leaves(layout, rooms, edge, steps, most - 1) }
+}
+
+// Rooms that have no way out once a hall has gone had none before, except into that hall.
+proof fn rest_stay_joined(
+  before: Layout,
+  gone: Cell,
+  halls: Map<Cell, Hall>,
+  walls: Set<Edge>,
+  rooms: [Cell],
+) {
+  require gone != lobby and every other: Cell { not before.is_only_way(gone, other) }
+  require every cell: Cell {
+    halls.get(cell) == if cell == gone { none } else { before.halls.get(cell) }
+  }
+
+  require every edge in walls { before.walls.has(edge) }
+  claim if is_sealed(halls, walls, rooms) {
+    every other, _ in halls { rooms.has(other) }
+  }
+
+  if is_sealed(halls, walls, rooms) {
+    spec rest = rooms.filter(room => room != gone)
+    prove every from in rest {
+      every side: Side {
+        if before.through(from, side) is some(to) and to != gone {
+          has_passage(halls, walls, from, side, to)
+        }
+      }
+    }
+
+    prove before.hems_in(rest, lobby, [gone])
+    prove every other, _ in halls { not before.is_only_way(gone, other) and rest.has(other) }
+  }
 }
