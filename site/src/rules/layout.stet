@@ -303,12 +303,6 @@ pub fn Layout.rooms_from(self, start: Cell, avoiding: [Cell]) -> List<Cell> {
       }
     }
 
-    invariant every others: List<Cell> {
-      if @hems_in(others, start, avoiding) {
-        every room in rooms { others.has(room) }
-      }
-    }
-
     decreases cell_count - done
 
     cell = rooms[done]

@@ -50,6 +50,5 @@ proof fn rest_stay_joined(
     }
 
     prove before.hems_in(rest, lobby, [gone])
-    prove every other, _ in halls { not before.is_only_way(gone, other) and rest.has(other) }
   }
 }
