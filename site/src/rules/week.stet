@@ -309,6 +309,10 @@ fn Week.place(edit self, piece: Piece) -> Bool {
 
   position = @halls.find_where(held => held.turned_to(hall.facing) == hall) else return false
   if not put_down(edit @dungeon, piece) { return false }
+  prove every other, built in old @dungeon.layout.halls {
+    other != cell and @dungeon.layout.halls.get(other) == built
+  }
+
   _ = @halls.remove(position)
   @built_tonight.add(cell)
   true
@@ -320,6 +324,10 @@ fn Week.lift(edit self, piece: Piece) -> Bool {
   Piece { card: :hall(hall), spot: :room(cell) } = piece else return pick_up(edit @dungeon, piece)
 
   if not @built_tonight.has(cell) or not pick_up(edit @dungeon, piece) { return false }
+  prove every other, built in old @dungeon.layout.halls {
+    other == cell or @dungeon.layout.halls.get(other) == built
+  }
+
   @built_tonight.swap_remove(cell)
   @halls.push(hall)
   true
