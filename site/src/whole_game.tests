@@ -7,6 +7,7 @@ import ./rules/keys { Emblem }
 import ./rules/piece { Piece, spots_for }
 import ./rules/week { Move, Week }
 import ./steps { key_list }
+import ./words/names { card_name, spot_phrase }
 
 with test_tabs
 
@@ -119,4 +120,27 @@ test "a week with every rosette and all twelve walls fits a phone, and gets its 
   expect not tab.is_visible("The rosette adds 2 walls to your next hand.")
   tab.click("See the Guide's verdict")
   expect tab.texts(css(".rosettes")) == ["7 rosettes of 7"]
+}
+
+test "in a full dungeon, each new hall can be picked up and put back, or says why not" {
+  set_time_limit(120s)
+  tab = open_sunday(360, 740)
+  halls = game_until_sunday().week().tonights_halls()
+  expect halls.size >= 3 and tab.count(css("[data-scaffolding]")) == halls.size
+  before = tab.texts(css("main"))
+  var lifted = 0
+  for piece in halls {
+    name = "{card_name(piece.card)} {spot_phrase(piece.spot)}"
+    tab.click("Pick up the {name}")
+    wait(1s)
+    if not tab.has_text(css("body"), "The {name} can't be picked up") {
+      expect tab.count(css("[data-scaffolding]")) == halls.size - 1
+      lifted += 1
+      tab.click("Undo")
+    }
+
+    expect tab.texts(css("main")) == before
+  }
+
+  expect lifted > 0
 }
