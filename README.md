@@ -47,10 +47,13 @@ They give a rosette just when the figure is at least what they wanted and their 
 ## Tonight's halls
 
 - A hall that was built this evening wears scaffolding, and can be picked up until the dungeon
-  opens. With no card held, choose its room. The starting rooms and earlier halls never move or turn.
+  opens. With no card held, choose its room. The starting rooms and earlier halls never move or
+  turn.
 - It goes back to the hand and is held, turned as it stood, with its furnishings and its drain. Its
   plot is bare earth again. That costs nothing, and Undo takes it back as one change.
 - A double click that builds a hall doesn't pick it up again.
+- A mouse that has just picked up a hall doesn't preview it on the same plot, until the mouse has
+  left or the hall is turned.
 
 The ticket left two things open, which are decided here for the owner to confirm:
 
@@ -134,6 +137,14 @@ review has a rosette just when the day's figure, for that dungeon and its night,
 wanted, and the guests got into every hall. The table of requests and the counting of each figure
 are only tested, against a separate, plain version in rules/request.tests.
 
+**Only tonight's halls ever move or turn, and no hall is lost or doubled.** It's proved that a week
+starts with none of them, that a hall is tonight's just from when it's built until the dungeon
+opens, and that no move changes any other. Building one takes that hall out of the hand and puts it
+on the bare plot that was chosen. Picking it up adds it to the hand as it stood, with its shape,
+furnishings and drain, and is accepted just when it's tonight's and isn't the only way to another
+room. A new evening keeps the halls in hand. That dealing loses or doubles none is only tested, and
+so are the scaffolding and which card is then held.
+
 These are also proved:
 
 - **The dungeon.** There's a passage just where two halls are side by side, either has a doorway and
@@ -144,11 +155,11 @@ These are also proved:
   a step as retraced just when they'd walked that passage before.
 - **The stars.** A stuck visit gets 3. Otherwise a figure gets five just when it meets its target,
   and a better figure never gets fewer. For backtracking, the figure is the percentage rounded down.
-- **Moves.** No move panics, or changes a hall or a review. A key, a door or a wall that's put down
-  goes in the spot that was chosen, one that's picked up leaves the dungeon, and no other moves. The
-  deck lasts the week.
-- **Dry runs.** Each evening starts with three. A dry run uses up one, and changes nothing else in the
-  week. The saved game notes the dungeon that was tried, until the guests come.
+- **Moves.** No move panics, or changes a review. A key, a door or a wall that's put down goes in
+  the spot that was chosen, one that's picked up leaves the dungeon, and no other moves. A hall
+  that's picked up takes with it just its own key, chest, doors and walls. The deck lasts the week.
+- **Dry runs.** Each evening starts with three. A dry run uses up one, and changes nothing else in
+  the week. The saved game notes the dungeon that was tried, until the guests come.
 - **Undo.** It removes this evening's latest change from the saved moves, if there is one. Played
   again, they come to the same day, with the same reviews and the same dry runs left. That the
   dungeon is then as it was before is only tested.
@@ -161,8 +172,8 @@ tested:
   routes.
 - Which doorways each shape of hall has.
 - Setting up a week, which is tried for every deal, and dealing the cards.
-- That a card can be put on any spot that's offered, that a hall or a chest goes in the spot that
-  was chosen, and that no door, key or chest is lost or doubled.
+- That a card can be put on any spot that's offered, that a chest goes in the spot that was chosen,
+  and that no door, key or chest is lost or doubled.
 - Telling whether a dungeon is one that has had a dry run.
 - Reading and writing the saved game and the best week, playing in several tabs, the controls, and
   all that's drawn or said.
