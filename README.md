@@ -106,12 +106,13 @@ left-hand wall, that it always gets back to the stairs, and that the night in ev
 circuit of that dungeon. Its circuit is worked out from the halls and walls alone. That the trail
 and the forecast on the page match the night is only tested.
 
-**Adventurers choose routes using only rooms that they've seen.** It's proved of every step of every
-visit that it's the first of a route chosen from their chart, the keys in their pocket and the day's
-habit, and that the chart then held just the ways out of the rooms that they'd stood in. Every room
-on the route has been seen. It leads to a new room, or to the lobby if none is left, and the chart
-shows no nearer one. They never go through a wall, or through a door without its key. Which of two
-rooms they pick when both are as near is only tested.
+**Adventurers choose routes using only rooms that they've seen.** They keep a chart, and choose a
+route afresh at every step. It's proved that the chart holds just the ways out of the rooms that
+they've stood in, and that the choice depends only on the chart, the keys in their pocket and the
+order in which that party tries directions. Every room on the route has been seen. It leads to the
+nearest new room that the chart lets them reach, or to the lobby if there's none. They never go
+through a wall, or through a door without its key. Which of two rooms they pick when both are as
+near is only tested.
 
 **A visit that gets stuck ends politely, and names the door and key responsible.** It's proved that
 every visit ends, within 1,260 steps and without a panic, and that the party is then back in the
@@ -137,13 +138,13 @@ review has a rosette just when the day's figure, for that dungeon and its night,
 wanted, and the guests got into every hall. The table of requests and the counting of each figure
 are only tested, against a separate, plain version in rules/request.tests.
 
-**Only tonight's halls ever move or turn, and no hall is lost or doubled.** It's proved that a week
-starts with none of them, that a hall is tonight's just from when it's built until the dungeon
-opens, and that no move changes any other. Building one takes that hall out of the hand and puts it
-on the bare plot that was chosen. Picking it up adds it to the hand as it stood, with its shape,
-furnishings and drain, and is accepted just when it's tonight's and isn't the only way to another
-room. A new evening keeps the halls in hand. That dealing loses or doubles none is only tested, and
-so are the scaffolding and which card is then held.
+**Only tonight's halls ever move or turn, and no hall is lost or doubled.** It's proved that the
+starting rooms and the halls of earlier evenings never change. Building a hall takes it out of the
+hand and puts it on the bare plot that was chosen. It can then be picked up until the dungeon opens,
+unless it's the only way to another room, and goes back to the hand just as it stood. A new evening
+keeps the halls in hand. That a hall keeps its shape, furnishings and drain when it's turned or
+built is only tested. So are the scaffolding, which card is held, and that dealing loses or doubles
+no hall.
 
 These are also proved:
 
@@ -151,15 +152,17 @@ These are also proved:
   no wall stands. A door hangs in a passage of its own, and the landlord can't put a key or a chest
   in a room that has a drain, a key or a chest.
 - **A review.** The landlord can open up on any evening, and the review that's added is of that
-  dungeon, with that day's guests. Its diary has the visit's rooms and keys, step by step, and marks
-  a step as retraced just when they'd walked that passage before.
-- **The stars.** A stuck visit gets 3. Otherwise a figure gets five just when it meets its target,
-  and a better figure never gets fewer. For backtracking, the figure is the percentage rounded down.
+  dungeon, with that day's guests. It records the visit's rooms and keys, step by step, and marks a
+  step as retraced just when they'd walked that passage before.
+- **The stars.** A stuck visit gets 3 of 15. Otherwise anticipation, shortcuts and backtracking each
+  get five just when they meet their target, and doing better never gets fewer. Backtracking is
+  judged as a percentage, rounded down.
 - **Moves.** No move panics, or changes a review. A key, a door or a wall that's put down goes in
-  the spot that was chosen, one that's picked up leaves the dungeon, and no other moves. A hall
-  that's picked up takes with it just its own key, chest, doors and walls. The deck lasts the week.
+  the spot that was chosen, one that's picked up leaves the dungeon, and the other keys, doors and
+  walls stay put. A hall that's picked up takes with it just its own key, chest, doors and walls.
+  The deck lasts the week.
 - **Dry runs.** Each evening starts with three. A dry run uses up one, and changes nothing else in
-  the week. The saved game notes the dungeon that was tried, until the guests come.
+  the week. The saved game keeps a note of each, until the guests come.
 - **Undo.** It removes this evening's latest change from the saved moves, if there is one. Played
   again, they come to the same day, with the same reviews and the same dry runs left. That the
   dungeon is then as it was before is only tested.
@@ -170,11 +173,11 @@ tested:
 - The points, the count of retraced steps, and the stars between one and five. They're compared with
   a separate, plain version of a visit on drawn dungeons, in rules/plain_visit.tests. So are the
   routes.
-- Which doorways each shape of hall has.
+- Which doorways each shape of hall has, and which targets each day's guests have.
 - Setting up a week, which is tried for every deal, and dealing the cards.
-- That a card can be put on any spot that's offered, that a chest goes in the spot that was chosen,
-  and that no door, key or chest is lost or doubled.
-- Telling whether a dungeon is one that has had a dry run.
+- That a card can be put on any spot that's offered, and a chest goes in the spot that was chosen.
+- That any door, key or chest can be picked up, and none is lost or doubled.
+- Telling whether a dungeon is one that has had a dry run. REVIEWS.md has a case that it gets wrong.
 - Reading and writing the saved game and the best week, playing in several tabs, the controls, and
   all that's drawn or said.
 
