@@ -59,3 +59,68 @@ All of it was on the built page, in Chromium. Touch was emulated.
 - Two tabs picking up, undoing, opening and starting a new week. Odd deal numbers. Storage that's
   full or blocked, where the page warns and plays on.
 - The saved week with twelve walls. With 1,000 more moves in it, a click takes under 0.2 seconds.
+
+## 2027-01-09, of commit b724a3b
+
+The code is as it was for the review above, so its two bugs still stand. This review looked where
+that one didn't, and found two more. "The loop" is as above, on deal 1.
+
+### Bugs, worst first
+
+**1. A stuck visit can blame a door that's only waiting for another.**
+
+- Input: build the loop, and open on Monday, Tuesday and Wednesday with no other change. On
+  Thursday, hang the sun door between C1 and D1, and the moon door between E2 and E3. Leave the sun
+  key at E3 and the moon key at D3. The heart door is still between D1 and E1, and the slime takes
+  all three keys to the C3 drain. Try a dry run, or open.
+- Right answer: the sun door and its key. The sun door alone keeps the guests from C3, and so from
+  every key. The heart door leads only to E1, E2 and the locked moon door, and its key lies behind
+  the sun door. SPEC.md asks for "the door and key responsible", and README.md says that the blame
+  "never goes to a door that's only waiting for another".
+- What it did: "The heart door between D1 and E1 stayed locked. The heart key was lying at C3, where
+  they couldn't get to it." The map rings that door and key, and the farewell names that door.
+- A landlord who takes away the heart door, as that suggests, is still stuck with 3 stars, and only
+  then hears of the sun door. Taking away just the sun door gives a whole visit, and 9 stars.
+
+**2. Tapping "Dry run" twice can open the dungeon, which can't be taken back.** It's like the first
+bug above, but needs no Undo and no change in the hand.
+
+- Input: by touch at 1024 by 768, build the loop. Tap the lowest third of "Dry run", and tap the
+  same place a second later.
+- Right answer: one dry run, and it's still Monday evening. A dry run is for trying a dungeon
+  without spending the day, and asking again for the same one should do nothing.
+- What it did: after the first tap, "Open the dungeon" covers the lowest 14 of the 44 pixels where
+  "Dry run" was. The second tap lets the guests in, and Monday is still reviewed after a reload.
+- It's the same by touch at 768 by 1024 and 667 by 375, and by mouse at 900 by 700, in the lowest 6
+  pixels. Taps 0.6 seconds apart opened it, and taps 0.4 apart didn't. The buttons didn't overlap
+  in this way on upright phones, or at 844 by 390, 1280 by 800, 1366 by 650 or 1920 by 970.
+
+### For the owner to decide
+
+- **Enter, pressed twice on "New week", wipes out the week.** A Thursday's game gave way to a random
+  deal, with the presses only 0.1 seconds apart. The dialog does warn, but Enter means "Start
+  digging" from the moment that it opens. Undo doesn't bring the week back, and no copy is kept.
+  Holding Enter down is harmless.
+- **On a phone held sideways, the visit can play out of sight.** At 844 by 390, the map is 591
+  pixels high, though README.md says that "the whole map fits a phone". Scroll down to open the
+  loop, and the page stays there, showing the floor of row 3 and bare earth. The player has to know
+  to scroll back up.
+
+### What else was tried, with no bug found
+
+All of it was on the built page, in Chromium. Touch was emulated.
+
+- Watching 315 visits, from random weeks on 45 deals, at widths of 320, 390 and 1280. Of those, 190
+  were stuck, and they had up to 29 rooms. Each was wound through in half seconds. Every key on the
+  map was drawn once, and was at dawn where the forecast said. The points that the guests called
+  out, the running score, the footprints, the review and the week's total agreed. No stars showed
+  early, and no speech bubble left the page.
+- In those weeks, the middle of each of 15,891 spots offered for a held card was clear of other
+  buttons.
+- The time slider by click, drag and keyboard, also while playing. Pause, Fast, Skip and "Watch
+  again". The week with twelve walls plays at 60 frames a second on a processor slowed four times.
+- The verdict, the best week, "Copy the result", and starting another week from there.
+- Where the keyboard's focus goes when a button is disabled or removed, Enter pressed again and
+  again on Undo and on a plot, and a capital R.
+- Going back to the page after another tab has played on. Closing a notice with a double tap, when
+  it lies over "Open the dungeon". Forced colors, and the guest book and rules in small windows.
