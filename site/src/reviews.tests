@@ -1,6 +1,8 @@
 import test_tabs { BrowserTab, css, open_tab }
 import ./rules/calendar { Day }
-import ./steps { build, choose, close_the_loop, hand, open_and_skip }
+import ./steps {
+  build, choose, close_the_loop, hand, key_list, open_and_skip, skip_to, tuesday_after_loop,
+}
 
 with test_tabs
 
@@ -87,6 +89,63 @@ test "a stuck visit finds the key in the landlord's pocket" {
   open_and_skip(tab)
   expect tab.has_text(css(".blame"), "The heart key was still in your pocket.")
   expect tab.count(css(".culprit")) == 1
+}
+
+fn place(tab: BrowserTab, card: Str, spot: Str) {
+  choose(tab, card)
+  tab.click("Put the {card.lower_ascii()} {spot}")
+}
+
+// The heart door is still between D1 and E1, so the moon door is out of the guests' sight.
+fn thursday_with_three_doors() -> BrowserTab {
+  tab = tuesday_after_loop()
+  skip_to(tab, :wednesday)
+  skip_to(tab, :thursday)
+  place(tab, "Sun door", "between C1 and D1")
+  place(tab, "Moon door", "between E2 and E3")
+  place(tab, "Sun key", "at E3")
+  tab
+}
+
+fn expect_blame(tab: BrowserTab, blame: Str) {
+  tab.click("Dry run (3)")
+  expect tab.texts(css(".warning-note")) == ["Stuck! {blame}"]
+  expect tab.is_visible("Dry run: 3 of 15 stars")
+  open_and_skip(tab)
+  expect tab.texts(css(".blame")) == [blame] and tab.texts(css(".total")) == ["3 of 15 stars"]
+}
+
+test "a door isn't blamed for a key that a further door would still keep from the guests" {
+  tab = thursday_with_three_doors()
+  if each(true, false) { place(tab, "Moon key", "at D3") }
+  expect_blame(
+    tab,
+    "The sun door between C1 and D1 stayed locked. The sun key was lying at C3, where they couldn't get to it.",
+  )
+
+  expect tab.count(css(".culprit")) == 2
+  for piece in ["[data-door=sun]", "[data-key=sun]"] {
+    position = tab.attribute(css(piece), "transform") else panic("it's on the map")
+    expect tab.count(css(".culprit[transform='{position}']")) == 1
+  }
+}
+
+test "a door is blamed for a key beyond a further door, if the guests could open that one" {
+  tab = thursday_with_three_doors()
+  build(tab, "Fork", "up, right and left, with a drain", "F2")
+  tab.click("Pick up the heart key at E2")
+  tab.click("Put the heart key at D3")
+  place(tab, "Moon key", "at E2")
+  expect key_list(tab) == [
+    "Heart key goes from D3 to the C3 drain.",
+    "Sun key goes from E3 to the C3 drain.",
+    "Moon key goes from E2 to the F2 drain.",
+  ]
+
+  expect_blame(
+    tab,
+    "The heart door between D1 and E1 stayed locked. The heart key was lying at C3, where they couldn't get to it.",
+  )
 }
 
 test "a double click opens the dungeon once, and doesn't skip the visit" {
