@@ -65,16 +65,13 @@ fn doors_in_the_way(dungeon: Dungeon, keys: Keys) -> List<Emblem> {
   )
 }
 
-// Takes one door off its hinges, with any that the guests haven't come to, and sees which of the
-// other doors in their way they can then find the key of.
+// Takes just one door off its hinges, sends the guests in again, and sees which of the other doors
+// that were in their way they come out with the key of.
 fn freed_by(take dungeon: Dungeon, keys: Keys, lifted: Emblem) -> List<Emblem> {
   others = doors_in_the_way(dungeon, keys).filter(emblem => emblem != lifted)
-  for emblem in Emblem.all {
-    if not others.has(emblem) { _ = dungeon.lift_door(emblem) }
-  }
-
-  rooms = reachable(dungeon, keys)
-  others.filter(emblem => keys.place(emblem) is :floor(cell) and rooms.has(cell))
+  expect dungeon.lift_door(lifted)
+  keys_at_end = make_visit(dungeon, keys, leftward).walk.latest().keys
+  others.filter(emblem => keys_at_end.guests_have(emblem))
 }
 
 // The step on which they first stood at a door, and how far clockwise from up it was.
