@@ -65,6 +65,10 @@ The ticket left two things open, which are decided here for the owner to confirm
 
 ## Settled rules and limits
 
+- One door holds up another when, with just that one taken away, the guests would find the other's
+  key, passing any other door only with its key. Of the doors that stopped them, the blame goes to
+  the one that holds up most of the others. In a tie it goes to the door whose room they came to
+  first, and then clockwise from up. It's worked out afresh for a saved game's reviews.
 - Backtracking is rounded down before it's judged, so 5 steps of 24, or 20.8%, meet a target of 20%.
 - A review that tells of a wait of more than 10 steps ends that sentence ", though only 10 count."
 - Saves have no versions, so **no change may alter a saved game's stars or halls.** A game from
@@ -83,9 +87,6 @@ The ticket left two things open, which are decided here for the owner to confirm
 - One doorway is enough to join two rooms, so the dungeon can't be sealed by accident.
 - Guests see one room ahead, and doors have bars. A visit is stuck if a door keeps them out of any
   room, and then gets 3 stars of 15. A locked door that they can walk round doesn't count.
-- If several doors stop them, the blame goes to the one that holds up the most others, by shutting
-  in their keys, or the keys of doors that do. So it never goes to a door that's only waiting for
-  another. In a tie it goes to the door whose room they came to first, and then clockwise from up.
 - A dry run shows for the rest of the evening, whenever the dungeon is as it was for that run. While
   a wall is held over a passage, its footprints are put away and its notes stay.
 - A week counts toward the best as soon as Sunday's guests come in.
@@ -118,9 +119,11 @@ near is only tested.
 every visit ends, within 1,260 steps and without a panic, and that the party is then back in the
 lobby and has taken every way to a new room that it could. A door is named if, and only if, there's
 a hall that they didn't get into. It stands between a room that they reached and one that they
-didn't, and its key is where the report says, which is somewhere that they couldn't get it. Which of
-several such doors is named is only tested, by taking each off its hinges in turn. The wording of
-the review is only tested too.
+didn't, and its key is where the report says, which is somewhere that they couldn't get it. Of
+several such doors, it's one that holds up the most others, and never one that's only waiting for
+another. The proof reckons which keys they'd find without a door, and doesn't send them in again.
+That they really would find those keys is only tested, by taking each door off its hinges in turn.
+Ties and the wording of the review are only tested too.
 
 **No wall ever cuts a room off from the lobby, and neither slime nor guest goes through one.** It's
 proved that every hall of every dungeon can be walked to from the lobby, with doors taken as open,

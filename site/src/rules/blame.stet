@@ -1,36 +1,119 @@
 // Which door to name, when more than one stopped the guests.
-import ./grid { Cell }
+import ./grid { Cell, Edge, Side, cell_count }
+import ./keys { Emblem }
 import ./visit { Snag }
 import ./walk { Walk }
 
-// A door that stopped them, and the rooms that lie behind it if the doors further in stand open.
-// Two doors that lead into one loop have the same rooms behind them.
-data Barrier { snag: Snag, behind: List<Cell> }
+part proofs/blame
 
-fn Barrier.shuts_in(self, other: Barrier) -> Bool {
-  other.snag.key is :floor(cell) and @behind.has(cell)
+// Whether the guests would have a key, once they'd been in these rooms too.
+fn would_have_key(walk: Walk, rooms: [Cell], emblem: Emblem) -> Bool {
+  keys = walk.latest().keys
+  keys.guests_have(emblem) or (keys.place(emblem) is :floor(cell) and rooms.has(cell))
 }
 
-// The blame goes to the door that holds up the most others. So it never goes to a door that's only
-// waiting for another, which holds up that door and all that it does.
+fn would_pass(walk: Walk, rooms: [Cell], passage: Edge, without: Emblem) -> Bool {
+  door = walk.dungeon.door_on(passage) else return true
+  door == without or would_have_key(walk, rooms, door)
+}
+
+// Whether these rooms include those that the guests were in, and they could get no further.
+spec fn is_dead_end(walk: Walk, rooms: [Cell], without: Emblem) -> Bool {
+  (every cell, _ in walk.chart.rooms { rooms.has(cell) }) and every from in rooms {
+    every side: Side {
+      if walk.dungeon.layout.through(from, side) is some(to) and not rooms.has(to) {
+        not would_pass(walk, rooms, Edge.between(from, to), without)
+      }
+    }
+  }
+}
+
+// One door holds up another if, with just that one taken away, the guests would find the other's
+// key before they came to a dead end.
+pub spec fn holds_up(walk: Walk, door: Emblem, other: Emblem) -> Bool {
+  every rooms: List<Cell> {
+    if is_dead_end(walk, rooms, door) { would_have_key(walk, rooms, other) }
+  }
+}
+
+spec fn number_held_up(walk: Walk, doors: [Emblem], door: Emblem) -> Int {
+  Emblem.all.count(other => other != door and doors.has(other) and holds_up(walk, door, other))
+}
+
+// A door is only waiting for another that holds it up, unless it holds that one up too.
+pub spec fn is_only_waiting(walk: Walk, door: Emblem, other: Emblem) -> Bool {
+  holds_up(walk, other, door) and not holds_up(walk, door, other)
+}
+
+// The blame goes to the door that holds up most of the others, and in a tie to the first.
 pub fn worst_of(snags: [Snag], walk: Walk) -> Snag? {
   claim (result is none) == snags.is_empty()
   claim if result is some(snag) { snags.has(snag) }
-
-  entered = walk.chart.rooms.keys()
-  barriers = snags.map(snag => {
-    Barrier { snag, behind: walk.dungeon.layout.rooms_from(snag.far, avoiding: entered) }
-  })
-
-  barriers.max_by(barrier => count_held_up(barriers, barrier))?.snag
-}
-
-// The door itself, those whose keys it shuts in, those whose keys they shut in, and so on.
-fn count_held_up(barriers: [Barrier], first: Barrier) -> Int {
-  var held_up: List<Barrier> = [first]
-  for _ in barriers {
-    held_up = barriers.filter(next => next == first or held_up.any(held => held.shuts_in(next)))
+  claim if result is some(snag) {
+    stoppers = snags.map(other => other.emblem)
+    every other in snags {
+      number_held_up(walk, stoppers, other.emblem) <= number_held_up(walk, stoppers, snag.emblem)
+        and not is_only_waiting(walk, snag.emblem, other.emblem)
+    }
   }
 
-  held_up.size
+  doors = snags.map(snag => snag.emblem)
+  prove every door in doors {
+    every other in doors {
+      if is_only_waiting(walk, door, other) {
+        number_held_up(walk, doors, door) < number_held_up(walk, doors, other)
+      }
+    }
+  } by {
+    waiting_door_holds_up_fewer(walk, doors, door, other)
+  }
+
+  snags.max_by(snag => count_held_up(walk, doors, snag.emblem))
+}
+
+fn count_held_up(walk: Walk, doors: [Emblem], door: Emblem) -> Int {
+  claim result == number_held_up(walk, doors, door)
+
+  rooms = rooms_in_reach(walk, without: door)
+  Emblem.all.count(
+    other => other != door and doors.has(other) and would_have_key(walk, rooms, other)
+  )
+}
+
+// The rooms that the guests would get into if one door were taken away.
+fn rooms_in_reach(walk: Walk, without: Emblem) -> List<Cell> {
+  claim terminates
+  claim never panics
+  claim is_dead_end(walk, result, without)
+  claim every others: List<Cell> {
+    if is_dead_end(walk, others, without) {
+      every room in result { others.has(room) }
+    }
+  }
+
+  var rooms = walk.chart.rooms.keys()
+  proof pigeonhole_in_range(rooms, room => room.number(), 0, cell_count)
+  while next_room(walk, rooms, without) is some(next) {
+    // No room is listed twice, and there are only so many, so the search ends.
+    invariant rooms.size <= cell_count and rooms.all_distinct(room => room.number())
+    decreases cell_count - rooms.size
+
+    rooms.push(next)
+    proof pigeonhole_in_range(rooms, room => room.number(), 0, cell_count)
+  }
+
+  rooms
+}
+
+fn next_room(walk: Walk, rooms: [Cell], without: Emblem) -> Cell? {
+  for from in reverse rooms {
+    for side in Side.all {
+      to = walk.dungeon.layout.through(from, side) else continue
+      if not rooms.has(to) and would_pass(walk, rooms, Edge.between(from, to), without) {
+        return to
+      }
+    }
+  }
+
+  none
 }

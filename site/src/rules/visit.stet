@@ -1,5 +1,5 @@
 // A whole visit, and what to blame if it gets stuck.
-import ./blame { worst_of }
+import ./blame { is_only_waiting, worst_of }
 import ./chart { Habit }
 import ./dungeon { Dungeon }
 import ./grid { Cell, Edge, Side, cell_count, lobby }
@@ -20,6 +20,12 @@ pub type Visit { pub readonly walk: Walk, pub readonly snag: Snag? }
   // A door is named just when there's a hall that they didn't get into.
   claim (@snag is none) == has_entered_every_hall(@walk)
   claim if @snag is some(snag) { is_to_blame(@walk, snag) }
+  // It's never a door that's only waiting for another that stopped them.
+  claim if @snag is some(snag) {
+    every other: Snag {
+      if is_to_blame(@walk, other) { not is_only_waiting(@walk, snag.emblem, other.emblem) }
+    }
+  }
 
 // Whether they've been in every room that's one passage away from a room that they've been in.
 spec fn has_been_everywhere(walk: Walk) -> Bool {
@@ -124,18 +130,24 @@ pub fn make_visit(dungeon: Dungeon, keys: Keys, habit: Habit) -> Visit {
 fn snags(walk: Walk) -> List<Snag> {
   proved require has_tried_everything(walk)
   claim result.is_empty() == has_been_everywhere(walk)
-  claim every snag in result { is_to_blame(walk, snag) }
+  claim every snag: Snag { result.has(snag) == is_to_blame(walk, snag) }
 
   var found = List<Snag>()
   for near, _ in walk.chart.rooms {
     invariant every snag in found { is_to_blame(walk, snag) }
     invariant every cell, _ in walk.chart.rooms {
       every side: Side {
-        _rest.has(cell) or not found.is_empty() or snag_at(walk, cell, side) is none
+        if not _rest.has(cell) and snag_at(walk, cell, side) is some(snag) { found.has(snag) }
       }
     }
 
     found.append(Side.all.filter_map(side => snag_at(walk, near, side)))
+  }
+
+  prove every snag: Snag {
+    if is_to_blame(walk, snag) {
+      walk.chart.rooms.has(snag.near) and any side: Side { snag_at(walk, snag.near, side) == snag }
+    }
   }
 
   found
