@@ -85,6 +85,35 @@ test "a chest that's picked up and put back doesn't cost another dry run" {
   expect tab.count(css(".notes")) == 1 and tab.is_disabled("Dry run (2)")
 }
 
+fn turn_in_place(tab: BrowserTab, hall: Str, turns: Int) {
+  tab.click("Pick up the {hall}")
+  for _ in 0..turns { tab.click("Turn") }
+  tab.click("Put the {hall}")
+}
+
+test "a straight that's turned twice and put back keeps its dry run, until it's moved" {
+  tab = open_tab("/")
+  close_the_loop(tab)
+  tab.click("Dry run (3)")
+  turn_in_place(tab, "straight at D3", 2)
+  expect tab.is_visible("Dry run: 15 of 15 stars") and tab.is_disabled("Dry run (2)")
+  tab.reload()
+  expect tab.is_visible("Dry run: 15 of 15 stars") and tab.is_disabled("Dry run (2)")
+  tab.click("Pick up the straight at D3")
+  tab.click("Put the straight at D2")
+  expect tab.count(css(".notes")) == 0 and tab.is_enabled("Dry run (2)")
+}
+
+test "a crossing that's turned and put back keeps its dry run" {
+  tab = open_tab("/")
+  tab.store(:local, "game", `{"deal":2}`)
+  choose(tab, "Crossing")
+  tab.click("Put the crossing at D2")
+  tab.click("Dry run (3)")
+  turn_in_place(tab, "crossing at D2", 1)
+  expect tab.is_visible("Dry run: 13 of 15 stars") and tab.is_disabled("Dry run (2)")
+}
+
 table Deed    | weight: F64 {
   try_out     | 4.0
   move_chest  | 6.0
