@@ -1,5 +1,7 @@
+import random
 import ./dungeon { Dungeon }
-import ./piece { Piece, spots_for }
+import ./grid { Side, all_cells }
+import ./piece { Card, Piece, movable_pieces, spots_for }
 import ./sketch { at }
 
 const lift_chest: Move = :lift(Piece { card: :chest, spot: :room(at("E1")) })
@@ -57,6 +59,61 @@ test "Undo brings back the dungeon as it was, as far as dusk, and nothing else" 
         expect undone.built_tonight == earlier.built_tonight
         expect reviewed(undone) == reviewed(week) and undone.dry_runs_left == week.dry_runs_left
       }
+    }
+  }
+}
+
+// All that the landlord can see of a dungeon, plot by plot, and then what's been put in it.
+fn looks(dungeon: Dungeon) -> (List<Text>, Set<Piece>) {
+  plots = all_cells().map(cell => {
+    hall = dungeon.layout.halls.get(cell) else return "earth"
+    doorways = Side.all.filter(side => hall.has_doorway(side)).map(side => side.name)
+    "{hall.theme.name}, open {doorways.join(" ")}, drain {hall.has_drain}"
+  })
+
+  (plots, Set.of(movable_pieces(dungeon)))
+}
+
+// Picks up a piece, and puts down that card or another, turned any way and most often in its place.
+fn fiddle(edit game: Game, edit rng: random.Rng) {
+  week = game.week()
+  pieces = if rng.chance(0.8) { week.tonights_halls() } else { movable_pieces(week.dungeon) }
+  piece = rng.choice(pieces) else return
+  game.play(:lift(piece))
+  chosen = if rng.chance(0.8) { piece.card } else { rng.choice(game.week().hand()) else return }
+  card = if chosen is :hall(hall) {
+    Card.hall(hall.turned_to(Side.all[rng.below(4)]))
+  } else {
+    chosen
+  }
+
+  spots = spots_for(game.week().dungeon, card)
+  spot = if spots.has(piece.spot) and rng.chance(0.8) {
+    piece.spot
+  } else {
+    rng.choice(spots) else return
+  }
+
+  game.play(:place(Piece { card, spot }))
+}
+
+test "a dungeon has had a dry run just when it looks like one that was tried" (deal: DealNumber) {
+  var rng = random.new(deal), game = Game { deal, moves: [:open, :move_on] }
+  for card in game.week().hand() {
+    spot = rng.choice(spots_for(game.week().dungeon, card)) else continue
+    game.play(:place(Piece { card, spot }))
+  }
+
+  var tried = List<(List<Text>, Set<Piece>)>()
+  for _ in 0..3 {
+    game.play(:dry_run)
+    tried.push(looks(game.week().dungeon))
+    saved = json.encode(game)
+    for _ in 0..8 {
+      game = json.decode<Game>(saved)
+      fiddle(edit game, edit rng)
+      dungeon = game.week().dungeon
+      expect game.has_tried(dungeon) == tried.has(looks(dungeon))
     }
   }
 }
