@@ -69,6 +69,8 @@ The ticket left two things open, which are decided here for the owner to confirm
   key, passing any other door only with its key. Of the doors that stopped them, the blame goes to
   the one that holds up most of the others. In a tie it goes to the door whose room they came to
   first, and then clockwise from up. It's worked out afresh for a saved game's reviews.
+- A dry run shows for the rest of the evening, whenever the same halls stand in the same places with
+  the same doorways, however often they were turned, and all else is as it was for that run.
 - Backtracking is rounded down before it's judged, so 5 steps of 24, or 20.8%, meet a target of 20%.
 - A review that tells of a wait of more than 10 steps ends that sentence ", though only 10 count."
 - Saves have no versions, so **no change may alter a saved game's stars or halls.** A game from
@@ -87,8 +89,7 @@ The ticket left two things open, which are decided here for the owner to confirm
 - One doorway is enough to join two rooms, so the dungeon can't be sealed by accident.
 - Guests see one room ahead, and doors have bars. A visit is stuck if a door keeps them out of any
   room, and then gets 3 stars of 15. A locked door that they can walk round doesn't count.
-- A dry run shows for the rest of the evening, whenever the dungeon is as it was for that run. While
-  a wall is held over a passage, its footprints are put away and its notes stay.
+- While a wall is held over a passage, a dry run's footprints are put away and its notes stay.
 - A week counts toward the best as soon as Sunday's guests come in.
 - Tabs share one game. If a tab has missed another's moves, its next move isn't made: it catches up,
   and says so.
@@ -180,7 +181,7 @@ tested:
 - Setting up a week, which is tried for every deal, and dealing the cards.
 - That a card can be put on any spot that's offered, and a chest goes in the spot that was chosen.
 - That any door, key or chest can be picked up, and none is lost or doubled.
-- Telling whether a dungeon is one that has had a dry run. REVIEWS.md has a case that it gets wrong.
+- Telling whether a dungeon is one that has had a dry run. Just the comparing of two halls is proved.
 - Reading and writing the saved game and the best week, playing in several tabs, the controls, and
   all that's drawn or said.
 

@@ -3,7 +3,7 @@
 import json { Json }
 import ./deck { DealNumber }
 import ./dungeon { Dungeon }
-import ./piece { Piece, all_pieces }
+import ./piece { Piece, all_pieces, are_alike }
 import ./week { Move, Week, has_same_record }
 
 part proofs/game
@@ -66,7 +66,9 @@ pub fn Game.play(edit self, move: Move) {
   if move == :open { @tried.clear() }
 }
 
-pub fn Game.has_tried(self, dungeon: Dungeon) -> Bool { @tried.has(all_pieces(dungeon)) }
+pub fn Game.has_tried(self, dungeon: Dungeon) -> Bool {
+  @tried.any(pieces => are_alike(pieces, all_pieces(dungeon)))
+}
 
 // The position of this evening's latest change to the dungeon.
 fn Game.last_change(self) -> Int? {

@@ -24,3 +24,19 @@ pub fn Hall.has_doorway(self, side: Side) -> Bool {
 }
 
 pub fn Hall.turned_to(self, facing: Side) -> Hall { Hall { ..self, facing } }
+
+// A straight or a crossing has the same doorways facing more than one way. This picks one of them.
+pub fn Hall.squared_up(self) -> Hall {
+  match (@shape, @facing) {
+    (:crossing, _) | (:straight, :down) => @turned_to(:up)
+    (:straight, :left) => @turned_to(:right)
+    else => self
+  }
+}
+
+// Two halls square up alike just when the landlord couldn't tell them apart.
+pub proof fn squared_halls_match_by_looks(a: Hall, b: Hall) {
+  claim (a.squared_up() == b.squared_up())
+    == ((a.theme, a.has_drain) == (b.theme, b.has_drain)
+      and every side: Side { a.has_doorway(side) == b.has_doorway(side) })
+}

@@ -66,10 +66,20 @@ pub fn movable_pieces(dungeon: Dungeon) -> List<Piece> {
   pieces + dungeon.layout.walls.map(edge => Piece { card: :wall, spot: :passage(edge) })
 }
 
-// Two dungeons are alike if they have the same pieces, whatever order those were put down in.
 pub fn all_pieces(dungeon: Dungeon) -> Set<Piece> {
   halls = dungeon.layout.halls.map((cell, hall) => Piece { card: :hall(hall), spot: :room(cell) })
   Set.of(halls + movable_pieces(dungeon))
+}
+
+// Two dungeons are alike if they have the same pieces, whatever order those were put down in, and
+// however often a hall was turned to get its doorways.
+pub fn are_alike(a: Set<Piece>, b: Set<Piece>) -> Bool { squared_up(a) == squared_up(b) }
+
+fn squared_up(pieces: Set<Piece>) -> Set<Piece> {
+  Set.of(pieces.map(piece => match piece.card {
+    :hall(hall) => Piece { ..piece, card: :hall(hall.squared_up()) }
+    else => piece
+  }))
 }
 
 pub fn spots_for(dungeon: Dungeon, card: Card) -> List<Spot> {
