@@ -1,0 +1,61 @@
+// A press that's made again, on the same key or in the same place, costs no evening and no week.
+import json
+import test_tabs { BrowserTab, css, open_tab, role, wait }
+import ./rules/game { Game }
+
+with test_tabs
+
+const open_button = "Open the dungeon"
+
+const reviewed_monday = `{"deal":1,"moves":["open"]}`
+const tuesday = `{"deal":1,"moves":["open","move_on",{"lift":{"card":"chest","spot":{"room":{"column":4,"row":0}}}}]}`
+
+// The deal, and how many of its evenings have been spent.
+fn progress(tab: BrowserTab) -> (Int, Int) {
+  game = json.decode<Game>(tab.stored(:local, "game") else panic("a game has been saved"))
+  (game.deal, game.moves.count(move => move == :open))
+}
+
+fn load(tab: BrowserTab, saved: Str) {
+  tab.store(:local, "game", saved)
+  tab.reload()
+}
+
+// Every button that can be pressed and has a name of its own, but the one that opens the dungeon.
+fn buttons(tab: BrowserTab) -> List<Text> {
+  names = tab.screen().split('[').list()[1..].map(rest => Text(rest.cut(']').0))
+  names.filter(name => name != open_button and tab.count(role(:button, name)) == 1)
+}
+
+test "no button loses an evening or a week to a key that's pressed again and again" {
+  set_time_limit(120s)
+  (saved, key) = (each(tuesday, reviewed_monday), each("enter", "space"))
+  tab = open_tab("/")
+  tab.set_frame_rate(4)
+  load(tab, saved)
+  expect buttons(tab).has("New week") and buttons(tab).size > 6
+  for button in buttons(tab) {
+    load(tab, saved)
+    tab.focus(role(:button, button))
+    for pause in [100ms, 1s, 5s, 100ms] {
+      tab.press(key)
+      wait(pause)
+      expect (button, progress(tab)) == (button, (1, 1))
+    }
+  }
+}
+
+test "Enter keeps a week that another tab played while the dialog was open" {
+  (is_heard, moves) = (each(true, false), each(`{"deal":1}`, reviewed_monday))
+  tab = open_tab("/")
+  load(tab, moves)
+  tab.press_in("New week", "enter")
+  tab.store(:local, "game", tuesday, is_heard: is_heard)
+
+  // A tab that missed those moves finds out when it tries to start.
+  if not is_heard { tab.press_in("Deal number", "enter") }
+  wait(1s)
+  expect tab.is_visible("The dungeon that you're building will be filled in.")
+  tab.press("enter")
+  expect progress(tab) == (1, 1)
+}
