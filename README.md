@@ -71,6 +71,9 @@ The ticket left two things open, which are decided here for the owner to confirm
   first, and then clockwise from up. It's worked out afresh for a saved game's reviews.
 - A dry run shows for the rest of the evening, whenever the same halls stand in the same places with
   the same doorways, however often they were turned, and all else is as it was for that run.
+- Whenever "New week" warns that the dungeon will be filled in, the keyboard starts on Cancel, so
+  Enter again keeps the week. "Start digging" starts a new one, and so does Enter in the deal
+  number. A week that hasn't begun, or has had its verdict, gets no warning.
 - Backtracking is rounded down before it's judged, so 5 steps of 24, or 20.8%, meet a target of 20%.
 - A review that tells of a wait of more than 10 steps ends that sentence ", though only 10 count."
 - Saves have no versions, so **no change may alter a saved game's stars or halls.** A game from

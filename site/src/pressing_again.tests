@@ -23,7 +23,9 @@ fn load(tab: BrowserTab, saved: Str) {
 
 // Every button that can be pressed and has a name of its own, but the one that opens the dungeon.
 fn buttons(tab: BrowserTab) -> List<Text> {
-  names = tab.screen().split('[').list()[1..].map(rest => Text(rest.cut(']').0))
+  // The screen gives a button as [its name], or [its name: its text].
+  shown = tab.screen().split('[').list()[1..].map(rest => Text(rest.cut(']').0))
+  names = shown.filter(it => not it.ends_with(", disabled")).map(it => Text(it.cut_last(':').0))
   names.filter(name => name != open_button and tab.count(role(:button, name)) == 1)
 }
 

@@ -57,14 +57,26 @@ pub view NewWeekDialog() {
 
 view DealForm() {
   var deal: DealNumber? = 1 + Random.below(last_deal)
+  live has_week_to_lose = play.week.stage != :over and not play.game.moves.is_empty()
+
+  // With the warning, the keyboard goes to Cancel, so that Enter is safe to press again.
+  task offer_to_keep {
+    run while @has_week_to_lose
+
+    Window.focus("keep-week")
+  }
 
   fn start() {
-    if playback.start_week(@deal else return) { @is_choosing_deal = false }
+    if playback.start_week(@deal else return) {
+      @is_choosing_deal = false
+    } else {
+      Window.focus("keep-week")
+    }
   }
 
   <form on.submit={start()}>
     <h2>"Start a new week"</h2>
-    if play.week.stage != :over and not play.game.moves.is_empty() {
+    if @has_week_to_lose {
       <p class="alert warning">"The dungeon that you're building will be filled in."</p>
     }
     <label>
@@ -75,7 +87,7 @@ view DealForm() {
       </small>
     </label>
     <footer>
-      <button type="button" on.click={@is_choosing_deal = false}>"Cancel"</button>
+      <button id="keep-week" type="button" on.click={@is_choosing_deal = false}>"Cancel"</button>
       <button class="primary" disabled={@deal is none}>"Start digging"</button>
     </footer>
   </form>
