@@ -1,7 +1,8 @@
 // A press that's made again, on the same key or in the same place, costs no evening and no week.
 import json
-import test_tabs { BrowserTab, css, open_tab, role, wait }
+import test_tabs { BrowserTab, css, open_blank_tab, open_tab, role, wait }
 import ./rules/game { Game }
+import ./steps { build, close_the_loop, open_and_skip, tuesday_after_loop }
 
 with test_tabs
 
@@ -60,4 +61,53 @@ test "Enter keeps a week that another tab played while the dialog was open" {
   expect tab.is_visible("The dungeon that you're building will be filled in.")
   tab.press("enter")
   expect progress(tab) == (1, 1)
+}
+
+fn touch_tab(width: Int, height: Int) -> BrowserTab {
+  tab = open_blank_tab()
+  tab.add_touch_screen()
+  tab.resize(width, height)
+  tab.visit("/")
+  tab
+}
+
+// Taps a place in the window, whatever is there, and waits until it's no longer a double tap.
+fn tap_at(tab: BrowserTab, x: F64, y: F64) {
+  page = tab.bounding_box(css("html"))
+  tab.finger_down(css("html"), x - page.x, y - page.y)
+  tab.finger_up()
+  wait(1s)
+}
+
+test "two clicks on Undo undo two changes, though the hand loses a row" {
+  set_time_limit(120s)
+  tab = tuesday_after_loop()
+  build(tab, "Fork", "up, right and left, with a drain", "B1")
+  tab.click("Pick up the heart key at E2")
+  tab.click("Pick up the chest at E1")
+  button = tab.bounding_box("Undo")
+  tab.point_at("Undo", button.width / 2.0, button.height / 2.0)
+  for _ in 0..2 {
+    wait(1s)
+    tab.pointer_down()
+    tab.pointer_up()
+  }
+
+  expect progress(tab) == (1, 1) and tab.count(css("[data-cell=B1]")) == 1
+  expect tab.is_visible("Pick up the chest at E1") and tab.is_visible("Pick up the heart key at E2")
+  open_and_skip(tab)
+  expect tab.texts(css(".total")) == ["10 of 15 stars"]
+}
+
+test "two taps on the lower edge of Dry run make one dry run, on a tablet" {
+  set_time_limit(120s)
+  tab = touch_tab(1024, 768)
+  close_the_loop(tab)
+  button = tab.bounding_box("Dry run (3)")
+  for _ in 0..2 {
+    tap_at(tab, button.x + button.width / 2.0, button.y + button.height - 6.0)
+  }
+
+  expect progress(tab) == (1, 0)
+  expect tab.is_visible("Dry run: 15 of 15 stars") and tab.is_visible("Dry run (2)")
 }
