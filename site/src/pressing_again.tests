@@ -1,7 +1,9 @@
 // A press that's made again, on the same key or in the same place, costs no evening and no week.
 import json
-import test_tabs { BrowserTab, css, open_blank_tab, open_tab, role, wait }
+import random
+import test_tabs { BoundingBox, BrowserTab, css, open_blank_tab, open_tab, role, wait }
 import ./rules/game { Game }
+import ./devices { Device, open_on }
 import ./steps { build, close_the_loop, open_and_skip, tuesday_after_loop }
 
 with test_tabs
@@ -63,14 +65,6 @@ test "Enter keeps a week that another tab played while the dialog was open" {
   expect progress(tab) == (1, 1)
 }
 
-fn touch_tab(width: Int, height: Int) -> BrowserTab {
-  tab = open_blank_tab()
-  tab.add_touch_screen()
-  tab.resize(width, height)
-  tab.visit("/")
-  tab
-}
-
 // Taps a place in the window, whatever is there, and waits until it's no longer a double tap.
 fn tap_at(tab: BrowserTab, x: F64, y: F64) {
   page = tab.bounding_box(css("html"))
@@ -101,7 +95,7 @@ test "two clicks on Undo undo two changes, though the hand loses a row" {
 
 test "two taps on the lower edge of Dry run make one dry run, on a tablet" {
   set_time_limit(120s)
-  tab = touch_tab(1024, 768)
+  tab = open_on(:sideways_tablet)
   close_the_loop(tab)
   button = tab.bounding_box("Dry run (3)")
   for _ in 0..2 {
@@ -110,4 +104,58 @@ test "two taps on the lower edge of Dry run make one dry run, on a tablet" {
 
   expect progress(tab) == (1, 0)
   expect tab.is_visible("Dry run: 15 of 15 stars") and tab.is_visible("Dry run (2)")
+}
+
+// Moves the pointer to a button, with the page scrolled down or left as it is, and says where it
+// is.
+fn point_at(tab: BrowserTab, button: Str, is_scrolled_down: Bool) -> BoundingBox {
+  if is_scrolled_down { tab.scroll_by(css("aside"), 0.0, 3000.0) }
+  tab.hover(role(:button, button))
+  wait(200ms)
+  tab.bounding_box(role(:button, button))
+}
+
+fn click_there(tab: BrowserTab) {
+  tab.pointer_down()
+  tab.pointer_up()
+  wait(600ms)
+}
+
+type Kind = menu | spot | piece | card | undo | tool
+
+fn kind_of(button: Str) -> Kind {
+  match button.words().list() {
+    ["Put" | "Turn", "the", ..] => :spot
+    ["Pick", ..] => :piece
+    ["Undo"] => :undo
+    ["Turn" | "Dry", ..] => :tool
+    ["The" | "How" | "New", ..] | [_, _, "stars", ..] => :menu
+    else => :card
+  }
+}
+
+// Wednesday's hand has nine cards, and fills more than one row in most windows.
+const wednesday = `{"deal":1,"moves":["open","move_on","open","move_on"]}`
+
+test "whatever is pressed while building, the tools stay put, and Open doesn't come to that place" {
+  set_time_limit(120s)
+  device = each(Device.all)
+  var rng = random.new(Int(device))
+  tab = open_on(device)
+  load(tab, wednesday)
+  for _ in 0..24 {
+    choices = buttons(tab).filter(name => kind_of(name) != :menu)
+    kind =
+      rng.choice(Set.of(choices.map(name => kind_of(name))).keys()) else panic("there's a card")
+    button = rng.choice(choices.filter(name => kind_of(name) == kind)) else panic("it has one")
+    place = point_at(tab, button, is_scrolled_down: rng.chance(0.5))
+    tools = tab.bounding_boxes(css(".tools button"))
+    click_there(tab)
+    expect (button, tab.bounding_box(open_button).overlaps(place)) == (button, false)
+
+    // Picking something up may scroll the whole map into view.
+    if kind != :piece {
+      expect (button, tab.bounding_boxes(css(".tools button"))) == (button, tools)
+    }
+  }
 }
