@@ -71,6 +71,8 @@ The ticket left two things open, which are decided here for the owner to confirm
   first, and then clockwise from up. It's worked out afresh for a saved game's reviews.
 - A dry run shows for the rest of the evening, whenever the same halls stand in the same places with
   the same doorways, however often they were turned, and all else is as it was for that run.
+- Turn, Undo, "Dry run" and "Open the dungeon" are just under the map, and stay put whatever is
+  pressed while building. Opening takes one press, with no question.
 - Whenever "New week" warns that the dungeon will be filled in, the keyboard starts on Cancel, so
   Enter again keeps the week. "Start digging" starts a new one, and so does Enter in the deal
   number. A week that hasn't begun, or has had its verdict, gets no warning.

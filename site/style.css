@@ -19,6 +19,10 @@ h1, h2, h3 { font-family: var(--font-serif) }
 
 html, body { background: #17121c }
 
+/* As the page grows and shrinks, neither a scroll bar nor the browser's scrolling shifts the tools. */
+html:not(:has(dialog)) { overflow-y: scroll }
+.game { overflow-anchor: none }
+
 /* The map is as large as it can be with the header and the tray still in the window. */
 .game {
   --map-width: clamp(700px, (100dvh - 214px) * 900 / 642, 1240px);
@@ -31,7 +35,9 @@ html, body { background: #17121c }
 
 .game main { display: grid; grid-template-columns: minmax(0, 1fr) var(--side-width); gap: 16px; align-items: start }
 .table { display: grid; grid-template-columns: minmax(0, 1fr); gap: 6px }
-.tray { display: grid; grid-template-columns: minmax(0, 1fr) auto; align-items: center; gap: 2px 12px }
+
+/* The tools hang from the map. The hint and the cards change size, so they're never above them. */
+.tray { display: grid; grid-template: "hint tools" auto "cards tools" 1fr / minmax(0, 1fr) auto; align-items: start; gap: 0 12px }
 
 .game dialog { background: var(--panel); border-color: var(--line) }
 .game aside { display: grid; gap: 10px }
@@ -51,5 +57,5 @@ html, body { background: #17121c }
 }
 
 @media (max-width: 560px) {
-  .tray { grid-template-columns: minmax(0, 1fr); gap: 6px }
+  .tray { grid-template: "tools" "hint" "cards" / minmax(0, 1fr); gap: 6px }
 }

@@ -1,3 +1,4 @@
+import page
 import widgets/toasts
 import ./state/commands
 import ./state/playback
@@ -8,8 +9,24 @@ import ./views/hand { Hand }
 import ./views/masthead { Masthead }
 import ./views/sidebar { Sidebar }
 
+// How far down the page the window reaches. If the page got shorter than that, as it might when a
+// dry run's notes go, the browser would scroll it, and move the buttons from under the pointer.
+var scrolled_height = 0.0
+
+task follow_scrolling {
+  loop {
+    await Window.wait_for(["scrollend", "resize"])
+    game = page.rect(".game") else continue
+    @scrolled_height = min(game.height, F64(Window.size().1) - game.y)
+  }
+}
+
 view Page() {
-  <div class="game dark" on.keydown={commands.hear(event)}>
+  <div
+    class="game dark"
+    style.min-height={if playback.report is none { "{@scrolled_height}px" } else { none }}
+    on.keydown={commands.hear(event)}
+  >
     <Masthead/>
     <main>
       <div class="table">

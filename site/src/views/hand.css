@@ -1,6 +1,6 @@
-.hint { grid-column: 1 / -1; min-height: 1.7em; padding: 2px 4px 0; color: var(--gold) }
+.hint { grid-area: hint; display: grid; align-items: center; min-height: 2.5em; padding: 0 4px; font-size: 0.85rem; line-height: 1.25; color: var(--gold) }
 
-.cards { display: flex; flex-wrap: wrap; align-items: center; gap: 6px; padding: 6px 3px 3px }
+.cards { grid-area: cards; display: flex; flex-wrap: wrap; align-items: center; gap: 6px; padding: 4px 3px 3px }
 
 .dealt {
   flex: 1 1 0;
@@ -24,10 +24,6 @@
 
 .doorway { fill: var(--gold); stroke: #17121c; stroke-width: 2 }
 
-.tools { display: grid; gap: 6px; grid-template-columns: repeat(3, auto) }
+.tools { grid-area: tools; display: grid; gap: 6px; grid-template-columns: repeat(3, auto) }
 .tools button { padding-inline: 9px }
 .tools .primary { grid-column: 1 / -1 }
-
-@media (max-width: 560px) {
-  .hint { min-height: 2.7em; font-size: 0.85rem; line-height: 1.3 }
-}
