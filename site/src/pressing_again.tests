@@ -67,8 +67,9 @@ test "Enter keeps a week that another tab played while the dialog was open" {
 
 // Taps a place in the window, whatever is there, and waits until it's no longer a double tap.
 fn tap_at(tab: BrowserTab, x: F64, y: F64) {
-  page = tab.bounding_box(css("html"))
-  tab.finger_down(css("html"), x - page.x, y - page.y)
+  layer = css(if tab.count(css("dialog")) > 0 { "dialog" } else { "html" })
+  corner = tab.bounding_box(layer)
+  tab.finger_down(layer, x - corner.x, y - corner.y)
   tab.finger_up()
   wait(1s)
 }
@@ -158,4 +159,29 @@ test "whatever is pressed while building, the tools stay put, and Open doesn't c
       expect (button, tab.bounding_boxes(css(".tools button"))) == (button, tools)
     }
   }
+}
+
+fn tap_twice(tab: BrowserTab, place: BoundingBox) {
+  for _ in 0..2 {
+    tap_at(tab, place.x + place.width * 0.75, place.y + place.height / 2.0)
+  }
+}
+
+test "two taps on Build for Tuesday don't spend Tuesday, on a phone" {
+  set_time_limit(120s)
+  tab = open_on(:phone)
+  tab.resize(390, 540)
+  load(tab, reviewed_monday)
+  tap_twice(tab, point_at(tab, "Build for Tuesday", is_scrolled_down: true))
+  expect progress(tab) == (1, 1) and tab.is_visible("Booked for Tuesday")
+}
+
+test "two taps on Start digging don't spend the new Monday, on a phone" {
+  set_time_limit(120s)
+  tab = open_on(:phone)
+  tab.tap("New week")
+  tab.type("Deal number", "2")
+  wait(1s)
+  tap_twice(tab, tab.bounding_box("Start digging"))
+  expect progress(tab) == (2, 0) and tab.is_visible("Booked for Monday")
 }
