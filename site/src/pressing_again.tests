@@ -65,12 +65,19 @@ test "Enter keeps a week that another tab played while the dialog was open" {
   expect progress(tab) == (1, 1)
 }
 
-// Taps a place in the window, whatever is there, and waits until it's no longer a double tap.
-fn tap_at(tab: BrowserTab, x: F64, y: F64) {
+// Presses a place in the window, whatever is there, and waits until it's no longer a double press.
+fn press_at(tab: BrowserTab, x: F64, y: F64, is_by_touch: Bool = true) {
   layer = css(if tab.count(css("dialog")) > 0 { "dialog" } else { "html" })
   corner = tab.bounding_box(layer)
-  tab.finger_down(layer, x - corner.x, y - corner.y)
-  tab.finger_up()
+  if is_by_touch {
+    tab.finger_down(layer, x - corner.x, y - corner.y)
+    tab.finger_up()
+  } else {
+    tab.point_at(layer, x - corner.x, y - corner.y)
+    tab.pointer_down()
+    tab.pointer_up()
+  }
+
   wait(1s)
 }
 
@@ -100,7 +107,7 @@ test "two taps on the lower edge of Dry run make one dry run, on a tablet" {
   close_the_loop(tab)
   button = tab.bounding_box("Dry run (3)")
   for _ in 0..2 {
-    tap_at(tab, button.x + button.width / 2.0, button.y + button.height - 6.0)
+    press_at(tab, button.x + button.width / 2.0, button.y + button.height - 6.0)
   }
 
   expect progress(tab) == (1, 0)
@@ -163,7 +170,7 @@ test "whatever is pressed while building, the tools stay put, and Open doesn't c
 
 fn tap_twice(tab: BrowserTab, place: BoundingBox) {
   for _ in 0..2 {
-    tap_at(tab, place.x + place.width * 0.75, place.y + place.height / 2.0)
+    press_at(tab, place.x + place.width * 0.75, place.y + place.height / 2.0)
   }
 }
 
@@ -184,4 +191,77 @@ test "two taps on Start digging don't spend the new Monday, on a phone" {
   wait(1s)
   tap_twice(tab, tab.bounding_box("Start digging"))
   expect progress(tab) == (2, 0) and tab.is_visible("Booked for Monday")
+}
+
+test "the button that goes on to an evening is never in line with Open, however far it's scrolled" {
+  set_time_limit(120s)
+  tab = open_on(each(Device.all))
+
+  // Wednesday has the longest name.
+  load(tab, `{"deal":1,"moves":["open","move_on","open"]}`)
+  onward = tab.bounding_box("Build for Wednesday")
+  expect not tab.overflows_horizontally("Build for Wednesday")
+  tab.click("Build for Wednesday")
+  opener = tab.bounding_box(open_button)
+  expect not opener.overlaps(BoundingBox { ..onward, y: opener.y })
+  expect not tab.overflows_horizontally(css(".tools, .tools button"))
+}
+
+fn middle_of_overlap(a: BoundingBox, b: BoundingBox) -> (F64, F64) {
+  (
+    (max(a.x, b.x) + min(a.x + a.width, b.x + b.width)) / 2.0,
+    (max(a.y, b.y) + min(a.y + a.height, b.y + b.height)) / 2.0,
+  )
+}
+
+// A finger never lands quite where it did before.
+fn expect_no_opening_at(tab: BrowserTab, place: (F64, F64), is_by_touch: Bool) {
+  for drift in [0.0, 0.0, 3.0] {
+    press_at(tab, place.0 + drift, place.1, is_by_touch: is_by_touch)
+  }
+
+  expect not tab.is_visible("Skip") and tab.is_visible(open_button)
+}
+
+test "presses that close a dialog don't go on to open the dungeon beneath it" {
+  set_time_limit(120s)
+  device = each(Device.small_phone, Device.phone, Device.laptop)
+  tab = open_on(device)
+  load(tab, tuesday)
+  opener = tab.bounding_box(open_button)
+  for menu_item in [
+    "New week",
+    "How to play",
+    "The week's requests",
+    "Monday: 6 stars and a rosette",
+  ] {
+    tab.click(menu_item)
+    wait(1s)
+
+    // A press outside a dialog closes it too.
+    buttons_over = tab.bounding_boxes(css("dialog button")).filter(box => box.overlaps(opener))
+    for box in buttons_over + [opener] {
+      load(tab, tuesday)
+      tab.click(menu_item)
+      wait(1s)
+      expect_no_opening_at(tab, middle_of_overlap(box, opener), device.has_touch)
+    }
+
+    load(tab, tuesday)
+  }
+}
+
+test "presses that dismiss a notice don't open the dungeon beneath it, and one elsewhere does" {
+  set_time_limit(120s)
+  tab = open_on(:phone)
+  tab.resize(390, 500)
+  tab.store(:local, "game", tuesday, is_heard: false)
+  tab.tap("Dry run (3)")
+  wait(1s)
+  (dismiss, opener) = (tab.bounding_box("Dismiss"), tab.bounding_box(open_button))
+  expect dismiss.overlaps(opener)
+  expect_no_opening_at(tab, middle_of_overlap(dismiss, opener), true)
+  wait(10s)
+  tab.tap(open_button)
+  expect progress(tab) == (1, 2)
 }
