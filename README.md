@@ -72,7 +72,8 @@ The ticket left two things open, which are decided here for the owner to confirm
 - A dry run shows for the rest of the evening, whenever the same halls stand in the same places with
   the same doorways, however often they were turned, and all else is as it was for that run.
 - Turn, Undo, "Dry run" and "Open the dungeon" are just under the map, and stay put whatever is
-  pressed while building. Opening takes one press, with no question.
+  pressed while building. Opening takes one press, with no question. The button that goes on to the
+  next evening is never in line with it.
 - Whenever "New week" warns that the dungeon will be filled in, the keyboard starts on Cancel, so
   Enter again keeps the week. "Start digging" starts a new one, and so does Enter in the deal
   number. A week that hasn't begun, or has had its verdict, gets no warning.
@@ -88,6 +89,9 @@ The ticket left two things open, which are decided here for the owner to confirm
 
 ## Where the brief was silent
 
+- A dialog or a notice can lie over "Open the dungeon". After the press that closes it, another
+  within 16 pixels of that place doesn't open the dungeon, and a notice says why. A press anywhere
+  else on the button does, and so does the keyboard.
 - The slime makes one whole circuit before the guests come. A key that has no drain after it stays
   in the slime. Each evening, the keys go back to where the landlord left them.
 - A room holds one drain, key or chest, so only the slime can put a key at a drain.

@@ -1,6 +1,7 @@
 import page
 import widgets/toasts
 import ./state/commands
+import ./state/covers
 import ./state/playback
 import ./views/board { Board }
 import ./views/controls { Controls }
@@ -28,7 +29,7 @@ view Page() {
     on.keydown={commands.hear(event)}
   >
     <Masthead/>
-    <main>
+    <main on.pointerdown={covers.forget_press()}>
       <div class="table">
         <Board/>
         <div class="tray">
@@ -38,6 +39,6 @@ view Page() {
       <Sidebar/>
     </main>
     <NewWeekDialog/>
-    <toasts.ToastList/>
+    <toasts.ToastList on.pointerdown={covers.note_press(event)}/>
   </div>
 }

@@ -11,10 +11,11 @@ fn finish_week(tab: BrowserTab) {
   }
 }
 
+// A click here and then on "Open the dungeon" would need the pointer's position, and so Chromium.
 fn start_deal(tab: BrowserTab, number: Str) {
   tab.click("New week")
   tab.type("Deal number", number)
-  tab.click("Start digging")
+  tab.press_in("Start digging", "enter")
 }
 
 test "the Guide adds up the week, and the result can be copied" {

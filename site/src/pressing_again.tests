@@ -106,8 +106,11 @@ test "two taps on the lower edge of Dry run make one dry run, on a tablet" {
   tab = open_on(:sideways_tablet)
   close_the_loop(tab)
   button = tab.bounding_box("Dry run (3)")
+
+  // A browser gives a tap that's on nothing, or nearly so, to a button close by.
+  inset = each(6.0, 1.0)
   for _ in 0..2 {
-    press_at(tab, button.x + button.width / 2.0, button.y + button.height - 6.0)
+    press_at(tab, button.x + button.width / 2.0, button.y + button.height - inset)
   }
 
   expect progress(tab) == (1, 0)

@@ -3,6 +3,7 @@ import icons { Icon }
 import widgets/dialog
 import widgets/toasts
 import ../rules/deck { DealNumber, last_deal }
+import ../state/covers
 import ../state/play
 import ../state/playback
 import ../words/guide { boast, listing_for, most_stars, rosette_count }
@@ -49,7 +50,11 @@ pub view Ending() {
 
 pub view NewWeekDialog() {
   if @is_choosing_deal {
-    <dialog.Dialog aria-label="Start a new week" on.close={@is_choosing_deal = false}>
+    <dialog.Dialog
+      aria-label="Start a new week"
+      on.pointerdown={covers.note_press(event)}
+      on.close={@is_choosing_deal = false}
+    >
       <DealForm/>
     </dialog.Dialog>
   }

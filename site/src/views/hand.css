@@ -27,3 +27,10 @@
 .tools { grid-area: tools; display: grid; gap: 6px; grid-template-columns: repeat(3, auto) }
 .tools button { padding-inline: 9px }
 .tools .primary { grid-column: 1 / -1 }
+
+/* "Open the dungeon" keeps to the right. sidebar.css says why. */
+@media (max-width: 560px) {
+  .tools { grid-template-columns: 40% 1fr }
+  .tools button { padding-inline: 2px }
+  .tools .primary { grid-column: auto }
+}

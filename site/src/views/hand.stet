@@ -1,8 +1,10 @@
 // The landlord's cards, and the buttons that go with building.
 import icons { Icon }
+import widgets/toasts
 import ../rules/grid { Side }
 import ../rules/piece { Card }
 import ../state/builder
+import ../state/covers
 import ../state/dry_run
 import ../state/play
 import ../state/playback
@@ -11,6 +13,16 @@ import ../words/names { capitalized, card_description, card_name }
 import ./footprints { Legend }
 import ./rooms { Interior, Masonry }
 import ./sprites { Chest, Door, Key, Wall }
+
+fn open_up(click: PointerEvent) {
+  if covers.is_pressed_again(click) {
+    toasts.show("You'd just pressed there. To open the dungeon, press another part of its button.")
+    return
+  }
+
+  playback.open_up()
+  if playback.report is not none { Window.focus("play") }
+}
 
 pub view Hand() {
   <div class="hint" role="status">
@@ -47,13 +59,9 @@ pub view Hand() {
     <button disabled={not dry_run.is_available} on.click={dry_run.start()}>
       <Icon name={icons.footprints}/>"Dry run ({play.week.dry_runs_left})"
     </button>
-    <button
-      class="primary"
-      on.click={
-        playback.open_up()
-        if playback.report is not none { Window.focus("play") }
-      }
-    >
+
+    // The page would take this for a press elsewhere, and forget the one that closed a cover.
+    <button class="primary" on.pointerdown={event.stop_propagation()} on.click={open_up(event)}>
       <Icon name={icons.door_open}/>"Open the dungeon"
     </button>
   </div>

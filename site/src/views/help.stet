@@ -4,10 +4,16 @@ import widgets/shortcuts
 import ../rules/rating { easy_percent, longest_wait, percent_a_star }
 import ../rules/week { dry_runs_a_day, good_review, walls_a_rosette }
 import ../state/commands { tool_commands }
+import ../state/covers
 import ./requests { WeeksRequests }
 
 pub view Help(on.close) {
-  <dialog.Dialog class="help" aria-label="How to play" on.close={on.close()}>
+  <dialog.Dialog
+    class="help"
+    aria-label="How to play"
+    on.pointerdown={covers.note_press(event)}
+    on.close={on.close()}
+  >
     <header>
       <h2>"How to play"</h2>
       <button on.click={on.close()}>"Close"</button>

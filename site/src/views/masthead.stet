@@ -3,6 +3,7 @@ import icons { Icon }
 import widgets/dialog
 import ../rules/calendar { Day }
 import ../rules/report { Report }
+import ../state/covers
 import ../state/play
 import ../state/playback
 import ./ending { ask_for_new_week }
@@ -64,7 +65,12 @@ pub view Masthead() {
   if @shows_requests { <RequestsDialog on.close={@shows_requests = false}/> }
   if @shows_help { <Help on.close={@shows_help = false}/> }
   if @being_read is some(report) {
-    <dialog.Dialog class="guest-book" aria-label="The guest book" on.close={@being_read = none}>
+    <dialog.Dialog
+      class="guest-book"
+      aria-label="The guest book"
+      on.pointerdown={covers.note_press(event)}
+      on.close={@being_read = none}
+    >
       <Review report={report}/>
       <button on.click={@being_read = none}>"Close"</button>
     </dialog.Dialog>

@@ -4,6 +4,7 @@ import ../rules/calendar { Day, request_on }
 import ../rules/dungeon { Dungeon }
 import ../rules/report { Report }
 import ../rules/slime { spend_night }
+import ../state/covers
 import ../words/parties { party_name }
 import ../words/requests { measure_name, outcome, progress, wish }
 import ./sprites { RosetteIcon }
@@ -40,7 +41,12 @@ pub view WeeksRequests() {
 }
 
 pub view RequestsDialog(on.close) {
-  <dialog.Dialog class="bookings" aria-label="The week's requests" on.close={on.close()}>
+  <dialog.Dialog
+    class="bookings"
+    aria-label="The week's requests"
+    on.pointerdown={covers.note_press(event)}
+    on.close={on.close()}
+  >
     <header>
       <h2>"The week's requests"</h2>
       <button on.click={on.close()}>"Close"</button>

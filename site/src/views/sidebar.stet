@@ -18,7 +18,7 @@ pub view Sidebar() {
       (_, _) if playback.is_at_end and play.week.stage == :over => <Ending/>
       (some(report), _) if playback.is_at_end => {
         <Review report={report}/>
-        <Onward report={report}/>
+        <div class="onward"><Onward report={report}/></div>
       }
       (some(report), some(beat)) => <Commentary report={report} beat={beat}/>
       else => {
