@@ -74,6 +74,9 @@ The ticket left two things open, which are decided here for the owner to confirm
 - Turn, Undo, "Dry run" and "Open the dungeon" are just under the map, and stay put whatever is
   pressed while building. Opening takes one press, with no question. The button that goes on to the
   next evening is never in line with it.
+- On opening, and on "Watch again", the whole map comes into view with Pause and Skip. On a phone
+  held sideways they're beside it, and it's at least 350 pixels wide if the window is 258 high.
+  While building, the map there keeps its full width, and the page scrolls.
 - Whenever "New week" warns that the dungeon will be filled in, the keyboard starts on Cancel, so
   Enter again keeps the week. "Start digging" starts a new one, and so does Enter in the deal
   number. A week that hasn't begun, or has had its verdict, gets no warning.
@@ -214,7 +217,7 @@ The page uses Stet's look, icons, dialogs, toasts and shortcuts. It leaves out t
 - extra/undo keeps copies in memory. Here the saved moves are already the history, and last through
   a reload.
 - extra/zoomable puts its buttons over a corner of the map, which is a room to build in, and zooms
-  on a double click. The whole map fits a phone, and the browser's own pinch works.
+  on a double click. The map is never wider than a phone, and the browser's own pinch works.
 - extra/data_table is for rows to sort, search or select. The week's requests are seven quotations
   in a fixed order, so they're a list of the cards that the booking uses.
 - Tooltips don't show on a touch screen, so the hints are on the page.

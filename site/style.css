@@ -39,6 +39,11 @@ html:not(:has(dialog)) { overflow-y: scroll }
 /* The tools hang from the map. The hint and the cards change size, so they're never above them. */
 .tray { display: grid; grid-template: "hint tools" auto "cards tools" 1fr / minmax(0, 1fr) auto; align-items: start; gap: 0 12px }
 
+/* During a visit, the map and the buttons below it fit in the window together. */
+.watching { --clearance: 120px; --fitting-width: calc((100dvh - var(--clearance)) * 900 / 642) }
+.watching .board { width: min(100%, var(--fitting-width)); margin-inline: auto }
+.watching :is(.board, .controls) { scroll-margin: 4px }
+
 .game dialog { background: var(--panel); border-color: var(--line) }
 .game aside { display: grid; gap: 10px }
 .panel { display: grid; gap: 9px; padding: 14px; border: 1px solid var(--line); border-radius: 12px; background: var(--panel) }
@@ -54,6 +59,12 @@ html:not(:has(dialog)) { overflow-y: scroll }
   .game { max-width: none; padding-inline: 8px }
   .game main { grid-template-columns: minmax(0, 1fr) }
   .game aside { width: 100%; max-width: 620px; margin-inline: auto }
+}
+
+/* A phone that's held sideways has no height to spare, so there the buttons go beside the map. */
+@media (orientation: landscape) and (max-height: 500px) {
+  .watching { --clearance: 8px; grid-template-columns: min(var(--fitting-width), max(350px, 100% - 170px)) minmax(0, 1fr) }
+  .watching .board { align-self: start }
 }
 
 @media (max-width: 560px) {

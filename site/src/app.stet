@@ -30,7 +30,7 @@ view Page() {
   >
     <Masthead/>
     <main on.pointerdown={covers.forget_press()}>
-      <div class="table">
+      <div class="table" class.watching={playback.report is not none}>
         <Board/>
         <div class="tray">
           if playback.report is none { <Hand/> } else { <Controls/> }

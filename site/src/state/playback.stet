@@ -50,13 +50,25 @@ fn go_to(seconds: F64) {
 pub fn open_up() {
   builder.let_go()
   if not play.make_move(:open) { return }
+  bring_into_view()
   if not Window.matches_media("(prefers-reduced-motion: reduce)") { start_over() }
+}
+
+// The map comes last, so that it's the controls' legend that's left out if they don't both fit.
+fn bring_into_view() {
+  Window.scroll_into_view("controls")
+  Window.scroll_into_view("board")
 }
 
 fn start_over() { (@position, @wants_to_play) = (0.0, true) }
 
 pub fn play_or_pause() {
-  if @is_at_end { start_over() } else { @wants_to_play = not @wants_to_play }
+  if @is_at_end {
+    bring_into_view()
+    start_over()
+  } else {
+    @wants_to_play = not @wants_to_play
+  }
 }
 
 pub fn wind_to(seconds: F64) {

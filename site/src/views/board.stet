@@ -19,7 +19,7 @@ live hour: Hour = match playback.beat?.actor {
 }
 
 pub view Board() {
-  <div class="board">
+  <div id="board" class="board">
     <svg
       viewBox="0 0 {map_width} {map_height}"
       role="img"

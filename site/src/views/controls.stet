@@ -7,7 +7,7 @@ import ./footprints { Legend }
 fn tenths(seconds: F64) -> Int { (seconds * 10.0).ceil().to_int_clamped(0, 1_000_000) }
 
 pub view Controls() {
-  <div class="controls">
+  <div id="controls" class="controls">
     <button id="play" class="play" on.click={playback.play_or_pause()}>
       if playback.is_at_end {
         <Icon name={icons.rotate_ccw}/>"Watch again"
