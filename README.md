@@ -54,14 +54,12 @@ They give a rosette just when the figure is at least what they wanted and their 
 - A double click that builds a hall doesn't pick it up again.
 - A mouse that has just picked up a hall doesn't preview it on the same plot, until the mouse has
   left or the hall is turned.
-
-The ticket left two things open, which are decided here for the owner to confirm:
-
-- **A hall can't be picked up while it's the only way to another room,** with doors taken as open,
-  since no room may ever be cut off from the lobby. It keeps its scaffolding, and choosing it names
-  the rooms that depend on it.
-- **A key or a chest in the hall goes back to the hand with it,** and so does any door or wall
-  between it and a neighbor. Undo puts them all back, but building the hall again doesn't.
+- A hall can't be picked up while it's the only way to another room, with doors taken as open. It
+  keeps its scaffolding, and choosing it names the rooms that depend on it.
+- A key or a chest in the hall goes back to the hand with it, and so does any door or wall between
+  it and a neighbor. Undo puts them all back, but building the hall again doesn't.
+- A held hall is previewed on the plot that it's held over, by touch too, and the forecast follows
+  it. It isn't built, and opening gives no warning of that.
 
 ## Settled rules and limits
 
@@ -82,8 +80,9 @@ The ticket left two things open, which are decided here for the owner to confirm
   number. A week that hasn't begun, or has had its verdict, gets no warning.
 - Backtracking is rounded down before it's judged, so 5 steps of 24, or 20.8%, meet a target of 20%.
 - A review that tells of a wait of more than 10 steps ends that sentence ", though only 10 count."
-- Saves have no versions, so **no change may alter a saved game's stars or halls.** A game from
-  before there were requests gains the rosettes and walls that it would have earned.
+- Saves have no versions, so **no change may alter a saved game's halls, stars, rosettes or dry
+  runs.** A game from before there were requests gains the rosettes and walls that it would have
+  earned.
 - If a saved game can't be read, the page starts deal 1 without a word, and keeps the old text in
   the browser under "game.unread". A build from before walls can't read a game that has one.
 - An older build needn't read a newer save. One from before halls could be picked up skips that move
@@ -162,6 +161,11 @@ keeps the halls in hand. That a hall keeps its shape, furnishings and drain when
 built is only tested. So are the scaffolding, which card is held, and that dealing loses or doubles
 no hall.
 
+**Pressing again in the same place, or on the same key, never spends an evening or wipes out a week
+that wasn't asked for.** That's only tested: by keyboard on every button, by random presses in eleven
+windows, and wherever a dialog or a notice lies over "Open the dungeon". A browser without the
+`scrollend` event may move the tools down, if the page gets shorter while it's scrolled to its end.
+
 These are also proved:
 
 - **The dungeon.** There's a passage just where two halls are side by side, either has a doorway and
@@ -205,7 +209,7 @@ tested:
 | rules/proofs/ | The longer lemmas, such as why a party is never lost |
 | stage/ | Where things are on the map, and a day laid out in time |
 | words/ | The parties, requests, reviews and hints |
-| state/ | The saved game, the card that's held, and the playback |
+| state/ | The saved game, the card that's held, the playback, and presses on dialogs |
 | views/ | The markup and drawings, each with its style sheet |
 
 A saved game is its deal, its moves and the evening's dry runs. The moves are played again on
