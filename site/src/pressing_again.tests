@@ -210,6 +210,17 @@ test "the button that goes on to an evening is never in line with Open, however 
   expect not tab.overflows_horizontally(css(".tools, .tools button"))
 }
 
+test "Start digging never comes up where New week was pressed" {
+  set_time_limit(120s)
+  tab = open_on(each(Device.all))
+  load(tab, tuesday)
+  place = tab.bounding_box("New week")
+  tab.click("New week")
+  wait(1s)
+  expect not tab.bounding_box("Start digging").overlaps(place)
+  expect tab.bounding_box(css("dialog .warning")).y >= tab.bounding_box(css("dialog")).y
+}
+
 fn middle_of_overlap(a: BoundingBox, b: BoundingBox) -> (F64, F64) {
   (
     (max(a.x, b.x) + min(a.x + a.width, b.x + b.width)) / 2.0,
