@@ -131,11 +131,11 @@ near is only tested.
 every visit ends, within 1,260 steps and without a panic, and that the party is then back in the
 lobby and has taken every way to a new room that it could. A door is named if, and only if, there's
 a hall that they didn't get into. It stands between a room that they reached and one that they
-didn't, and its key is where the report says, which is somewhere that they couldn't get it. Of
-several such doors, it's one that holds up the most others, and never one that's only waiting for
-another. The proof reckons which keys they'd find without a door, and doesn't send them in again.
-That they really would find those keys is only tested, by taking each door off its hinges in turn.
-Ties and the wording of the review are only tested too.
+didn't, and its key is where the report says, which is somewhere that they couldn't get it. It's
+never a door that's only waiting for another, and choosing among doors picks one that holds up the
+most. Those proofs reckon which keys the guests would find without a door, and don't send them in
+again. That they really would find those keys is only tested, by taking each door off its hinges in
+turn. Ties and the wording of the review are only tested too.
 
 **No wall ever cuts a room off from the lobby, and neither slime nor guest goes through one.** It's
 proved that every hall of every dungeon can be walked to from the lobby, with doors taken as open,
@@ -162,9 +162,10 @@ built is only tested. So are the scaffolding, which card is held, and that deali
 no hall.
 
 **Pressing again in the same place, or on the same key, never spends an evening or wipes out a week
-that wasn't asked for.** That's only tested: by keyboard on every button, by random presses in eleven
-windows, and wherever a dialog or a notice lies over "Open the dungeon". A browser without the
-`scrollend` event may move the tools down, if the page gets shorter while it's scrolled to its end.
+that wasn't asked for.** That's only tested: by keyboard on the buttons of an evening and a review,
+by random presses in eleven windows, and where a dialog or a notice lies over "Open the dungeon". A
+browser without the `scrollend` event may move the tools down, if the page gets shorter while it's
+scrolled to its end.
 
 These are also proved:
 
@@ -197,9 +198,10 @@ tested:
 - Setting up a week, which is tried for every deal, and dealing the cards.
 - That a card can be put on any spot that's offered, and a chest goes in the spot that was chosen.
 - That any door, key or chest can be picked up, and none is lost or doubled.
-- Telling whether a dungeon is one that has had a dry run. Just the comparing of two halls is proved.
-- Reading and writing the saved game and the best week, playing in several tabs, the controls, and
-  all that's drawn or said.
+- Telling whether a dungeon is one that has had a dry run. It's proved just that two halls count as
+  the same when their doorways, furnishings and drain are, and at no other time.
+- Reading and writing the saved game and the best week, playing in several tabs, the controls,
+  what's in view, and all that's drawn or said.
 
 ## The code
 
