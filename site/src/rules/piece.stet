@@ -30,6 +30,8 @@ pub fn put_down(edit dungeon: Dungeon, piece: Piece) -> Bool {
 
 // Returns false, and does nothing, if the piece isn't there or is a hall that can't be spared.
 pub fn pick_up(edit dungeon: Dungeon, piece: Piece) -> Bool {
+  claim (result and piece.card is :hall(_))
+    or identical(dungeon.layout.halls, old dungeon.layout.halls)
   claim every emblem: Emblem {
     piece.card is :hall(_)
       or dungeon.doors.get(emblem)
