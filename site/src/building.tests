@@ -1,4 +1,5 @@
 import test_tabs { BrowserTab, css, open_tab, wait }
+import ./saves { load }
 import ./steps { build, choose, close_the_loop, hand, key_list, open_and_skip }
 
 with test_tabs
@@ -86,8 +87,7 @@ test "a card that another tab has played is no longer held" {
 
 test "a save that can't be read starts a new game" {
   tab = open_tab("/")
-  tab.store(:local, "game", `{"deal": -4, "moves": 7}`)
-  tab.reload()
+  load(tab, `{"deal": -4, "moves": 7}`)
   expect room_count(tab) == 6 and hand(tab).size == 4
 
   // The first move is saved, and the text that it replaces is kept.

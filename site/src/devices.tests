@@ -16,9 +16,20 @@ pub table Device       | width: Int | height: Int | has_touch: Bool {
 }
 
 pub fn open_on(device: Device) -> BrowserTab {
+  open_window(device.width, device.height, has_touch: device.has_touch)
+}
+
+// A low frame rate makes it cheap to wait through a visit.
+pub fn open_window(
+  width: Int,
+  height: Int,
+  has_touch: Bool = false,
+  has_motion: Bool = true,
+) -> BrowserTab {
   tab = open_blank_tab()
-  if device.has_touch { tab.add_touch_screen() }
-  tab.resize(device.width, device.height)
+  if has_touch { tab.add_touch_screen() }
+  tab.set_reduced_motion(not has_motion)
+  tab.resize(width, height)
   tab.set_frame_rate(10)
   tab.visit("/")
   tab

@@ -1,6 +1,7 @@
 import random
 import test_tabs { BrowserTab, css, open_tab, wait }
 import ./rules/calendar { Day }
+import ./saves { load, untouched_wednesday }
 import ./steps { choose, close_the_loop, open_and_skip }
 
 with test_tabs
@@ -106,7 +107,7 @@ test "a straight that's turned twice and put back keeps its dry run, until it's 
 
 test "a crossing that's turned and put back keeps its dry run" {
   tab = open_tab("/")
-  tab.store(:local, "game", `{"deal":2}`)
+  load(tab, `{"deal":2}`)
   choose(tab, "Crossing")
   tab.click("Put the crossing at D2")
   tab.click("Dry run (3)")
@@ -140,7 +141,7 @@ test "a dry run shows just when this dungeon has had one this evening" {
   set_time_limit(120s)
   var rng = random.new(each(0..4))
   var (tab, other) = (open_tab("/"), open_tab("/"))
-  tab.store(:local, "game", `{"deal":1,"moves":["open","move_on","open","move_on"]}`)
+  load(tab, untouched_wednesday)
   choose(tab, "Chest")
   tab.click("Put the chest at C2")
 

@@ -1,6 +1,6 @@
 // The visit plays where the landlord can see it.
 import test_tabs { BrowserTab, css, wait }
-import ./devices { Device, open_on }
+import ./devices { Device, open_on, open_window }
 import ./steps { close_the_loop }
 
 with test_tabs
@@ -43,10 +43,7 @@ const windows: List<(Int, Int)> = [
 test "in any window, the map and its controls come into view, and a phone's map stays large" {
   set_time_limit(120s)
   (width, height) = each(windows)
-  has_motion = each(true, false)
-  tab = open_on(if width < 1000 { :phone } else { :laptop })
-  tab.resize(width, height)
-  tab.set_reduced_motion(not has_motion)
+  tab = open_window(width, height, has_touch: width < 1000, has_motion: each(true, false))
   for button in ["Open the dungeon", "Watch again"] {
     // Pressing the button scrolls back up only as far as it has to.
     tab.scroll_by(css("aside"), 0.0, 3000.0)

@@ -1,20 +1,15 @@
 // Picking up a piece that has another close beside it.
 import json
-import test_tabs { BrowserTab, css, open_blank_tab, wait }
+import test_tabs { BrowserTab, css, wait }
+import ./devices { open_window }
 import ./rules/game { Game }
 import ./rules/piece { Card, Piece, movable_pieces }
 import ./rules/sketch { at, edge }
+import ./saves { load }
 import ./steps { build, choose, close_the_loop, key_list, skip_to }
 import ./words/names { card_name, spot_phrase }
 
 with test_tabs
-
-fn tab_of_width(width: Int) -> BrowserTab {
-  tab = open_blank_tab()
-  tab.resize(width, 800)
-  tab.visit("/")
-  tab
-}
 
 // Points at a share of the way across and down a picture. It fails if that's not on the button.
 fn point_at_picture(tab: BrowserTab, button: Str, picture: Str, across: F64, down: F64) {
@@ -33,7 +28,7 @@ fn point_all_over(tab: BrowserTab, button: Str, picture: Str) {
 }
 
 test "a click on a chest picks up the chest, and not the door beside it" {
-  tab = tab_of_width(each(360, 1280))
+  tab = open_window(each(360, 1280), 800)
   for button in [
     "Pick up the chest at E1",
     "Put the chest at C1",
@@ -70,10 +65,10 @@ fn crowded_game(in_library: Card) -> Game {
 
 test "every part of a piece's picture picks up that piece" {
   set_time_limit(120s)
-  tab = tab_of_width(each(320, 1280))
+  tab = open_window(each(320, 1280), 800)
   for card in [Card.chest, :key(:heart), :key(:star)] {
     game = crowded_game(card)
-    tab.store(:local, "game", json.encode(game))
+    load(tab, json.encode(game))
     pieces = movable_pieces(game.week().dungeon)
     expect pieces.size == 7 and tab.count(css(".piece")) == 7
     for piece in pieces {
@@ -92,7 +87,7 @@ test "every part of a piece's picture picks up that piece" {
 
 test "a chest with a wall beside it and a wall below can be picked up, and so can each wall" {
   set_time_limit(120s)
-  tab = tab_of_width(each(320, 1280))
+  tab = open_window(each(320, 1280), 800)
   close_the_loop(tab)
   build(tab, "Fork", "up, right and left", "D2")
   skip_to(tab, :tuesday)
@@ -135,7 +130,7 @@ fn hem_in_new_hall(tab: BrowserTab) {
 
 test "a crowded new hall is picked up by its middle, and what's in it by its picture" {
   set_time_limit(120s)
-  tab = tab_of_width(each(320, 1280))
+  tab = open_window(each(320, 1280), 800)
   hem_in_new_hall(tab)
   point_all_over(tab, "Pick up the sun key at D2", "[data-key=sun]")
   point_all_over(tab, "Pick up the sun door between C2 and D2", "[data-door=sun]")
@@ -154,10 +149,7 @@ test "a crowded new hall is picked up by its middle, and what's in it by its pic
 
 test "a crowded new hall can be moved by touch, on a phone" {
   set_time_limit(120s)
-  tab = open_blank_tab()
-  tab.add_touch_screen()
-  tab.resize(320, 640)
-  tab.visit("/")
+  tab = open_window(320, 640, has_touch: true)
   hem_in_new_hall(tab)
   tab.tap("Pick up the fork at D2")
   wait(1s)
@@ -169,7 +161,7 @@ test "a crowded new hall can be moved by touch, on a phone" {
 
 // The mouse stays where it was clicked, as a player's does.
 fn tab_with_drain_picked_up() -> BrowserTab {
-  tab = tab_of_width(1280)
+  tab = open_window(1280, 800)
   build(tab, "Fork", "up, right and left", "F2")
   expect key_list(tab) == ["Heart key goes from E2 to the F2 drain."]
   wait(1s)
@@ -198,7 +190,7 @@ test "a hall that's picked up is gone at once, though the mouse is still over it
 }
 
 test "a double click on a new hall picks it up, and doesn't build it again" {
-  tab = tab_of_width(1280)
+  tab = open_window(1280, 800)
   close_the_loop(tab)
   wait(1s)
   tab.double_click("Pick up the straight at D3")

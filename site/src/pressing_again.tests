@@ -1,27 +1,23 @@
 // A press that's made again, on the same key or in the same place, costs no evening and no week.
 import json
 import random
-import test_tabs { BoundingBox, BrowserTab, css, open_blank_tab, open_tab, role, wait }
+import test_tabs { BoundingBox, BrowserTab, css, open_tab, role, wait }
 import ./rules/game { Game }
-import ./devices { Device, open_on }
+import ./devices { Device, open_on, open_window }
+import ./saves {
+  load, reviewed_monday, reviewed_tuesday, stored_game, tuesday_with_chest_in_hand,
+  untouched_wednesday,
+}
 import ./steps { build, close_the_loop, open_and_skip, tuesday_after_loop }
 
 with test_tabs
 
 const open_button = "Open the dungeon"
 
-const reviewed_monday = `{"deal":1,"moves":["open"]}`
-const tuesday = `{"deal":1,"moves":["open","move_on",{"lift":{"card":"chest","spot":{"room":{"column":4,"row":0}}}}]}`
-
 // The deal, and how many of its evenings have been spent.
 fn progress(tab: BrowserTab) -> (Int, Int) {
-  game = json.decode<Game>(tab.stored(:local, "game") else panic("a game has been saved"))
+  game = json.decode<Game>(stored_game(tab))
   (game.deal, game.moves.count(move => move == :open))
-}
-
-fn load(tab: BrowserTab, saved: Str) {
-  tab.store(:local, "game", saved)
-  tab.reload()
 }
 
 // Every button that can be pressed and has a name of its own, but the one that opens the dungeon.
@@ -34,7 +30,7 @@ fn buttons(tab: BrowserTab) -> List<Text> {
 
 test "no button loses an evening or a week to a key that's pressed again and again" {
   set_time_limit(120s)
-  (saved, key) = (each(tuesday, reviewed_monday), each("enter", "space"))
+  (saved, key) = (each(tuesday_with_chest_in_hand, reviewed_monday), each("enter", "space"))
   tab = open_tab("/")
   tab.set_frame_rate(4)
   load(tab, saved)
@@ -55,7 +51,7 @@ test "Enter keeps a week that another tab played while the dialog was open" {
   tab = open_tab("/")
   load(tab, moves)
   tab.press_in("New week", "enter")
-  tab.store(:local, "game", tuesday, is_heard: is_heard)
+  tab.store(:local, "game", tuesday_with_chest_in_hand, is_heard: is_heard)
 
   // A tab that missed those moves finds out when it tries to start.
   if not is_heard { tab.press_in("Deal number", "enter") }
@@ -145,15 +141,14 @@ fn kind_of(button: Str) -> Kind {
   }
 }
 
-// Wednesday's hand has nine cards, and fills more than one row in most windows.
-const wednesday = `{"deal":1,"moves":["open","move_on","open","move_on"]}`
-
 test "whatever is pressed while building, the tools stay put, and Open doesn't come to that place" {
   set_time_limit(120s)
   device = each(Device.all)
   var rng = random.new(Int(device))
   tab = open_on(device)
-  load(tab, wednesday)
+
+  // Wednesday's hand has nine cards, and fills more than one row in most windows.
+  load(tab, untouched_wednesday)
   for _ in 0..24 {
     choices = buttons(tab).filter(name => kind_of(name) != :menu)
     kind =
@@ -179,8 +174,7 @@ fn tap_twice(tab: BrowserTab, place: BoundingBox) {
 
 test "two taps on Build for Tuesday don't spend Tuesday, on a phone" {
   set_time_limit(120s)
-  tab = open_on(:phone)
-  tab.resize(390, 540)
+  tab = open_window(390, 540, has_touch: true)
   load(tab, reviewed_monday)
   tap_twice(tab, point_at(tab, "Build for Tuesday", is_scrolled_down: true))
   expect progress(tab) == (1, 1) and tab.is_visible("Booked for Tuesday")
@@ -201,7 +195,7 @@ test "the button that goes on to an evening is never in line with Open, however 
   tab = open_on(each(Device.all))
 
   // Wednesday has the longest name.
-  load(tab, `{"deal":1,"moves":["open","move_on","open"]}`)
+  load(tab, reviewed_tuesday)
   onward = tab.bounding_box("Build for Wednesday")
   expect not tab.overflows_horizontally("Build for Wednesday")
   tab.click("Build for Wednesday")
@@ -213,7 +207,7 @@ test "the button that goes on to an evening is never in line with Open, however 
 test "Start digging never comes up where New week was pressed" {
   set_time_limit(120s)
   tab = open_on(each(Device.all))
-  load(tab, tuesday)
+  load(tab, tuesday_with_chest_in_hand)
   place = tab.bounding_box("New week")
   tab.click("New week")
   wait(1s)
@@ -241,7 +235,7 @@ test "presses that close a dialog don't go on to open the dungeon beneath it" {
   set_time_limit(120s)
   device = each(Device.small_phone, Device.phone, Device.laptop)
   tab = open_on(device)
-  load(tab, tuesday)
+  load(tab, tuesday_with_chest_in_hand)
   opener = tab.bounding_box(open_button)
   for menu_item in [
     "New week",
@@ -255,21 +249,20 @@ test "presses that close a dialog don't go on to open the dungeon beneath it" {
     // A press outside a dialog closes it too.
     buttons_over = tab.bounding_boxes(css("dialog button")).filter(box => box.overlaps(opener))
     for box in buttons_over + [opener] {
-      load(tab, tuesday)
+      load(tab, tuesday_with_chest_in_hand)
       tab.click(menu_item)
       wait(1s)
       expect_no_opening_at(tab, middle_of_overlap(box, opener), device.has_touch)
     }
 
-    load(tab, tuesday)
+    load(tab, tuesday_with_chest_in_hand)
   }
 }
 
 test "presses that dismiss a notice don't open the dungeon beneath it, and one elsewhere does" {
   set_time_limit(120s)
-  tab = open_on(:phone)
-  tab.resize(390, 500)
-  tab.store(:local, "game", tuesday, is_heard: false)
+  tab = open_window(390, 500, has_touch: true)
+  tab.store(:local, "game", tuesday_with_chest_in_hand, is_heard: false)
   tab.tap("Dry run (3)")
   wait(1s)
   (dismiss, opener) = (tab.bounding_box("Dismiss"), tab.bounding_box(open_button))

@@ -1,5 +1,6 @@
 // The parties' requests, and the rosettes that they give.
 import test_tabs { BrowserTab, css, open_tab, wait }
+import ./saves { load, old_week }
 import ./steps { build, choose, close_the_loop, open_and_skip, skip_to, so_far, tuesday_after_loop }
 
 with test_tabs
@@ -101,12 +102,9 @@ test "a visit that's stuck and falls short gives both reasons" {
     == "No rosette: the visit is stuck, and the request isn't met. Drains that hold a key at dawn: 0 of 1."
 }
 
-const saved_week: Str = embed "rules/saved_week.json"
-
 test "a week that was saved before there were requests has its rosettes in the verdict" {
   tab = open_tab("/")
-  tab.store(:local, "game", saved_week)
-  tab.reload()
+  load(tab, old_week)
   expect tab.texts(css(".rosettes")) == ["1 rosette of 7"]
   tab.click("Copy the result")
   wait(1s)

@@ -1,5 +1,6 @@
 import test_tabs { BrowserTab, css, open_tab }
 import ./rules/calendar { Day }
+import ./saves { load, walled_week }
 import ./steps {
   build, choose, close_the_loop, hand, key_list, open_and_skip, skip_to, tuesday_after_loop,
 }
@@ -154,12 +155,9 @@ test "a double click opens the dungeon once, and doesn't skip the visit" {
   expect tab.is_visible("Pause") and tab.count(css(".review")) == 0
 }
 
-const walled_week: Str = embed "rules/walled_week.json"
-
 test "an old save keeps its stars and rosettes, and its review says how much of a wait counts" {
   tab = open_tab("/")
-  tab.store(:local, "game", walled_week)
-  tab.reload()
+  load(tab, walled_week)
   open_and_skip(tab)
   for i, stars in [3, 6, 4, 5, 3, 4, 4] {
     expect tab.is_visible("{Day.all[i].title}: {stars} stars and a rosette")

@@ -1,6 +1,7 @@
 // Picking up a hall that was built this evening. The numbered cases are the ticket's.
 import test_tabs { BrowserTab, css, open_tab }
 import ./rules/grid { all_cells }
+import ./saves { stored_game }
 import ./steps {
   build, choose, close_the_loop, hand, key_list, open_and_skip, skip_to, so_far, tuesday_after_loop,
 }
@@ -153,12 +154,12 @@ test "a hall that's the only way to other rooms stays, and says which" {
   build(tab, "Straight", "right and left", "B2")
   build(tab, "Bend", "right and down", "A2")
   build(tab, "Bend", "up and right", "A3")
-  saved = tab.stored(:local, "game")
+  saved = stored_game(tab)
   tab.click("Pick up the straight at B2")
   expect tab.is_visible(
     "The straight at B2 can't be picked up while it's the only way to A2 and A3."
   )
-  expect tab.stored(:local, "game") == saved and held(tab) is none
+  expect stored_game(tab) == saved and held(tab) is none
 
   // Another way round frees it.
   build(tab, "Fork", "up, right and left", "B3")
@@ -179,11 +180,11 @@ test "a hall can be picked up, turned and built again from the keyboard" {
 }
 
 test "two tabs can't both pick up one hall" {
-  saved = loop_without_d3().stored(:local, "game") else panic("moves have been made")
+  saved = stored_game(loop_without_d3())
   behind = open_tab("/", browser: "another")
   close_the_loop(behind)
   behind.store(:local, "game", saved, is_heard: false)
   behind.click("Pick up the straight at D3")
-  expect behind.stored(:local, "game") == saved
+  expect stored_game(behind) == saved
   expect hand(behind) == ["Bend", "Fork", "Straight"] and held(behind) is none
 }

@@ -1,10 +1,9 @@
 // One saved game, open in more than one tab.
 import test_tabs { BrowserTab, css, open_tab, wait }
+import ./saves { stored_game, untouched_tuesday }
 import ./steps { build, open_and_skip }
 
 with test_tabs
-
-const tuesday = `{"deal":1,"moves":["open","move_on"]}`
 
 // A tab that the browser has frozen doesn't hear what's played in another.
 fn tab_that_missed(saved: Str) -> BrowserTab {
@@ -14,13 +13,13 @@ fn tab_that_missed(saved: Str) -> BrowserTab {
 }
 
 test "a tab that still shows Monday doesn't open Tuesday's dungeon" {
-  tab = tab_that_missed(tuesday)
+  tab = tab_that_missed(untouched_tuesday)
   tab.click("Open the dungeon")
   expect tab.is_visible("Booked for Tuesday") and tab.is_disabled("Tuesday: no review yet")
 }
 
 test "a tab that shows an untouched dungeon doesn't fill in another without a warning" {
-  tab = tab_that_missed(tuesday)
+  tab = tab_that_missed(untouched_tuesday)
   tab.click("New week")
   tab.click("Start digging")
   expect tab.is_visible("The dungeon that you're building will be filled in.")
@@ -61,14 +60,14 @@ test "a deed changes the saved game just when that's the game that's shown" {
 
   // The deed would be allowed in the other tab's game too, which is a day ahead.
   if is_behind {
-    saved = tab.stored(:local, "game") else panic("a move has been made")
+    saved = stored_game(tab)
     ahead = saved.replace(`"moves":[`, `"moves":["open","move_on",`)
     tab.store(:local, "game", ahead, is_heard: false)
   }
 
-  before = tab.stored(:local, "game")
+  before = stored_game(tab)
   carry_out(tab, deed)
-  expect (tab.stored(:local, "game") == before) == is_behind
+  expect (stored_game(tab) == before) == is_behind
   if is_behind {
     expect tab.texts(css(".days [aria-current] span")) == ["Tue"] and not tab.is_visible("Pause")
   }

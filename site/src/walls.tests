@@ -1,6 +1,8 @@
 // Earning walls and putting them up. The numbered cases are the ticket's.
-import test_tabs { BrowserTab, css, open_blank_tab, open_tab, wait }
+import test_tabs { BrowserTab, css, open_tab, wait }
+import ./devices { open_window }
 import ./rules/calendar { Day }
+import ./saves { load, old_tuesday }
 import ./steps {
   build, choose, close_the_loop, hand, key_list, open_and_skip, skip_to, so_far, tuesday_after_loop,
 }
@@ -158,10 +160,7 @@ test "a wall can be put up, moved and taken back from the keyboard" {
 }
 
 test "a wall can be put up and moved by touch, on a phone" {
-  tab = open_blank_tab()
-  tab.add_touch_screen()
-  tab.resize(320, 640)
-  tab.visit("/")
+  tab = open_window(320, 640, has_touch: true)
   close_the_loop(tab)
   skip_to(tab, :tuesday)
   for button in [
@@ -197,13 +196,9 @@ test "two tabs that each hold a wall can't cut a room off between them" {
   expect tab.count(css("#spots .doorway")) == 0
 }
 
-// The build before walls wrote this.
-const saved_tuesday: Str = embed "rules/saved_tuesday.json"
-
 test "a game that was saved before there were walls gains them, and keeps its dry run" {
   tab = open_tab("/")
-  tab.store(:local, "game", saved_tuesday)
-  tab.reload()
+  load(tab, old_tuesday)
   expect tab.is_visible("Monday: 6 stars and a rosette") and wall_cards(tab) == ["Wall ×2"]
   expect tab.is_visible("Dry run: 5 of 15 stars") and tab.is_disabled("Dry run (2)")
 }

@@ -1,4 +1,5 @@
-import test_tabs { BrowserTab, css, open_blank_tab, open_tab, wait }
+import test_tabs { BrowserTab, css, open_tab, wait }
+import ./devices { open_window }
 import ./steps { close_the_loop, key_list }
 
 with test_tabs
@@ -97,9 +98,7 @@ test "a reload in the middle of a visit doesn't take it back" {
 }
 
 test "with reduced motion, nothing plays until it's asked for" {
-  tab = open_blank_tab()
-  tab.set_reduced_motion(true)
-  tab.visit("/")
+  tab = open_window(1280, 800, has_motion: false)
   tab.click("Open the dungeon")
   expect tab.is_visible("Watch again")
 }

@@ -1,11 +1,13 @@
 // Tests of the page with a dungeon at its full size.
 import json
 import random
-import test_tabs { BrowserTab, css, open_blank_tab, open_tab, wait }
+import test_tabs { BrowserTab, css, open_tab, wait }
+import ./devices { open_window }
 import ./rules/game { Game }
 import ./rules/keys { Emblem }
 import ./rules/piece { Piece, spots_for }
 import ./rules/week { Move, Week }
+import ./saves { load, walled_week }
 import ./steps { key_list }
 import ./words/names { card_name, spot_phrase }
 
@@ -39,20 +41,11 @@ fn game_until_sunday() -> Game {
   game
 }
 
-fn open_sunday(width: Int, height: Int) -> BrowserTab {
-  tab = open_blank_tab()
-  tab.resize(width, height)
-  tab.visit("/")
-  tab.store(:local, "game", json.encode(game_until_sunday()))
-  tab.reload()
-  tab
-}
-
 test "a full dungeon fits a phone, and its visit plays to the end" {
   set_time_limit(120s)
-  tab = open_sunday(360, 740)
+  tab = open_window(360, 740)
+  load(tab, json.encode(game_until_sunday()))
   expect tab.count(css(".room")) >= 28 and not tab.overflows_horizontally(css("html"))
-  tab.set_frame_rate(10)
   tab.click("Open the dungeon")
   tab.click("Fast")
   for _ in 0..20 {
@@ -72,7 +65,8 @@ fn key_transforms(tab: BrowserTab, attribute: Str) -> List<Text?> {
 
 test "in a full dungeon, the guests find all four keys where the forecast said" {
   set_time_limit(120s)
-  tab = open_sunday(1280, 800)
+  tab = open_window(1280, 800)
+  load(tab, json.encode(game_until_sunday()))
   (at_dusk, forecast) = (key_transforms(tab, "data-key"), key_transforms(tab, "data-forecast"))
   outlooks = key_list(tab)
   expect at_dusk.all(transform => transform is not none)
@@ -101,15 +95,10 @@ test "nothing that's clicked at random breaks the page" {
   tab.run_random_steps(150)
 }
 
-const walled_week: Str = embed "rules/walled_week.json"
-
 test "a week with every rosette and all twelve walls fits a phone, and gets its verdict" {
   set_time_limit(120s)
-  tab = open_blank_tab()
-  tab.resize(320, 640)
-  tab.visit("/")
-  tab.store(:local, "game", walled_week)
-  tab.reload()
+  tab = open_window(320, 640)
+  load(tab, walled_week)
   expect tab.count(css("[data-wall]")) == 12 and tab.texts(css(".so-far")) == ["4 of 4"]
   tab.click("Open the dungeon")
   expect tab.count(css(".days .rosette")) == 6
@@ -124,7 +113,8 @@ test "a week with every rosette and all twelve walls fits a phone, and gets its 
 
 test "in a full dungeon, each new hall can be picked up and put back, or says why not" {
   set_time_limit(120s)
-  tab = open_sunday(360, 740)
+  tab = open_window(360, 740)
+  load(tab, json.encode(game_until_sunday()))
   halls = game_until_sunday().week().tonights_halls()
   expect halls.size >= 3 and tab.count(css("[data-scaffolding]")) == halls.size
   before = tab.texts(css("main"))
