@@ -1,6 +1,6 @@
 import test_tabs { BrowserTab, css, open_tab, wait }
 import ./saves { load }
-import ./steps { build, choose, close_the_loop, hand, key_list, open_and_skip }
+import ./steps { build, choose, close_the_loop, hand, key_list, skip_to }
 
 with test_tabs
 
@@ -100,8 +100,7 @@ test "the briefing gives the day's targets" {
   tab = open_tab("/")
   expect tab.texts(css(".target")) == ["15 points", "12 points", "20% or less"]
   expect tab.texts(css(".habit kbd")) == ["←", "↓", "→", "↑"]
-  open_and_skip(tab)
-  tab.click("Build for Tuesday")
+  skip_to(tab, :tuesday)
   expect tab.texts(css(".target")) == ["22 points", "20 points", "20% or less"]
   expect tab.texts(css(".habit kbd")) == ["↓", "←", "→", "↑"]
 }

@@ -2,7 +2,7 @@ import random
 import test_tabs { BrowserTab, css, open_tab, wait }
 import ./rules/calendar { Day }
 import ./saves { load, untouched_wednesday }
-import ./steps { choose, close_the_loop, open_and_skip }
+import ./steps { close_the_loop, open_and_skip, place, skip_days, skip_to }
 
 with test_tabs
 
@@ -22,8 +22,7 @@ test "a dry run is put away once the dungeon changes, and isn't wasted on the sa
   tab = open_tab("/")
   tab.click("Dry run (3)")
   expect tab.is_disabled("Dry run (2)")
-  choose(tab, "Fork")
-  tab.click("Put the fork at F2")
+  place(tab, "Fork", "at F2")
   expect tab.count(css(".notes")) == 0 and tab.count(css(".tread")) == 0
   tab.click("Dry run (2)")
   expect tab.has_text(css(".notes"), "Stuck! The heart door between D1 and E1 stayed locked.")
@@ -73,13 +72,8 @@ test "going back to a dungeon that was tried earlier shows its dry run again" {
 
 test "a chest that's picked up and put back doesn't cost another dry run" {
   tab = open_tab("/")
-  for tomorrow in ["Tuesday", "Wednesday"] {
-    open_and_skip(tab)
-    tab.click("Build for {tomorrow}")
-  }
-
-  choose(tab, "Chest")
-  tab.click("Put the chest at C2")
+  skip_days(tab, from: :monday, to: :wednesday)
+  place(tab, "Chest", "at C2")
   tab.click("Dry run (3)")
   tab.click("Pick up the chest at E1")
   tab.click("Put the chest at E1")
@@ -108,8 +102,7 @@ test "a straight that's turned twice and put back keeps its dry run, until it's 
 test "a crossing that's turned and put back keeps its dry run" {
   tab = open_tab("/")
   load(tab, `{"deal":2}`)
-  choose(tab, "Crossing")
-  tab.click("Put the crossing at D2")
+  place(tab, "Crossing", "at D2")
   tab.click("Dry run (3)")
   turn_in_place(tab, "crossing at D2", 1)
   expect tab.is_visible("Dry run: 13 of 15 stars") and tab.is_disabled("Dry run (2)")
@@ -142,8 +135,7 @@ test "a dry run shows just when this dungeon has had one this evening" {
   var rng = random.new(each(0..4))
   var (tab, other) = (open_tab("/"), open_tab("/"))
   load(tab, untouched_wednesday)
-  choose(tab, "Chest")
-  tab.click("Put the chest at C2")
+  place(tab, "Chest", "at C2")
 
   var paid_for = Map<List<Text>, List<Text>>()
   var day = Day.wednesday
@@ -163,8 +155,7 @@ test "a dry run shows just when this dungeon has had one this evening" {
       :switch_tabs => (tab, other) = (other, tab)
       :next_day => {
         day = day.next() else return
-        open_and_skip(tab)
-        tab.click("Build for {day.title}")
+        skip_to(tab, day)
         paid_for.clear()
       }
     }

@@ -1,15 +1,10 @@
 import test_tabs { BrowserTab, css, open_tab, wait }
 import ./rules/calendar { Day }
-import ./steps { close_the_loop, hand, open_and_skip, tuesday_after_loop }
+import ./steps {
+  close_the_loop, finish_week, hand, open_and_skip, skip_days, skip_to, tuesday_after_loop,
+}
 
 with test_tabs
-
-fn finish_week(tab: BrowserTab) {
-  for day in Day.all {
-    open_and_skip(tab)
-    tab.click(day.next().map(next => "Build for {next.title}") else "See the Guide's verdict")
-  }
-}
 
 // A click here and then on "Open the dungeon" would need the pointer's position, and so Chromium.
 fn start_deal(tab: BrowserTab, number: Str) {
@@ -40,8 +35,7 @@ test "the Guide adds up the week, and the result can be copied" {
 
 test "an earlier review can be read again" {
   tab = open_tab("/")
-  open_and_skip(tab)
-  tab.click("Build for Tuesday")
+  skip_to(tab, :tuesday)
   expect tab.is_disabled("Tuesday: no review yet")
   tab.click("Monday: 6 stars and a rosette")
   expect tab.texts(css("dialog .total")) == ["6 of 15 stars"]
@@ -87,21 +81,11 @@ test "a new week can be started in the middle of a visit, and a number repeats i
   expect hand(tab) == first_hand and tab.texts(css(".days b"))[0] == "·"
 }
 
-// Plays from Monday's dungeon as it stands, and stops as this day's guests arrive.
-fn play_until(tab: BrowserTab, last_day: Day) {
-  for day in Day.all[1..Int(last_day) + 1] {
-    open_and_skip(tab)
-    tab.click("Build for {day.title}")
-  }
-
-  tab.click("Open the dungeon")
-}
-
 test "a week counts as the best though the landlord never asked for the verdict" {
   tab = open_tab("/")
   close_the_loop(tab)
-  play_until(tab, :sunday)
-  tab.click("Skip")
+  skip_days(tab, from: :monday, to: :sunday)
+  open_and_skip(tab)
   start_deal(tab, "42")
   finish_week(tab)
   expect tab.texts(css(".record")) == ["Deal 42. Your best week is 70 stars."]
@@ -114,7 +98,8 @@ test "the best week is the best that had all seven reviews, however it was left"
   (last_day, leaving) = (each(Day.saturday, Day.sunday), each(Leaving.all))
   var tab = open_tab("/")
   close_the_loop(tab)
-  play_until(tab, last_day)
+  skip_days(tab, from: :monday, to: last_day)
+  tab.click("Open the dungeon")
   match leaving {
     :mid_visit => {}
     :at_review => tab.click("Skip")

@@ -6,7 +6,7 @@ import ./rules/game { Game }
 import ./rules/piece { Card, Piece, movable_pieces }
 import ./rules/sketch { at, edge }
 import ./saves { load }
-import ./steps { build, choose, close_the_loop, key_list, skip_to }
+import ./steps { build, close_the_loop, key_list, place, skip_to }
 import ./words/names { card_name, spot_phrase }
 
 with test_tabs
@@ -116,14 +116,13 @@ fn hem_in_new_hall(tab: BrowserTab) {
   build(tab, "Fork", "up, right and left, with a drain", "B2")
   skip_to(tab, :tuesday)
   build(tab, "Fork", "up, right and left", "D2")
-  for (card, button) in [
-    ("Sun key", "Put the sun key at D2"),
-    ("Sun door", "Put the sun door between C2 and D2"),
-    ("Wall ×2", "Put the wall between D1 and D2"),
-    ("Wall ×1", "Put the wall between D2 and E2"),
+  for (card, spot) in [
+    ("Sun key", "at D2"),
+    ("Sun door", "between C2 and D2"),
+    ("Wall ×2", "between D1 and D2"),
+    ("Wall ×1", "between D2 and E2"),
   ] {
-    choose(tab, card)
-    tab.click(button)
+    place(tab, card, spot)
     wait(1s)
   }
 }

@@ -1,7 +1,7 @@
 // The parties' requests, and the rosettes that they give.
 import test_tabs { BrowserTab, css, open_tab, wait }
 import ./saves { load, old_week }
-import ./steps { build, choose, close_the_loop, open_and_skip, skip_to, so_far, tuesday_after_loop }
+import ./steps { build, close_the_loop, open_and_skip, place, skip_to, so_far, tuesday_after_loop }
 
 with test_tabs
 
@@ -28,8 +28,7 @@ test "Wednesday counts the slime's rooms, and Thursday the keys that it misses" 
   skip_to(tab, :thursday)
   expect so_far(tab) == "0 of 2"
   build(tab, "Bend", "down and left", "D2")
-  choose(tab, "Sun key")
-  tab.click("Put the sun key at D2")
+  place(tab, "Sun key", "at D2")
   expect so_far(tab) == "1 of 2"
 }
 

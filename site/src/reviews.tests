@@ -2,7 +2,7 @@ import test_tabs { BrowserTab, css, open_tab }
 import ./rules/calendar { Day }
 import ./saves { load, walled_week }
 import ./steps {
-  build, choose, close_the_loop, hand, key_list, open_and_skip, skip_to, tuesday_after_loop,
+  build, close_the_loop, hand, key_list, open_and_skip, place, skip_days, tuesday_after_loop,
 }
 
 with test_tabs
@@ -74,8 +74,7 @@ test "a stuck visit names the door, and the slime that has its key" {
 
 test "a stuck visit finds the key that a new drain left behind its own door" {
   tab = open_tab("/")
-  choose(tab, "Fork")
-  tab.click("Put the fork at F2")
+  place(tab, "Fork", "at F2")
   open_and_skip(tab)
   expect tab.texts(css(".blame")) == [
     "The heart door between D1 and E1 stayed locked. The heart key was lying at F2, where they couldn't get to it.",
@@ -92,16 +91,10 @@ test "a stuck visit finds the key in the landlord's pocket" {
   expect tab.count(css(".culprit")) == 1
 }
 
-fn place(tab: BrowserTab, card: Str, spot: Str) {
-  choose(tab, card)
-  tab.click("Put the {card.lower_ascii()} {spot}")
-}
-
 // The heart door is still between D1 and E1, so the moon door is out of the guests' sight.
 fn thursday_with_three_doors() -> BrowserTab {
   tab = tuesday_after_loop()
-  skip_to(tab, :wednesday)
-  skip_to(tab, :thursday)
+  skip_days(tab, from: :tuesday, to: :thursday)
   place(tab, "Sun door", "between C1 and D1")
   place(tab, "Moon door", "between E2 and E3")
   place(tab, "Sun key", "at E3")

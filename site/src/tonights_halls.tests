@@ -3,7 +3,8 @@ import test_tabs { BrowserTab, css, open_tab }
 import ./rules/grid { all_cells }
 import ./saves { stored_game }
 import ./steps {
-  build, choose, close_the_loop, hand, key_list, open_and_skip, skip_to, so_far, tuesday_after_loop,
+  build, choose, close_the_loop, hand, held, key_list, open_and_skip, place, skip_to, so_far,
+  tuesday_after_loop,
 }
 
 with test_tabs
@@ -16,11 +17,6 @@ fn cells_with(tab: BrowserTab, attribute: Str) -> List<Text> {
 fn marked(tab: BrowserTab) -> List<Text> { cells_with(tab, "data-scaffolding") }
 
 fn stands(tab: BrowserTab, cell: Str) -> Bool { cells_with(tab, "data-cell").has(cell) }
-
-fn held(tab: BrowserTab) -> Text? {
-  card = css(".dealt[aria-pressed=true]")
-  if tab.count(card) == 0 { none } else { tab.attribute(card, "aria-label") }
-}
 
 fn trail(tab: BrowserTab) -> Text? { tab.attribute(css(".smear"), "d") }
 
@@ -110,8 +106,7 @@ test "case 5: a hall that's picked up and kept lasts through reloads, as if it w
 test "case 6: the forecast and the request's figure follow a drain that's moved" {
   tab = tuesday_after_loop()
   build(tab, "Fork", "up, right and left, with a drain", "F1")
-  choose(tab, "Sun key")
-  tab.click("Put the sun key at C2")
+  place(tab, "Sun key", "at C2")
   expect so_far(tab) == "1 of 2"
   expect key_list(tab)[1] == "Sun key stays in the slime! No drain comes after C2."
   tab.click("Pick up the fork at F1")
@@ -132,13 +127,12 @@ test "case 7: a double click that builds a hall doesn't pick it up again" {
 test "a hall's key, door and wall go back to the hand with it, and one Undo returns them all" {
   tab = tuesday_after_loop()
   build(tab, "Bend", "up and left", "D2")
-  for (card, button) in [
-    ("Sun key", "Put the sun key at D2"),
-    ("Sun door", "Put the sun door between D1 and D2"),
-    ("Wall ×2", "Put the wall between C2 and D2"),
+  for (card, spot) in [
+    ("Sun key", "at D2"),
+    ("Sun door", "between D1 and D2"),
+    ("Wall ×2", "between C2 and D2"),
   ] {
-    choose(tab, card)
-    tab.click(button)
+    place(tab, card, spot)
   }
 
   before = tab.screen()

@@ -1,10 +1,10 @@
 // Earning walls and putting them up. The numbered cases are the ticket's.
 import test_tabs { BrowserTab, css, open_tab, wait }
 import ./devices { open_window }
-import ./rules/calendar { Day }
 import ./saves { load, old_tuesday }
 import ./steps {
-  build, choose, close_the_loop, hand, key_list, open_and_skip, skip_to, so_far, tuesday_after_loop,
+  build, choose, close_the_loop, hand, key_list, open_and_skip, place, skip_days, skip_to, so_far,
+  tuesday_after_loop,
 }
 
 with test_tabs
@@ -13,10 +13,7 @@ fn wall_cards(tab: BrowserTab) -> List<Text> { hand(tab).filter(card => card.sta
 
 fn hold_wall(tab: BrowserTab) { choose(tab, wall_cards(tab)[0]) }
 
-fn wall_up(tab: BrowserTab, rooms: Str) {
-  hold_wall(tab)
-  tab.click("Put the wall between {rooms}")
-}
+fn wall_up(tab: BrowserTab, rooms: Str) { place(tab, wall_cards(tab)[0], "between {rooms}") }
 
 test "case 1: Monday's rosette gives two walls, for any passage of the loop but the door's" {
   tab = open_tab("/")
@@ -97,8 +94,7 @@ test "case 5: a second rosette makes four walls" {
   tab = tuesday_after_loop()
   expect so_far(tab) == "1 of 2"
   build(tab, "Fork", "up, right and left, with a drain", "B1")
-  choose(tab, "Sun key")
-  tab.click("Put the sun key at C2")
+  place(tab, "Sun key", "at C2")
   expect so_far(tab) == "2 of 2"
   expect key_list(tab)
     == ["Heart key goes from E2 to the C3 drain.", "Sun key goes from C2 to the B1 drain."]
@@ -108,7 +104,7 @@ test "case 5: a second rosette makes four walls" {
 
 test "case 7: a wall lengthens Friday's ride, and is moved for Saturday's survey" {
   tab = tuesday_after_loop()
-  for day in [Day.wednesday, :thursday, :friday] { skip_to(tab, day) }
+  skip_days(tab, from: :tuesday, to: :friday)
   expect so_far(tab) == "3 of 10"
   hold_wall(tab)
   tab.hover("Put the wall between C3 and D3")
@@ -131,10 +127,8 @@ test "case 7: a wall lengthens Friday's ride, and is moved for Saturday's survey
 test "no hint asks for a wall to be placed" {
   tab = tuesday_after_loop()
   expect tab.texts(css(".hint")) == ["Still to place: a sun door and a sun key."]
-  choose(tab, "Sun door")
-  tab.click("Put the sun door between C1 and C2")
-  choose(tab, "Sun key")
-  tab.click("Put the sun key at C1")
+  place(tab, "Sun door", "between C1 and C2")
+  place(tab, "Sun key", "at C1")
   expect tab.has_text(css(".hint"), "or open up") and wall_cards(tab) == ["Wall ×2"]
 }
 

@@ -8,7 +8,7 @@ import ./rules/keys { Emblem }
 import ./rules/piece { Piece, spots_for }
 import ./rules/week { Move, Week }
 import ./saves { load, walled_week }
-import ./steps { key_list }
+import ./steps { key_list, place }
 import ./words/names { card_name, spot_phrase }
 
 with test_tabs
