@@ -33,13 +33,6 @@ test "a hall that doesn't fit is turned first, and built by a second click" {
   expect hand(tab).size == 3 and tab.count(css(".room[data-cell=B1]")) == 1
 }
 
-test "a double click builds one hall" {
-  tab = open_tab("/")
-  choose(tab, "Bend")
-  tab.double_click("Put the bend at D2")
-  expect hand(tab) == ["Straight", "Bend", "Fork"]
-}
-
 test "a door, a key and a chest can each be moved" {
   tab = open_tab("/")
   tab.click("Pick up the heart door between D1 and E1")

@@ -1,8 +1,6 @@
 import test_tabs { BrowserTab, css, open_tab, wait }
 import ./rules/calendar { Day }
-import ./steps {
-  close_the_loop, finish_week, hand, open_and_skip, skip_days, skip_to, tuesday_after_loop,
-}
+import ./steps { close_the_loop, finish_week, hand, open_and_skip, skip_days, skip_to }
 
 with test_tabs
 
@@ -52,23 +50,6 @@ test "a new week warns before it fills in the dungeon, and needs a proper number
   expect tab.is_disabled("Start digging")
   tab.click("Cancel")
   expect tab.count(css(".room")) == 8
-}
-
-test "Enter twice on New week keeps the week, and a number and Enter start another" {
-  tab = tuesday_after_loop()
-  tab.press_in("New week", "enter")
-  wait(each(100ms, 2s))
-  tab.press("enter")
-  expect tab.is_visible("Booked for Tuesday") and tab.is_visible("Monday: 15 stars and a rosette")
-  tab.reload()
-  expect tab.is_visible("Booked for Tuesday") and tab.is_visible("Monday: 15 stars and a rosette")
-  tab.press_in("New week", "enter")
-  expect tab.has_text(css("dialog"), "this week's is 1.")
-  tab.type("Deal number", "2")
-  tab.press("enter")
-  expect tab.is_visible("Booked for Monday") and tab.count(css("dialog")) == 0
-  tab.click("New week")
-  expect tab.has_text(css("dialog"), "this week's is 2.")
 }
 
 test "a new week can be started in the middle of a visit, and a number repeats its deal" {

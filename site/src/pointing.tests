@@ -187,11 +187,3 @@ test "a hall that's picked up is gone at once, though the mouse is still over it
 
   expect tab.count(css("[data-cell=F2]")) == 1
 }
-
-test "a double click on a new hall picks it up, and doesn't build it again" {
-  tab = open_window(1280, 800)
-  close_the_loop(tab)
-  wait(1s)
-  tab.double_click("Pick up the straight at D3")
-  expect tab.texts(css(".dealt[aria-pressed=true]")) == ["Straight"]
-}

@@ -8,7 +8,7 @@ import ./saves {
   load, reviewed_monday, reviewed_tuesday, stored_game, tuesday_with_chest_in_hand,
   untouched_wednesday,
 }
-import ./steps { build, close_the_loop, open_and_skip, tuesday_after_loop }
+import ./steps { build, choose, close_the_loop, hand, held, open_and_skip, tuesday_after_loop }
 
 with test_tabs
 
@@ -18,6 +18,53 @@ const open_button = "Open the dungeon"
 fn progress(tab: BrowserTab) -> (Int, Int) {
   game = json.decode<Game>(stored_game(tab))
   (game.deal, game.moves.count(move => move == :open))
+}
+
+test "a double click opens the dungeon once, and doesn't skip the visit" {
+  tab = open_tab("/")
+  tab.double_click("Open the dungeon")
+  expect tab.is_visible("Pause") and tab.count(css(".review")) == 0
+}
+
+test "a double click builds one hall" {
+  tab = open_tab("/")
+  choose(tab, "Bend")
+  tab.double_click("Put the bend at D2")
+  expect hand(tab) == ["Straight", "Bend", "Fork"]
+}
+
+test "a double click that builds a hall doesn't pick it up again" {
+  tab = open_tab("/")
+  choose(tab, "Straight")
+  while held(tab) != "Straight, open right and left" { tab.click("Turn") }
+  tab.double_click("Put the straight at D3")
+  expect tab.attribute(css("[data-scaffolding]"), "data-scaffolding") == "D3"
+  expect tab.count(css("[data-scaffolding]")) == 1 and hand(tab).size == 3 and held(tab) is none
+}
+
+test "a double click on a new hall picks it up, and doesn't build it again" {
+  tab = open_window(1280, 800)
+  close_the_loop(tab)
+  wait(1s)
+  tab.double_click("Pick up the straight at D3")
+  expect tab.texts(css(".dealt[aria-pressed=true]")) == ["Straight"]
+}
+
+test "Enter twice on New week keeps the week, and a number and Enter start another" {
+  tab = tuesday_after_loop()
+  tab.press_in("New week", "enter")
+  wait(each(100ms, 2s))
+  tab.press("enter")
+  expect tab.is_visible("Booked for Tuesday") and tab.is_visible("Monday: 15 stars and a rosette")
+  tab.reload()
+  expect tab.is_visible("Booked for Tuesday") and tab.is_visible("Monday: 15 stars and a rosette")
+  tab.press_in("New week", "enter")
+  expect tab.has_text(css("dialog"), "this week's is 1.")
+  tab.type("Deal number", "2")
+  tab.press("enter")
+  expect tab.is_visible("Booked for Monday") and tab.count(css("dialog")) == 0
+  tab.click("New week")
+  expect tab.has_text(css("dialog"), "this week's is 2.")
 }
 
 // Every button that can be pressed and has a name of its own, but the one that opens the dungeon.

@@ -142,12 +142,6 @@ test "a door is blamed for a key beyond a further door, if the guests could open
   )
 }
 
-test "a double click opens the dungeon once, and doesn't skip the visit" {
-  tab = open_tab("/")
-  tab.double_click("Open the dungeon")
-  expect tab.is_visible("Pause") and tab.count(css(".review")) == 0
-}
-
 test "an old save keeps its stars and rosettes, and its review says how much of a wait counts" {
   tab = open_tab("/")
   load(tab, walled_week)

@@ -1,9 +1,9 @@
-// Picking up a hall that was built this evening. The numbered cases are the ticket's.
+// Picking up a hall that was built this evening.
 import test_tabs { BrowserTab, css, open_tab }
 import ./rules/grid { all_cells }
 import ./saves { stored_game }
 import ./steps {
-  build, choose, close_the_loop, hand, held, key_list, open_and_skip, place, skip_to, so_far,
+  build, close_the_loop, hand, held, key_list, open_and_skip, place, skip_to, so_far,
   tuesday_after_loop,
 }
 
@@ -41,7 +41,7 @@ test "tonight's halls wear scaffolding, until the dungeon opens" {
   expect marked(tab).is_empty()
 }
 
-test "case 1: the loop's first hall is picked up and held as it stood, and the trail follows" {
+test "the loop's first hall is picked up and held as it stood, and the trail follows" {
   never_built = open_tab("/", browser: "another")
   expect never_built.count(css(".hall")) == 0
   build(never_built, "Bend", "up and left", "E3")
@@ -56,7 +56,7 @@ test "case 1: the loop's first hall is picked up and held as it stood, and the t
   expect tab.count(css(".hall")) == 1 and tab.is_visible("Pick up the bend at E3")
 }
 
-test "case 2: it's built somewhere else, and stays there once the guests are in" {
+test "a hall that's picked up can be built somewhere else, and stays there once the guests are in" {
   tab = loop_without_d3()
   tab.click("Put the straight at D2")
   expect marked(tab) == ["D2", "E3"] and tab.count(css(".hall")) == 2
@@ -68,7 +68,7 @@ test "case 2: it's built somewhere else, and stays there once the guests are in"
   expect tab.is_visible("Monday: 11 stars and a rosette")
 }
 
-test "case 3: Undo puts it back, and then takes back the hall that was built after it" {
+test "Undo puts back a hall that was picked up, and then takes back the one built after it" {
   tab = loop_without_d3()
   tab.click("Undo")
   expect marked(tab) == ["D3", "E3"] and hand(tab) == ["Bend", "Fork"] and held(tab) is none
@@ -76,7 +76,7 @@ test "case 3: Undo puts it back, and then takes back the hall that was built aft
   expect stands(tab, "D3") and not stands(tab, "E3")
 }
 
-test "case 4: a dry run is put away with the hall, and shows again when it's put back" {
+test "a dry run is put away with the hall, and shows again when it's put back" {
   tab = open_tab("/")
   close_the_loop(tab)
   tab.click("Dry run (3)")
@@ -87,7 +87,7 @@ test "case 4: a dry run is put away with the hall, and shows again when it's put
   expect tab.is_visible("Dry run: 15 of 15 stars") and tab.is_disabled("Dry run (2)")
 }
 
-test "case 5: a hall that's picked up and kept lasts through reloads, as if it was never built" {
+test "a hall that's picked up and kept lasts through reloads, as if it was never built" {
   tab = open_tab("/")
   close_the_loop(tab)
   build(tab, "Fork", "up, right and left, with a drain", "D2")
@@ -103,7 +103,7 @@ test "case 5: a hall that's picked up and kept lasts through reloads, as if it w
   expect marked(tab).is_empty() and tab.count(css(".hall")) == 0
 }
 
-test "case 6: the forecast and the request's figure follow a drain that's moved" {
+test "the forecast and the request's figure follow a drain that's moved" {
   tab = tuesday_after_loop()
   build(tab, "Fork", "up, right and left, with a drain", "F1")
   place(tab, "Sun key", "at C2")
@@ -114,14 +114,6 @@ test "case 6: the forecast and the request's figure follow a drain that's moved"
   expect so_far(tab) == "2 of 2" and key_list(tab)[1] == "Sun key goes from C2 to the B1 drain."
   open_and_skip(tab)
   expect tab.is_visible("Tuesday: 12 stars and a rosette")
-}
-
-test "case 7: a double click that builds a hall doesn't pick it up again" {
-  tab = open_tab("/")
-  choose(tab, "Straight")
-  while held(tab) != "Straight, open right and left" { tab.click("Turn") }
-  tab.double_click("Put the straight at D3")
-  expect marked(tab) == ["D3"] and hand(tab).size == 3 and held(tab) is none
 }
 
 test "a hall's key, door and wall go back to the hand with it, and one Undo returns them all" {

@@ -1,4 +1,4 @@
-// Earning walls and putting them up. The numbered cases are the ticket's.
+// Earning walls and putting them up.
 import test_tabs { BrowserTab, css, open_tab, wait }
 import ./devices { open_window }
 import ./saves { load, old_tuesday }
@@ -15,7 +15,7 @@ fn hold_wall(tab: BrowserTab) { choose(tab, wall_cards(tab)[0]) }
 
 fn wall_up(tab: BrowserTab, rooms: Str) { place(tab, wall_cards(tab)[0], "between {rooms}") }
 
-test "case 1: Monday's rosette gives two walls, for any passage of the loop but the door's" {
+test "Monday's rosette gives two walls, for any passage of the loop but the door's" {
   tab = open_tab("/")
   close_the_loop(tab)
   expect so_far(tab) == "1 of 1" and wall_cards(tab).is_empty()
@@ -33,7 +33,7 @@ test "case 1: Monday's rosette gives two walls, for any passage of the loop but 
   ]
 }
 
-test "case 2: a stuck visit earns no walls" {
+test "a stuck visit earns no walls" {
   tab = open_tab("/")
   tab.click("Pick up the heart door between D1 and E1")
   tab.click("Put the heart door between C1 and D1")
@@ -43,7 +43,7 @@ test "case 2: a stuck visit earns no walls" {
   expect tab.is_visible("Monday: 3 stars") and wall_cards(tab).is_empty()
 }
 
-test "case 2: without a loop a wall has nowhere to go, and the hint says why" {
+test "without a loop a wall has nowhere to go, and the hint says why" {
   tab = open_tab("/")
   skip_to(tab, :tuesday)
   expect tab.is_visible("Monday: 6 stars and a rosette") and wall_cards(tab) == ["Wall ×2"]
@@ -54,7 +54,7 @@ test "case 2: without a loop a wall has nowhere to go, and the hint says why" {
   ]
 }
 
-test "case 3: a wall breaks the loop, and a dry run shows only with the walls that it had" {
+test "a wall breaks the loop, and a dry run shows only with the walls that it had" {
   tab = tuesday_after_loop()
   wall_up(tab, "D3 and E3")
   expect tab.attribute(css("[data-wall]"), "transform") == "translate(510.0 378.0)"
@@ -78,7 +78,7 @@ test "case 3: a wall breaks the loop, and a dry run shows only with the walls th
   expect tab.is_visible("Dry run: 6 of 15 stars") and tab.is_disabled("Dry run (2)")
 }
 
-test "case 4: guests can't pass a wall or see through it" {
+test "guests can't pass a wall or see through it" {
   tab = tuesday_after_loop()
   wall_up(tab, "C1 and D1")
   expect key_list(tab)[0] == "Heart key goes from E2 to the C3 drain."
@@ -90,7 +90,7 @@ test "case 4: guests can't pass a wall or see through it" {
   ]
 }
 
-test "case 5: a second rosette makes four walls" {
+test "a second rosette makes four walls" {
   tab = tuesday_after_loop()
   expect so_far(tab) == "1 of 2"
   build(tab, "Fork", "up, right and left, with a drain", "B1")
@@ -102,7 +102,7 @@ test "case 5: a second rosette makes four walls" {
   expect tab.is_visible("Tuesday: 12 stars and a rosette") and wall_cards(tab) == ["Wall ×4"]
 }
 
-test "case 7: a wall lengthens Friday's ride, and is moved for Saturday's survey" {
+test "a wall lengthens Friday's ride, and is moved for Saturday's survey" {
   tab = tuesday_after_loop()
   skip_days(tab, from: :tuesday, to: :friday)
   expect so_far(tab) == "3 of 10"

@@ -42,8 +42,8 @@ test "the furthest room is measured by the shortest way, through any door" {
   expect figure_of(:furthest_room, ring, "sun:D1-E1 moon:C1-C2") == 5
 }
 
-// The rest of this file is a plain version of the ticket's table. It reads the slime's route, and
-// shares no other code with the figures.
+// The rest of this file is a plain version of README.md's table of requests. It reads the slime's
+// route, and shares no other code with the figures.
 
 // The step on which a key is swallowed, and the step on which it's dropped.
 fn plain_ride(dungeon: Dungeon, route: [Cell], room: Cell) -> (Int?, Int?) {
