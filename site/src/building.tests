@@ -1,6 +1,6 @@
 import test_tabs { BrowserTab, css, open_tab, wait }
 import ./saves { load }
-import ./steps { build, choose, close_the_loop, hand, key_list, skip_to }
+import ./steps { build, choose, close_the_loop, hand, held, key_list, skip_to, tuesday_after_loop }
 
 with test_tabs
 
@@ -31,6 +31,15 @@ test "a hall that doesn't fit is turned first, and built by a second click" {
   expect hand(tab).size == 4
   tab.click("Put the straight at B1")
   expect hand(tab).size == 3 and tab.count(css(".room[data-cell=B1]")) == 1
+}
+
+test "a right click on a plot turns the held hall, and builds nothing" {
+  tab = open_tab("/")
+  choose(tab, "Straight")
+  expect held(tab) == "Straight, open up and down"
+  tab.right_click("Put the straight at D2")
+  expect held(tab) == "Straight, open right and left"
+  expect hand(tab) == ["Straight", "Bend", "Bend", "Fork"] and tab.is_disabled("Undo")
 }
 
 test "a door, a key and a chest can each be moved" {
@@ -138,6 +147,32 @@ test "the hint follows what's in hand" {
   tab.click("Pick up the chest at E1")
   tab.press("escape")
   expect tab.texts(css(".hint")) == ["Still to place: a heart key and a chest."]
+}
+
+test "the hint lists three things that are still to place, and only counts more" {
+  tab = tuesday_after_loop()
+  skip_to(tab, :wednesday)
+  expect tab.texts(css(".hint")) == ["Still to place: a sun door, a sun key and a chest."]
+  skip_to(tab, :thursday)
+  expect tab.texts(css(".hint")) == ["You have 5 doors, keys and chests to place."]
+}
+
+test "the slime greets only on Monday evening, and a hand that's all played is made up to four" {
+  greeting = "I eat keys, and spit them out at the next drain."
+  tab = open_tab("/")
+  expect tab.is_visible(greeting)
+  close_the_loop(tab)
+  build(tab, "Bend", "right and down", "B2")
+  build(tab, "Fork", "up, right and left, with a drain", "D2")
+  expect tab.texts(css(".cards")) == ["That's everything placed."] and tab.is_visible(greeting)
+  tab.click("Open the dungeon")
+  expect not tab.is_visible(greeting)
+  tab.click("Skip")
+  expect tab.texts(css(".total")) == ["14 of 15 stars"]
+  expect tab.is_visible("Word gets around! Your next hand has four halls, not three.")
+  tab.click("Build for Tuesday")
+  expect not tab.is_visible(greeting)
+  expect hand(tab)[..5] == ["Fork", "Bend", "Crossing", "Straight", "Sun door"]
 }
 
 test "a hall can be chosen, turned, built and undone from the keyboard" {

@@ -8,7 +8,9 @@ import ./saves {
   load, reviewed_monday, reviewed_tuesday, stored_game, tuesday_with_chest_in_hand,
   untouched_wednesday,
 }
-import ./steps { build, choose, close_the_loop, hand, held, open_and_skip, tuesday_after_loop }
+import ./steps {
+  build, choose, close_the_loop, finish_week, hand, held, open_and_skip, tuesday_after_loop,
+}
 
 with test_tabs
 
@@ -65,6 +67,22 @@ test "Enter twice on New week keeps the week, and a number and Enter start anoth
   expect tab.is_visible("Booked for Monday") and tab.count(css("dialog")) == 0
   tab.click("New week")
   expect tab.has_text(css("dialog"), "this week's is 2.")
+}
+
+test "a week that has had its verdict gets no warning, so Enter twice starts another" {
+  tab = open_tab("/")
+  close_the_loop(tab)
+  finish_week(tab)
+  expect tab.texts(css(".score")) == ["70 of 105 stars"]
+  expect tab.texts(css(".plaque h2")) == ["A Respectable Pit"]
+  tab.press_in("Play another week", "enter")
+  expect tab.count(css("dialog .warning")) == 0 and tab.is_focused("Deal number")
+  tab.press("enter")
+  expect tab.is_visible("Booked for Monday") and tab.texts(css(".days b")) == List.filled(7, "·")
+
+  // Only a verdict shows the best week.
+  finish_week(tab)
+  expect tab.has_text(css(".record"), "Your best week is 70 stars.")
 }
 
 // Every button that can be pressed and has a name of its own, but the one that opens the dungeon.
@@ -304,6 +322,30 @@ test "presses that close a dialog don't go on to open the dungeon beneath it" {
 
     load(tab, tuesday_with_chest_in_hand)
   }
+}
+
+test "a press that Open refuses gets a notice, and one beside it or by keyboard opens" {
+  set_time_limit(120s)
+  tab = open_on(:laptop)
+  opener = tab.bounding_box(open_button)
+  (x, y) = middle_of_overlap(opener, opener)
+  tab.click("New week")
+  wait(1s)
+  press_at(tab, x, y, is_by_touch: false)
+  expect tab.count(css("dialog")) == 0
+  press_at(tab, x, y, is_by_touch: false)
+  expect tab.is_visible("Booked for Monday") and not tab.is_visible("Skip")
+  expect tab.is_visible(
+    "You'd just pressed there. To open the dungeon, press another part of its button."
+  )
+
+  if each(true, false) {
+    press_at(tab, x - 40.0, y, is_by_touch: false)
+  } else {
+    tab.press_in(open_button, "enter")
+  }
+
+  expect progress(tab) == (1, 1) and tab.is_visible("Skip")
 }
 
 test "presses that dismiss a notice don't open the dungeon beneath it, and one elsewhere does" {

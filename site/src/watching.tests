@@ -72,6 +72,37 @@ test "the door and the score wait for the guests, and the stars wait for the end
   expect tab.texts(css(".days b"))[0] == "15★"
 }
 
+test "guests who find a key before its door, and no chest, have nothing to look forward to" {
+  tab = open_tab("/")
+  tab.set_frame_rate(10)
+  close_the_loop(tab)
+  tab.click("Pick up the chest at E1")
+  tab.click("Pick up the heart door between D1 and E1")
+  tab.click("Put the heart door between C3 and D3")
+  tab.click("Open the dungeon")
+  var said = List<Text>()
+  while not tab.is_disabled("Skip") {
+    for remark in tab.texts(css(".bubble:not(.squelchy) p")) {
+      if said.last() != remark { said.push(remark) }
+    }
+
+    wait(250ms)
+  }
+
+  expect said == [
+    "The heart key!",
+    "We already have the heart key.",
+    "Oh, it comes out here! +6 shortcut",
+    "Thank you for having us!",
+  ]
+
+  expect tab.texts(css(".total")) == ["9 of 15 stars"]
+  expect tab.texts(css(".comment"))[..2] == [
+    "There was nothing to look forward to.",
+    "The way back into the lobby at D1 saved us 6 steps.",
+  ]
+}
+
 test "it can be paused, wound back, hurried and watched again" {
   tab = opened_loop()
   wait(2s)
