@@ -11,9 +11,7 @@ pub type Dungeon {
   pub readonly chests: List<Cell>,
 }
   // A door hangs in a passage, and a passage never has two.
-  claim every _, edge in @doors {
-    @layout.are_joined(edge.first, edge.second) and edge == Edge.between(edge.first, edge.second)
-  }
+  claim every _, edge in @doors { @layout.is_passage(edge) }
   claim every a, edge in @doors {
     every b, other in @doors { a == b or edge != other }
   }

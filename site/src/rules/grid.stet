@@ -66,3 +66,7 @@ pub fn Edge.name(self) -> Text { "{@first.name()} and {@second.name()}" }
 pub proof fn edges_have_no_direction(a: Cell, b: Cell) {
   claim Edge.between(a, b) == Edge.between(b, a)
 }
+
+// A place on the map that something can be put in, or that a way can go through.
+pub type Spot = room(Cell) | passage(Edge)
+Spot is Json

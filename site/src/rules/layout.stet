@@ -1,5 +1,5 @@
 // The halls that have been built, the passages that join them, and the walls that brick some up.
-import ./grid { Cell, Edge, Side, cell_count, lobby }
+import ./grid { Cell, Edge, Side, Spot, cell_count, lobby }
 import ./hall { Hall }
 
 part proofs/layout
@@ -13,20 +13,10 @@ pub type Layout { pub readonly halls: Map<Cell, Hall>, pub readonly walls: Set<E
   }
   // No hall is cut off. Rooms that include the lobby, and have no passage out, are all the halls.
   claim every rooms: List<Cell> {
-    if is_sealed(@halls, @walls, rooms) {
+    if is_sealed(@halls, @walls, rooms, none) {
       every cell, _ in @halls { rooms.has(cell) }
     }
   }
-
-spec fn is_sealed(halls: Map<Cell, Hall>, walls: Set<Edge>, rooms: [Cell]) -> Bool {
-  rooms.has(lobby) and every from in rooms {
-    every side: Side {
-      every to: Cell {
-        if has_passage(halls, walls, from, side, to) { rooms.has(to) }
-      }
-    }
-  }
-}
 
 // There's an opening between two halls that are side by side, if either has a doorway there.
 spec fn has_opening(halls: Map<Cell, Hall>, from: Cell, side: Side, to: Cell) -> Bool {
@@ -45,6 +35,33 @@ spec fn has_passage(
   to: Cell,
 ) -> Bool {
   has_opening(halls, from, side, to) and not walls.has(Edge.between(from, to))
+}
+
+// Whether one step leads from a room to the next, and not through or into a spot that's avoided.
+spec fn leads(
+  halls: Map<Cell, Hall>,
+  walls: Set<Edge>,
+  from: Cell,
+  to: Cell,
+  avoiding: Spot?,
+) -> Bool {
+  (any side: Side { has_passage(halls, walls, from, side, to) })
+    and avoiding != Spot.passage(Edge.between(from, to))
+    and avoiding != Spot.room(to)
+}
+
+// Whether these rooms include the lobby, and have no way out but by a spot that's avoided.
+spec fn is_sealed(
+  halls: Map<Cell, Hall>,
+  walls: Set<Edge>,
+  rooms: [Cell],
+  avoiding: Spot?,
+) -> Bool {
+  rooms.has(lobby) and every from in rooms {
+    every to: Cell {
+      if leads(halls, walls, from, to, avoiding) { rooms.has(to) }
+    }
+  }
 }
 
 // A layout starts as a lobby, with a doorway on each side and the stairs above.
@@ -95,11 +112,13 @@ pub proof fn halls_are_connected(layout: Layout, rooms: [Cell]) {
   claim every cell, _ in layout.halls { rooms.has(cell) }
 }
 
-pub fn Layout.passages(self) -> List<Edge> {
-  claim every edge in result {
-    @are_joined(edge.first, edge.second) and edge == Edge.between(edge.first, edge.second)
-  }
+// Whether there's a passage at this edge, written the one way round that `Edge.between` gives.
+pub spec fn Layout.is_passage(self, edge: Edge) -> Bool {
+  @are_joined(edge.first, edge.second) and edge == Edge.between(edge.first, edge.second)
+}
 
+pub fn Layout.passages(self) -> List<Edge> {
+  claim every edge in result { @is_passage(edge) }
   claim every cell, _ in @halls {
     every side: Side {
       if @through(cell, side) is some(other) { result.has(Edge.between(cell, other)) }
@@ -108,10 +127,7 @@ pub fn Layout.passages(self) -> List<Edge> {
 
   var edges = List<Edge>()
   for cell, _ in @halls {
-    invariant every edge in edges {
-      @are_joined(edge.first, edge.second) and edge == Edge.between(edge.first, edge.second)
-    }
-
+    invariant every edge in edges { @is_passage(edge) }
     invariant every done, _ in @halls {
       every side in [Side.right, Side.down] {
         if not _rest.has(done) and @through(done, side) is some(other) {
@@ -161,7 +177,7 @@ pub fn Layout.build(edit self, hall: Hall, cell: Cell) -> Bool {
 
   // The old passages are all still there, and one more leads to the new hall, with no wall in it.
   prove every rooms: List<Cell> {
-    if is_sealed(@halls, @walls, rooms) { is_sealed(before, @walls, rooms) }
+    if is_sealed(@halls, @walls, rooms, none) { is_sealed(before, @walls, rooms, none) }
   }
 
   prove every wall in @walls { not wall.touches(cell) }
@@ -174,46 +190,40 @@ pub fn Layout.build(edit self, hall: Hall, cell: Cell) -> Bool {
   true
 }
 
-pub spec fn Layout.is_passage(self, edge: Edge) -> Bool {
-  @are_joined(edge.first, edge.second) and edge == Edge.between(edge.first, edge.second)
+// Whether every way from the lobby to a hall goes through this other room, or this passage.
+pub spec fn Layout.is_only_way(self, spot: Spot, room: Cell) -> Bool {
+  spot != :room(room) and @halls.has(room) and any rooms: List<Cell> {
+    is_sealed(@halls, @walls, rooms, spot) and not rooms.has(room)
+  }
 }
 
-spec fn Layout.leads(self, from: Cell, to: Cell, avoiding: Edge?) -> Bool {
-  @are_joined(from, to) and Edge.between(from, to) != avoiding
+// Whether some hall would be cut off from the lobby without this room or passage.
+pub spec fn Layout.depends_on(self, spot: Spot) -> Bool {
+  any room: Cell { @is_only_way(spot, room) }
 }
 
-// Whether these rooms include the lobby, and have no way out but perhaps this one.
-spec fn Layout.has_only_exit(self, rooms: [Cell], edge: Edge) -> Bool {
-  rooms.has(lobby) and every from in rooms {
-    every to: Cell {
-      if @leads(from, to, edge) { rooms.has(to) }
+// The halls that can only be reached through this room or passage.
+pub fn Layout.rooms_beyond(self, spot: Spot) -> List<Cell> {
+  claim every room: Cell { result.has(room) == @is_only_way(spot, room) }
+
+  steps = @steps_from_lobby(avoiding: spot)
+  prove is_sealed(@halls, @walls, steps.keys(), spot)
+  prove every rooms: List<Cell> {
+    if is_sealed(@halls, @walls, rooms, spot) {
+      every cell, _ in steps { rooms.has(cell) }
     }
+  } by {
+    no_step_leaves(self, rooms, spot, steps, cell_count)
   }
-}
 
-// Whether some hall would be cut off from the lobby without this passage.
-pub spec fn Layout.depends_on(self, edge: Edge) -> Bool {
-  any rooms: List<Cell> {
-    @has_only_exit(rooms, edge) and any cell, _ in @halls { not rooms.has(cell) }
-  }
+  @halls.keys().filter(room => not steps.has(room) and spot != :room(room))
 }
 
 // Whether this is a passage, and every room could still be reached without it.
 pub fn Layout.can_spare(self, edge: Edge) -> Bool {
-  claim result == (@is_passage(edge) and not @depends_on(edge))
+  claim result == (@is_passage(edge) and not @depends_on(:passage(edge)))
 
-  if not @passages().has(edge) { return false }
-  steps = @steps_from_lobby(avoiding: edge)
-  prove @has_only_exit(steps.keys(), edge)
-  prove every rooms: List<Cell> {
-    if @has_only_exit(rooms, edge) {
-      every cell, _ in steps { rooms.has(cell) }
-    }
-  } by {
-    no_step_leaves(self, rooms, edge, steps, cell_count)
-  }
-
-  @halls.all((cell, _) => steps.has(cell))
+  @passages().has(edge) and @rooms_beyond(:passage(edge)).is_empty()
 }
 
 // Returns false, and does nothing, if the passage can't be spared.
@@ -226,37 +236,10 @@ pub fn Layout.brick_up(edit self, edge: Edge) -> Bool {
 // Returns false if there's no wall there.
 pub fn Layout.unbrick(edit self, edge: Edge) -> Bool { @walls.swap_remove(edge) }
 
-// Whether these rooms include `start`, and have no way out but into those that are avoided.
-spec fn Layout.hems_in(self, rooms: [Cell], start: Cell, avoiding: [Cell]) -> Bool {
-  rooms.has(start) and every from in rooms {
-    every side: Side {
-      if @through(from, side) is some(to) { rooms.has(to) or avoiding.has(to) }
-    }
-  }
-}
-
-// Whether every way from the lobby to `other` goes through `cell`.
-pub spec fn Layout.is_only_way(self, cell: Cell, other: Cell) -> Bool {
-  other != cell
-    and @halls.has(other)
-    and any rooms: List<Cell> { @hems_in(rooms, lobby, [cell]) and not rooms.has(other) }
-}
-
-// The other halls that can only be reached through this one.
-pub fn Layout.rooms_beyond(self, cell: Cell) -> List<Cell> {
-  claim every other: Cell { result.has(other) == @is_only_way(cell, other) }
-
-  reached = @rooms_from(lobby, avoiding: [cell])
-  @halls.keys().filter(other => other != cell and not reached.has(other))
-}
-
 // Takes a hall away, with the walls in its openings. Returns false, and does nothing, if there's no
 // hall there, or it's the lobby, or another would be cut off.
 pub fn Layout.unbuild(edit self, cell: Cell) -> Bool {
-  claim result
-    == (cell != lobby
-      and old @halls.has(cell)
-      and every other: Cell { not old @is_only_way(cell, other) })
+  claim result == (cell != lobby and old @halls.has(cell) and not old @depends_on(:room(cell)))
   claim result or identical(self, old self)
   claim every other: Cell {
     @halls.get(other) == if result and other == cell { none } else { old @halls.get(other) }
@@ -266,12 +249,13 @@ pub fn Layout.unbuild(edit self, cell: Cell) -> Bool {
     @walls.has(edge) == (old @walls.has(edge) and not (result and edge.touches(cell)))
   }
 
-  if cell == lobby or not @halls.has(cell) or not @rooms_beyond(cell).is_empty() { return false }
+  if cell == lobby or not @halls.has(cell) { return false }
+  if not @rooms_beyond(:room(cell)).is_empty() { return false }
   spec before = self
   @halls.retain((other, _) => other != cell)
   @walls.retain(wall => not wall.touches(cell))
   prove every rooms: List<Cell> {
-    if is_sealed(@halls, @walls, rooms) {
+    if is_sealed(@halls, @walls, rooms, none) {
       every other, _ in @halls { rooms.has(other) }
     }
   } by {
@@ -281,55 +265,12 @@ pub fn Layout.unbuild(edit self, cell: Cell) -> Bool {
   true
 }
 
-// The rooms that can be reached from `start`, whatever doors there are, without entering some.
-pub fn Layout.rooms_from(self, start: Cell, avoiding: [Cell]) -> List<Cell> {
-  claim terminates
-  claim never panics
-  claim @hems_in(result, start, avoiding)
-  claim every others: List<Cell> {
-    if @hems_in(others, start, avoiding) {
-      every room in result { others.has(room) }
-    }
-  }
-
-  var rooms: List<Cell> = [start]
-  var done = 0
-  while done < rooms.size {
-    // No room is listed twice, and there are only so many, so the search ends.
-    invariant rooms.size <= cell_count and rooms.all_distinct(room => room.number())
-    invariant rooms.has(start) and every from in rooms[..done] {
-      every side: Side {
-        if @through(from, side) is some(to) { rooms.has(to) or avoiding.has(to) }
-      }
-    }
-
-    decreases cell_count - done
-
-    cell = rooms[done]
-    for side in Side.all {
-      next = @through(cell, side) else continue
-      if not avoiding.has(next) and not rooms.has(next) { rooms.push(next) }
-      proof pigeonhole_in_range(rooms, room => room.number(), 0, cell_count)
-    }
-
-    done += 1
-  }
-
-  rooms
-}
-
-fn Layout.rooms_beside(self, cell: Cell, avoiding: Edge?) -> List<Cell> {
-  claim every to: Cell { result.has(to) == @leads(cell, to, avoiding) }
-
-  Side.all.filter_map(side => @through(cell, side)).filter(to => Edge.between(cell, to) != avoiding)
-}
-
 // Whether each room is next to one that's a step nearer, all the way back to the lobby.
-spec fn Layout.can_be_walked(self, steps: Map<Cell, Int>, avoiding: Edge?) -> Bool {
+spec fn Layout.can_be_walked(self, steps: Map<Cell, Int>, avoiding: Spot?) -> Bool {
   steps.get(lobby) == 0 and every cell, count in steps {
     cell == lobby
       or (0 < count <= cell_count and any before: Cell {
-        @leads(before, cell, avoiding) and steps.get(before) == count - 1
+        leads(@halls, @walls, before, cell, avoiding) and steps.get(before) == count - 1
       })
   }
 }
@@ -340,16 +281,44 @@ spec fn Layout.has_spread(
   steps: Map<Cell, Int>,
   from: Cell,
   count: Int,
-  avoiding: Edge?,
+  avoiding: Spot?,
 ) -> Bool {
   every to: Cell {
-    if @leads(from, to, avoiding) { steps.get(to) is some(next) and next <= count + 1 }
+    if leads(@halls, @walls, from, to, avoiding) {
+      steps.get(to) is some(next) and next <= count + 1
+    }
   }
 }
 
+fn is_avoided(from: Cell, to: Cell, avoiding: Spot?) -> Bool {
+  match avoiding {
+    some(:room(room)) => to == room
+    some(:passage(edge)) => Edge.between(from, to) == edge
+    none => false
+  }
+}
+
+// The rooms that this one leads to, and that haven't been reached yet.
+fn Layout.new_rooms_beside(self, from: Cell, steps: Map<Cell, Int>, avoiding: Spot?) -> List<Cell> {
+  claim result.all_distinct(room => room.number())
+  claim every to: Cell {
+    result.has(to) == (leads(@halls, @walls, from, to, avoiding) and not steps.has(to))
+  }
+
+  var rooms = List<Cell>()
+  for side in Side.all {
+    to = from.neighbor(side) else continue
+    if not steps.has(to) and @through(from, side) == to and not is_avoided(from, to, avoiding) {
+      rooms.push(to)
+    }
+  }
+
+  rooms
+}
+
 // The fewest steps from the lobby to each room, whatever doors there are. A room is left out if
-// the only way to it is by the passage that's avoided.
-pub fn Layout.steps_from_lobby(self, avoiding: Edge? = none) -> Map<Cell, Int> {
+// it's the spot that's avoided, or the only way to it is by that spot. The lobby never is.
+pub fn Layout.steps_from_lobby(self, avoiding: Spot? = none) -> Map<Cell, Int> {
   claim terminates
   claim never panics
   claim @can_be_walked(result, avoiding)
@@ -357,51 +326,38 @@ pub fn Layout.steps_from_lobby(self, avoiding: Edge? = none) -> Map<Cell, Int> {
 
   var steps = Map<Cell, Int>()
   steps[lobby] = 0
-  var furthest: List<Cell> = [lobby]
-  for distance in 1..=cell_count {
+  var found: List<Cell> = [lobby]
+  var done = 0
+  while done < found.size {
+    // No room is found twice, and there are only so many, so the search ends.
+    invariant found.size <= cell_count and found.all_distinct(room => room.number())
+    invariant every room: Cell { steps.has(room) == found.has(room) }
     invariant @can_be_walked(steps, avoiding)
-    invariant every cell: Cell { furthest.has(cell) == (steps.get(cell) == distance - 1) }
-    invariant every cell, count in steps {
-      count < distance and (count == distance - 1 or @has_spread(steps, cell, count, avoiding))
+
+    // The rooms are found nearest first, so the first way to each is a shortest one.
+    invariant every j in 0..found.size {
+      steps[found[j]] <= j and every i in 0..j { steps[found[i]] <= steps[found[j]] }
     }
 
-    // Each round finds a new room until there are none, so the rounds don't run out.
-    invariant furthest.is_empty() or steps.size >= distance
+    invariant done == found.size or every _, count in steps { count <= steps[found[done]] + 1 }
+    invariant every i in 0..done { @has_spread(steps, found[i], steps[found[i]], avoiding) }
+    decreases cell_count - done
 
-    onward = furthest.flat_map(cell => @rooms_beside(cell, avoiding))
+    from = found[done]
+    count = steps[from] + 1
+    onward = @new_rooms_beside(from, steps, avoiding)
     spec before = steps
-    prove every cell, count in before {
-      every to: Cell {
-        if count == distance - 1 and @leads(cell, to, avoiding) { onward.has(to) }
-      }
-    }
-
-    prove every to in onward {
-      any cell: Cell {
-        @leads(cell, to, avoiding) and before.get(cell) == distance - 1
-      }
-    }
-
-    furthest.clear()
-    for at, cell in onward {
+    for at, to in onward {
       invariant every room: Cell {
-        steps.get(room)
-          == if not before.has(room) and onward[..at].has(room) {
-            some(distance)
-          } else {
-            before.get(room)
-          }
+        steps.get(room) == if onward[..at].has(room) { some(count) } else { before.get(room) }
       }
 
-      invariant every room: Cell { furthest.has(room) == (steps.get(room) == distance) }
-      invariant steps.size == before.size + furthest.size
-
-      if steps.has(cell) { continue }
-      steps[cell] = distance
-      furthest.push(cell)
+      steps[to] = count
     }
 
-    proof pigeonhole_in_range(steps.keys(), cell => cell.number(), 0, cell_count)
+    found.extend(onward)
+    proof pigeonhole_in_range(found, room => room.number(), 0, cell_count)
+    done += 1
   }
 
   steps
@@ -417,7 +373,7 @@ pub proof fn every_hall_is_reached(layout: Layout) {
     prove every cell, _ in steps {
       every side: Side {
         if layout.through(cell, side) is some(next) {
-          layout.leads(cell, next, none) and steps.has(next)
+          leads(layout.halls, layout.walls, cell, next, none) and steps.has(next)
         }
       }
     }

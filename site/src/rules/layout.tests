@@ -78,7 +78,8 @@ test "taking a hall away takes just its passages, and is refused just if it woul
     rest = layout.passages().filter(passage => not passage.touches(cell))
     cut_off = layout.halls.size - 1 - count_joined_to_lobby(rest)
     var after = copy layout
-    expect layout.rooms_beyond(cell).size == cut_off and after.unbuild(cell) == (cut_off == 0)
+    expect layout.rooms_beyond(:room(cell)).size == cut_off
+      and after.unbuild(cell) == (cut_off == 0)
     expect if cut_off == 0 { after.passages() == rest } else { after == layout }
   }
 }

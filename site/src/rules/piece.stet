@@ -1,15 +1,12 @@
-// The things that the landlord places, and the spots that they can go in.
+// The things that the landlord places, and which spots they can go in.
 import json { Json }
 import ./dungeon { Dungeon }
-import ./grid { Cell, Edge, all_cells }
+import ./grid { Cell, Edge, Spot, all_cells }
 import ./hall { Hall }
 import ./keys { Emblem }
 
 pub type Card = hall(Hall) | door(Emblem) | key(Emblem) | chest | wall
 Card is Json
-
-pub type Spot = room(Cell) | passage(Edge)
-Spot is Json
 
 pub data Piece { card: Card, spot: Spot }
 Piece is Json

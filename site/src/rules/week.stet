@@ -198,7 +198,7 @@ pub fn Week.play(edit self, move: Move) -> Bool {
     result
       == (old @built_tonight.has(cell)
         and old @dungeon.layout.halls.get(cell) == hall
-        and every other: Cell { not old @dungeon.layout.is_only_way(cell, other) })
+        and not old @dungeon.layout.depends_on(:room(cell)))
   }
 
   // It takes with it no chest but its own.
@@ -251,7 +251,7 @@ pub fn Week.play(edit self, move: Move) -> Bool {
       == (old @walls_in_hand() > 0
         and old @dungeon.door_on(edge) is none
         and old @dungeon.layout.is_passage(edge)
-        and not old @dungeon.layout.depends_on(edge))
+        and not old @dungeon.layout.depends_on(:passage(edge)))
   }
 
   claim if old @stage == :building and move is :lift(Piece { card: :wall, spot: :passage(edge) }) {

@@ -115,7 +115,8 @@ fn indulge(edit week: Week, whim: Whim) {
     :lift_hall(age) => {
       // It's one of the five latest, so it's often tonight's and sometimes not.
       cell = week.dungeon.layout.halls.keys().reversed()[Int(age) % 5]
-      is_free = week.built_tonight.has(cell) and week.dungeon.layout.rooms_beyond(cell).is_empty()
+      is_free =
+        week.built_tonight.has(cell) and week.dungeon.layout.rooms_beyond(:room(cell)).is_empty()
       expect week.play(:lift(standing_hall(week, cell))) == is_free
     }
     else => expect week.play(:open) and week.play(:move_on)

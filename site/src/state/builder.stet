@@ -1,9 +1,9 @@
 // The card that the landlord is holding, and the spot that it's being held over.
 import widgets/toasts
 import ../rules/dungeon { Dungeon }
-import ../rules/grid { Side }
+import ../rules/grid { Side, Spot }
 import ../rules/hall { Hall }
-import ../rules/piece { Card, Piece, Spot, put_down, spots_for }
+import ../rules/piece { Card, Piece, put_down, spots_for }
 import ../words/hints { why_hall_stays }
 import ./play
 

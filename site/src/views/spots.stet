@@ -1,5 +1,6 @@
 // The buttons that lie over the map: pieces to pick up, and spots to put the held card in.
-import ../rules/piece { Card, Piece, Spot, movable_pieces }
+import ../rules/grid { Spot }
+import ../rules/piece { Card, Piece, movable_pieces }
 import ../stage/geometry { Point, alcove_in, map_height, map_width, middle_of, middle_of_passage }
 import ../state/builder
 import ../state/play

@@ -41,8 +41,8 @@ fn hint_for_empty_hands(week: Week) -> Text {
 
 // This is none unless the piece is a hall that other rooms depend on.
 pub fn why_hall_stays(week: Week, piece: Piece) -> Text? {
-  Piece { card: :hall(_), spot: :room(cell) } = piece else return none
-  beyond = week.dungeon.layout.rooms_beyond(cell).map(room => room.name())
+  if piece.card is not :hall(_) { return none }
+  beyond = week.dungeon.layout.rooms_beyond(piece.spot).map(room => room.name())
   if beyond.is_empty() { return none }
   "The {card_name(piece.card)} {spot_phrase(piece.spot)} can't be picked up while it's the only way to {listed(beyond.sorted())}."
 }

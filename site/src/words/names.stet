@@ -1,7 +1,7 @@
 // What the page calls things.
-import ../rules/grid { Side }
+import ../rules/grid { Side, Spot }
 import ../rules/keys { Place }
-import ../rules/piece { Card, Spot }
+import ../rules/piece { Card }
 
 pub fn capitalized(text: Str) -> Text {
   text.first_bytes(1).upper_ascii() + text[text.first_bytes(1).size..]

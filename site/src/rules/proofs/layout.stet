@@ -5,12 +5,12 @@ part of layout
 proof fn no_step_leaves(
   layout: Layout,
   rooms: [Cell],
-  edge: Edge,
+  spot: Spot,
   steps: Map<Cell, Int>,
   most: Int,
 ) {
-  require layout.can_be_walked(steps, edge)
-  claim if layout.has_only_exit(rooms, edge) {
+  require layout.can_be_walked(steps, spot)
+  claim if is_sealed(layout.halls, layout.walls, rooms, spot) {
     every cell, count in steps {
       if count <= most { rooms.has(cell) }
     }
@@ -18,7 +18,7 @@ proof fn no_step_leaves(
 
   decreases max(most, 0)
 
-  if most > 0 { no_step_leaves(layout, rooms, edge, steps, most - 1) }
+  if most > 0 { no_step_leaves(layout, rooms, spot, steps, most - 1) }
 }
 
 // Rooms that have no way out once a hall has gone had none before, except into that hall.
@@ -29,17 +29,17 @@ proof fn rest_stay_joined(
   walls: Set<Edge>,
   rooms: [Cell],
 ) {
-  require gone != lobby and every other: Cell { not before.is_only_way(gone, other) }
+  require gone != lobby and not before.depends_on(:room(gone))
   require every cell: Cell {
     halls.get(cell) == if cell == gone { none } else { before.halls.get(cell) }
   }
 
   require every edge in walls { before.walls.has(edge) }
-  claim if is_sealed(halls, walls, rooms) {
+  claim if is_sealed(halls, walls, rooms, none) {
     every other, _ in halls { rooms.has(other) }
   }
 
-  if is_sealed(halls, walls, rooms) {
+  if is_sealed(halls, walls, rooms, none) {
     spec rest = rooms.filter(room => room != gone)
     prove every from in rest {
       every side: Side {
@@ -49,6 +49,6 @@ proof fn rest_stay_joined(
       }
     }
 
-    prove before.hems_in(rest, lobby, [gone])
+    prove is_sealed(before.halls, before.walls, rest, Spot.room(gone))
   }
 }
