@@ -76,7 +76,7 @@ pub fn Dungeon.hang_door(edit self, emblem: Emblem, edge: Edge) -> Bool {
 }
 
 pub fn Dungeon.put_up_wall(edit self, edge: Edge) -> Bool {
-  @door_on(edge) is none and @layout.brick_up(edge)
+  @door_on(edge) is none and @layout.put_up_wall(edge)
 }
 
 pub fn Dungeon.leave_key(edit self, emblem: Emblem, cell: Cell) -> Bool {
@@ -104,7 +104,7 @@ pub fn Dungeon.lift_hall(edit self, cell: Cell) -> Bool {
     @chests.has(room) == (old @chests.has(room) and not (result and room == cell))
   }
 
-  if not @layout.unbuild(cell) { return false }
+  if not @layout.lift_hall(cell) { return false }
   @doors.retain((_, edge) => not edge.touches(cell))
   @keys = @keys.moved(:floor(cell), :pocket(:landlord))
   @chests.retain(other => other != cell)
@@ -115,7 +115,7 @@ pub fn Dungeon.lift_door(edit self, emblem: Emblem) -> Bool {
   @doors.swap_remove(emblem) is not none
 }
 
-pub fn Dungeon.lift_wall(edit self, edge: Edge) -> Bool { @layout.unbrick(edge) }
+pub fn Dungeon.lift_wall(edit self, edge: Edge) -> Bool { @layout.lift_wall(edge) }
 
 pub fn Dungeon.lift_key(edit self, emblem: Emblem) -> Bool {
   if @keys.place(emblem) is not :floor(_) { return false }

@@ -227,18 +227,18 @@ pub fn Layout.can_spare(self, edge: Edge) -> Bool {
 }
 
 // Returns false, and does nothing, if the passage can't be spared.
-pub fn Layout.brick_up(edit self, edge: Edge) -> Bool {
+pub fn Layout.put_up_wall(edit self, edge: Edge) -> Bool {
   if not @can_spare(edge) { return false }
   @walls.add(edge)
   true
 }
 
 // Returns false if there's no wall there.
-pub fn Layout.unbrick(edit self, edge: Edge) -> Bool { @walls.swap_remove(edge) }
+pub fn Layout.lift_wall(edit self, edge: Edge) -> Bool { @walls.swap_remove(edge) }
 
 // Takes a hall away, with the walls in its openings. Returns false, and does nothing, if there's no
 // hall there, or it's the lobby, or another would be cut off.
-pub fn Layout.unbuild(edit self, cell: Cell) -> Bool {
+pub fn Layout.lift_hall(edit self, cell: Cell) -> Bool {
   claim result == (cell != lobby and old @halls.has(cell) and not old @depends_on(:room(cell)))
   claim result or identical(self, old self)
   claim every other: Cell {

@@ -67,7 +67,7 @@ test "walls take away just their passages, and one is refused just if it would c
 
 test "the lobby can't be taken away even when it's alone, and nor can bare earth" {
   var layout = Layout()
-  expect not layout.unbuild(lobby) and not layout.unbuild(at("C1")) and layout == Layout()
+  expect not layout.lift_hall(lobby) and not layout.lift_hall(at("C1")) and layout == Layout()
 }
 
 test "taking a hall away takes just its passages, and is refused just if it would cut a room off" {
@@ -79,7 +79,7 @@ test "taking a hall away takes just its passages, and is refused just if it woul
     cut_off = layout.halls.size - 1 - count_joined_to_lobby(rest)
     var after = copy layout
     expect layout.rooms_beyond(:room(cell)).size == cut_off
-      and after.unbuild(cell) == (cut_off == 0)
+      and after.lift_hall(cell) == (cut_off == 0)
     expect if cut_off == 0 { after.passages() == rest } else { after == layout }
   }
 }
