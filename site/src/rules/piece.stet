@@ -25,18 +25,12 @@ pub fn put_down(edit dungeon: Dungeon, piece: Piece) -> Bool {
   }
 }
 
-// Returns false, and does nothing, if the piece isn't there or is a hall that can't be spared.
+// Returns false, and does nothing, if the piece isn't one of the dungeon's `movable_pieces`.
 pub fn pick_up(edit dungeon: Dungeon, piece: Piece) -> Bool {
-  claim (result and piece.card is :hall(_))
-    or identical(dungeon.layout.halls, old dungeon.layout.halls)
+  claim identical(dungeon.layout.halls, old dungeon.layout.halls)
   claim every emblem: Emblem {
-    piece.card is :hall(_)
-      or dungeon.doors.get(emblem)
-        == if result and piece.card == :door(emblem) { none } else { old dungeon.doors.get(emblem) }
-  }
-
-  if piece is Piece { card: :hall(hall), spot: :room(cell) } {
-    return dungeon.layout.halls.get(cell) == hall and dungeon.lift_hall(cell)
+    dungeon.doors.get(emblem)
+      == if result and piece.card == :door(emblem) { none } else { old dungeon.doors.get(emblem) }
   }
 
   if not movable_pieces(dungeon).has(piece) { return false }

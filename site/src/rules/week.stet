@@ -286,8 +286,12 @@ pub fn Week.play(edit self, move: Move) -> Bool {
   }
 
   match (@stage, move) {
-    (:building, :place(piece)) => return @place(piece)
-    (:building, :lift(piece)) => return @lift(piece)
+    (:building, :place(Piece { card: :hall(hall), spot: :room(cell) })) =>
+      return @build_hall(hall, cell)
+    (:building, :lift(Piece { card: :hall(hall), spot: :room(cell) })) =>
+      return @lift_hall(hall, cell)
+    (:building, :place(piece)) => return @hand().has(piece.card) and put_down(edit @dungeon, piece)
+    (:building, :lift(piece)) => return pick_up(edit @dungeon, piece)
     (:building, :dry_run) if @dry_runs_left > 0 => @dry_runs_left -= 1
     (:building, :open) => {
       @reports.push(open_up(@dungeon, @day))
@@ -301,14 +305,12 @@ pub fn Week.play(edit self, move: Move) -> Bool {
   true
 }
 
-fn Week.place(edit self, piece: Piece) -> Bool {
+// A hall in hand can be built facing any way.
+fn Week.build_hall(edit self, hall: Hall, cell: Cell) -> Bool {
   require @stage == :building
 
-  Piece { card: :hall(hall), spot: :room(cell) } =
-    piece else return @hand().has(piece.card) and put_down(edit @dungeon, piece)
-
   position = @halls.find_where(held => held.turned_to(hall.facing) == hall) else return false
-  if not put_down(edit @dungeon, piece) { return false }
+  if not @dungeon.build(hall, cell) { return false }
   prove every other, built in old @dungeon.layout.halls {
     other != cell and @dungeon.layout.halls.get(other) == built
   }
@@ -318,12 +320,11 @@ fn Week.place(edit self, piece: Piece) -> Bool {
   true
 }
 
-fn Week.lift(edit self, piece: Piece) -> Bool {
+fn Week.lift_hall(edit self, hall: Hall, cell: Cell) -> Bool {
   require @stage == :building
 
-  Piece { card: :hall(hall), spot: :room(cell) } = piece else return pick_up(edit @dungeon, piece)
-
-  if not @built_tonight.has(cell) or not pick_up(edit @dungeon, piece) { return false }
+  is_tonights = @built_tonight.has(cell) and @dungeon.layout.halls.get(cell) == hall
+  if not is_tonights or not @dungeon.lift_hall(cell) { return false }
   prove every other, built in old @dungeon.layout.halls {
     other == cell or @dungeon.layout.halls.get(other) == built
   }
