@@ -10,6 +10,8 @@ import ./layout { Layout }
 import ./piece { Card, Piece, pick_up, put_down }
 import ./report { Report, open_up }
 
+part week_claims
+
 // At four halls a day, the plot still has room on Sunday.
 const hand_size = 3
 
@@ -143,147 +145,40 @@ pub fn Week.final_stars(self) -> Int? {
   if @day == :sunday and @stage != :building { @stars() } else { none }
 }
 
-// Whether two weeks have come to the same point, with the same reviews and dry runs.
-pub spec fn has_same_record(a: Week, b: Week) -> Bool {
-  (a.day, a.stage, a.dry_runs_left) == (b.day, b.stage, b.dry_runs_left)
-    and identical(a.reports, b.reports)
-}
-
 // Returns false, and does nothing, if the move isn't allowed.
 pub fn Week.play(edit self, move: Move) -> Bool {
   claim terminates
   claim never panics
   claim result or identical(self, old self)
 
-  // A hall stays as it stands unless it was built tonight, and a review stays as it's written.
-  claim every cell, hall in old @dungeon.layout.halls {
-    old @built_tonight.has(cell)
-      or (@dungeon.layout.halls.get(cell) == hall and not @built_tonight.has(cell))
-  }
+  // week_claims.stet spells these out. The headings are those of the rules in README.md.
 
-  claim every i in 0..(old @reports.size) { identical(@reports[i], (old @reports)[i]) }
+  // The week
+  claim changes_no_review(old self, self)
+  claim builds_only_in_the_evening(old self, self, move, result)
+  claim opens_on_any_evening(old self, self, move, result)
+  claim moves_on_after_a_visit(old self, self, move, result)
+  claim changes_the_dungeon_only_by_building(old self, self, move)
 
-  // A hall goes between the hand and the plot that was chosen, and no other changes.
-  claim every cell: Cell {
-    @dungeon.layout.halls.get(cell) == match move {
-      :place(Piece { card: :hall(hall), spot }) if result and spot == :room(cell) => some(hall)
-      :lift(Piece { card: :hall(_), spot }) if result and spot == :room(cell) => none
-      else => old @dungeon.layout.halls.get(cell)
-    }
-  }
+  // Halls
+  claim keeps_earlier_halls(old self, self)
+  claim changes_only_the_chosen_plot(old self, self, move, result)
+  claim knows_tonights_halls(old self, self, move)
+  claim loses_and_doubles_no_hall(old self, self, move, result)
+  claim lifts_any_spare_hall(old self, move, result)
 
-  // It's tonight's from when it's built until the dungeon opens.
-  claim every cell, _ in @dungeon.layout.halls {
-    @built_tonight.has(cell)
-      == (move != :open
-        and (old @built_tonight.has(cell) or not old @dungeon.layout.halls.has(cell)))
-  }
+  // Doors, keys and chests
+  claim moves_only_the_chosen_door(old self, self, move, result)
+  claim moves_only_the_chosen_key(old self, self, move, result)
+  claim lifts_only_a_halls_own_chest(old self, self, move, result)
 
-  // No hall is lost or doubled, or comes back as another.
-  claim match move {
-    :place(Piece { card: :hall(hall), spot }) if result => spot is :room(cell)
-      and not old @dungeon.layout.halls.has(cell)
-      and any i, held in old @halls {
-        held.turned_to(hall.facing) == hall and @halls == (old @halls).without(i)
-      }
-    :lift(Piece { card: :hall(hall), spot }) if result => spot is :room(cell)
-      and old @dungeon.layout.halls.get(cell) == hall
-      and @halls == old @halls + [hall]
-    :move_on => every i, held in old @halls { @halls.get(i) == held }
-    else => @halls == old @halls
-  }
+  // Walls
+  claim moves_only_the_chosen_wall(old self, self, move, result)
+  claim walls_up_any_spare_passage(old self, move, result)
+  claim lifts_any_wall(old self, move, result)
 
-  // Any of tonight's halls can be picked up, unless it's the only way to another room.
-  claim if move is :lift(Piece { card: :hall(hall), spot: :room(cell) }) {
-    result
-      == (old @built_tonight.has(cell)
-        and old @dungeon.layout.halls.get(cell) == hall
-        and not old @dungeon.layout.depends_on(:room(cell)))
-  }
-
-  // It takes with it no chest but its own.
-  claim if result and move is :lift(Piece { card: :hall(_), spot: :room(cell) }) {
-    every room: Cell {
-      @dungeon.chests.has(room) == (room != cell and old @dungeon.chests.has(room))
-    }
-  }
-
-  // Building takes no time, and is for the evening.
-  claim if move is :place(_) | :lift(_) {
-    (old @stage == :building or not result) and has_same_record(self, old self)
-  }
-
-  // A key or a door goes where the landlord puts it. No other is disturbed, unless its hall is
-  // picked up.
-  claim every emblem: Emblem {
-    @dungeon.keys.place(emblem) == match move {
-      :place(Piece { card, spot: :room(cell) }) if result and card == :key(emblem) => :floor(cell)
-      :lift(Piece { card, .. }) if result and card == :key(emblem) => :pocket(:landlord)
-      :lift(Piece { card: :hall(_), spot: :room(cell) })
-        if result and old @dungeon.keys.place(emblem) == :floor(cell) => :pocket(:landlord)
-      else => old @dungeon.keys.place(emblem)
-    }
-  }
-
-  claim every emblem: Emblem {
-    @dungeon.doors.get(emblem) == match move {
-      :place(Piece { card, spot: :passage(edge) }) if result and card == :door(emblem) => some(edge)
-      :lift(Piece { card, .. }) if result and card == :door(emblem) => none
-      :lift(Piece { card: :hall(_), spot: :room(cell) })
-        if result and old @dungeon.doors.get(emblem) is some(edge) and edge.touches(cell) => none
-      else => old @dungeon.doors.get(emblem)
-    }
-  }
-
-  // So does a wall. One in hand can go in any passage that has no door and that no room depends on.
-  claim every edge: Edge {
-    wall = Piece { card: :wall, spot: :passage(edge) }
-    @dungeon.layout.walls.has(edge) == match move {
-      :place(piece) if result and piece == wall => true
-      :lift(piece) if result and piece == wall => false
-      :lift(Piece { card: :hall(_), spot: :room(cell) }) if result and edge.touches(cell) => false
-      else => old @dungeon.layout.walls.has(edge)
-    }
-  }
-
-  claim if old @stage == :building and move is :place(Piece { card: :wall, spot: :passage(edge) }) {
-    result
-      == (old @walls_in_hand() > 0
-        and old @dungeon.door_on(edge) is none
-        and old @dungeon.layout.is_passage(edge)
-        and not old @dungeon.layout.depends_on(:passage(edge)))
-  }
-
-  claim if old @stage == :building and move is :lift(Piece { card: :wall, spot: :passage(edge) }) {
-    result == old @dungeon.layout.walls.has(edge)
-  }
-
-  // Nothing else changes the dungeon, so each evening the keys are where the landlord left them.
-  claim move is :place(_) | :lift(_) or identical(@dungeon, old @dungeon)
-
-  // A dry run costs a dry run, and nothing more.
-  claim if move == :dry_run {
-    result == (old @stage == :building and old @dry_runs_left > 0)
-      and identical(self, Week { ..old self, dry_runs_left: @dry_runs_left })
-      and @dry_runs_left == old @dry_runs_left - Int(result)
-  }
-
-  // The landlord can always open up, and the review is of this dungeon on this day.
-  claim if move == :open { result == (old @stage == :building) }
-  claim if move == :open and result {
-    @stage == :opened
-      and @day == old @day
-      and identical(@reports[Int(@day)], open_up(old @dungeon, old @day))
-  }
-
-  claim if move == :move_on {
-    result == (old @stage == :opened) and @reports.size == old @reports.size
-  }
-
-  claim if move == :move_on and result {
-    @stage == (if old @day == :sunday { :over } else { :building })
-      and (@stage == :over or @dry_runs_left == dry_runs_a_day)
-  }
+  // Dry runs
+  claim charges_one_dry_run(old self, self, move, result)
 
   match (@stage, move) {
     (:building, :place(Piece { card: :hall(hall), spot: :room(cell) })) =>
