@@ -1,14 +1,12 @@
-// A whole visit, and what to blame if it gets stuck.
-import ./blame { is_only_waiting, worst_of }
+// A whole visit, from the stairs and back to them, whether or not it gets stuck.
+import ./blame { Snag, is_only_waiting, is_to_blame, snag_to_blame }
 import ./chart { Habit }
 import ./dungeon { Dungeon }
-import ./grid { Cell, Edge, Side, cell_count, lobby }
-import ./keys { Emblem, Keys, Place }
-import ./layout { halls_are_connected }
-import ./walk { Walk, has_searched }
-
-// A locked door that kept the party in `near` from getting to `far`, and where its key was.
-pub data Snag { emblem: Emblem, near: Cell, far: Cell, key: Place }
+import ./grid { Edge, cell_count, lobby }
+import ./keys { Keys }
+import ./walk {
+  Walk, has_entered_every_hall, has_searched, has_tried_everything, nothing_is_left_untried,
+}
 
 pub type Visit { pub readonly walk: Walk, pub readonly snag: Snag? }
   // Stuck or not, they do all that they can, and then walk back to the stairs.
@@ -26,73 +24,6 @@ pub type Visit { pub readonly walk: Walk, pub readonly snag: Snag? }
       if is_to_blame(@walk, other) { not is_only_waiting(@walk, snag.emblem, other.emblem) }
     }
   }
-
-// Whether they've been in every room that's one passage away from a room that they've been in.
-spec fn has_been_everywhere(walk: Walk) -> Bool {
-  every cell, _ in walk.chart.rooms {
-    every side: Side {
-      if walk.dungeon.layout.through(cell, side) is some(next) { walk.chart.has_entered(next) }
-    }
-  }
-}
-
-spec fn has_entered_every_hall(walk: Walk) -> Bool {
-  every cell, _ in walk.dungeon.layout.halls { walk.chart.has_entered(cell) }
-}
-
-proof fn everywhere_is_every_hall(walk: Walk) {
-  claim has_been_everywhere(walk) == has_entered_every_hall(walk)
-
-  if has_been_everywhere(walk) {
-    spec rooms = walk.chart.rooms.keys()
-    prove every cell: Cell { rooms.has(cell) == walk.chart.has_entered(cell) }
-    halls_are_connected(walk.dungeon.layout, rooms)
-  }
-}
-
-// Whether each passage that they left unexplored has a door whose key they don't hold.
-spec fn has_tried_everything(walk: Walk) -> Bool {
-  every cell, _ in walk.chart.rooms {
-    every side: Side {
-      if walk.dungeon.layout.through(cell, side) is some(next)
-          and not walk.chart.has_entered(next) {
-        walk.dungeon.door_on(Edge.between(cell, next)) is some(emblem)
-          and not walk.latest().keys.guests_have(emblem)
-      }
-    }
-  }
-}
-
-proof fn nothing_is_left_untried(walk: Walk) {
-  require walk.is_over()
-  claim has_tried_everything(walk)
-
-  prove every _, ways in walk.chart.rooms {
-    every way in ways {
-      walk.chart.has_entered(way.to)
-        or (way.door is some(emblem) and not walk.latest().keys.guests_have(emblem))
-    }
-  }
-
-  prove every cell, ways in walk.chart.rooms {
-    every way in ways { way.door == walk.dungeon.door_on(Edge.between(cell, way.to)) }
-  }
-}
-
-// The door really stands between a room that they reached and one that they didn't, and its key
-// really is where the snag says, which is somewhere that they couldn't get it.
-spec fn is_to_blame(walk: Walk, snag: Snag) -> Bool {
-  walk.dungeon.doors.get(snag.emblem) == Edge.between(snag.near, snag.far)
-    and walk.dungeon.layout.are_joined(snag.near, snag.far)
-    and walk.chart.has_entered(snag.near)
-    and not walk.chart.has_entered(snag.far)
-    and walk.latest().keys.place(snag.emblem) == snag.key
-    and match snag.key {
-      :floor(cell) => not walk.chart.has_entered(cell)
-      :slime => true
-      :pocket(holder) => holder == :landlord
-    }
-}
 
 // They take at most a step for each cell of the plot, and one more, for each room that they enter.
 pub const most_steps = cell_count * (cell_count + 1)
@@ -122,40 +53,6 @@ pub fn make_visit(dungeon: Dungeon, keys: Keys, habit: Habit) -> Visit {
   }
 
   proof nothing_is_left_untried(walk)
-  proof everywhere_is_every_hall(walk)
-  snag = worst_of(snags(walk), walk)
+  snag = snag_to_blame(walk)
   Visit { walk, snag }
-}
-
-fn snags(walk: Walk) -> List<Snag> {
-  proved require has_tried_everything(walk)
-  claim result.is_empty() == has_been_everywhere(walk)
-  claim every snag: Snag { result.has(snag) == is_to_blame(walk, snag) }
-
-  var found = List<Snag>()
-  for near, _ in walk.chart.rooms {
-    invariant every snag in found { is_to_blame(walk, snag) }
-    invariant every cell, _ in walk.chart.rooms {
-      every side: Side {
-        if not _rest.has(cell) and snag_at(walk, cell, side) is some(snag) { found.has(snag) }
-      }
-    }
-
-    found.append(Side.all.filter_map(side => snag_at(walk, near, side)))
-  }
-
-  prove every snag: Snag {
-    if is_to_blame(walk, snag) {
-      walk.chart.rooms.has(snag.near) and any side: Side { snag_at(walk, snag.near, side) == snag }
-    }
-  }
-
-  found
-}
-
-fn snag_at(walk: Walk, near: Cell, side: Side) -> Snag? {
-  far = try walk.dungeon.layout.through(near, side)
-  if walk.chart.has_entered(far) { return none }
-  emblem = try walk.dungeon.door_on(Edge.between(near, far))
-  Snag { emblem, near, far, key: walk.latest().keys.place(emblem) }
 }

@@ -2,6 +2,7 @@ import random
 import ./calendar { Day, habit_on }
 import ./grid { all_cells }
 import ./hall { Hall }
+import ./keys { Place }
 import ./sketch { Digging, Lock, at, dungeon_of, furnished, grown, names, reachable, scattered }
 import ./slime { spend_night }
 

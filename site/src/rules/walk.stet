@@ -129,6 +129,23 @@ pub fn Walk.is_over(self) -> Bool {
   @latest().cell == lobby and not @chart.has_more_to_explore(@pocket())
 }
 
+pub spec fn has_entered_every_hall(walk: Walk) -> Bool {
+  every cell, _ in walk.dungeon.layout.halls { walk.chart.has_entered(cell) }
+}
+
+// Whether each passage that they left unexplored has a door whose key they don't hold.
+pub spec fn has_tried_everything(walk: Walk) -> Bool {
+  every cell, _ in walk.chart.rooms {
+    every side: Side {
+      if walk.dungeon.layout.through(cell, side) is some(next)
+          and not walk.chart.has_entered(next) {
+        walk.dungeon.door_on(Edge.between(cell, next)) is some(emblem)
+          and not walk.latest().keys.guests_have(emblem)
+      }
+    }
+  }
+}
+
 // Whether their chart shows a room that they want to be in, at most this many steps away.
 pub spec fn Walk.has_goal_within(self, steps: Int) -> Bool {
   any goal: Cell {

@@ -1,7 +1,7 @@
 // Marks on the map that explain a review: where the guests went, and what stopped them.
+import ../rules/blame { Snag }
 import ../rules/diary { Entry }
 import ../rules/grid { Edge }
-import ../rules/visit { Snag }
 import ../stage/geometry { corner_of, footing_in, middle_of_passage }
 import ../stage/poses { Instant }
 import ../stage/script { Script }

@@ -1,6 +1,6 @@
 // A page of the guest book.
+import ../rules/blame { Snag }
 import ../rules/report { Report }
-import ../rules/visit { Snag }
 import ../words/criteria { Criterion }
 import ../words/reviews { comment, explanation, quotation }
 import ./guests { PartyHeading }

@@ -1,8 +1,8 @@
 // What the slime and the guests say as they go.
+import ../rules/blame { Snag }
 import ../rules/diary { Event }
 import ../rules/keys { Emblem, Keys }
 import ../rules/rating { anticipation_points, shortcut_points }
-import ../rules/visit { Snag }
 import ./names { listed }
 
 pub fn remark_on(event: Event) -> Text {

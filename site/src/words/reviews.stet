@@ -1,10 +1,10 @@
 // The reviews that guests leave.
+import ../rules/blame { Snag }
 import ../rules/calendar { Day }
 import ../rules/diary { Event }
 import ../rules/grid { Cell, Edge }
 import ../rules/rating { anticipation_points, longest_wait, shortcut_points }
 import ../rules/report { Report }
-import ../rules/visit { Snag }
 import ./criteria { Criterion }
 
 type Mood = delighted | content | cross

@@ -1,5 +1,15 @@
-// Why the door that holds up the most is never one that's only waiting for another.
+// Why a door is found whenever a hall is missed, and is never one that's only waiting for another.
 part of blame
+
+proof fn everywhere_is_every_hall(walk: Walk) {
+  claim has_been_everywhere(walk) == has_entered_every_hall(walk)
+
+  if has_been_everywhere(walk) {
+    spec rooms = walk.chart.rooms.keys()
+    prove every cell: Cell { rooms.has(cell) == walk.chart.has_entered(cell) }
+    halls_are_connected(walk.dungeon.layout, rooms)
+  }
+}
 
 // Once the guests have a door's key, it's as good as taken away.
 proof fn holding_up_carries_on(walk: Walk, first: Emblem, second: Emblem) {

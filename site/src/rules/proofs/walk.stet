@@ -1,4 +1,4 @@
-// Why a party is never lost.
+// Why a party is never lost, and never gives up too soon.
 part of walk
 
 // They still have every key that they've ever had.
@@ -76,5 +76,22 @@ proof fn a_goal_is_in_reach(walk: Walk) {
           and walk.chart.is_within(walk.steps.size, walk.latest().cell, way.to, walk.pocket())
       }
     }
+  }
+}
+
+// They don't give up while there's a way to a new room that they could take.
+pub proof fn nothing_is_left_untried(walk: Walk) {
+  require walk.is_over()
+  claim has_tried_everything(walk)
+
+  prove every _, ways in walk.chart.rooms {
+    every way in ways {
+      walk.chart.has_entered(way.to)
+        or (way.door is some(emblem) and not walk.latest().keys.guests_have(emblem))
+    }
+  }
+
+  prove every cell, ways in walk.chart.rooms {
+    every way in ways { way.door == walk.dungeon.door_on(Edge.between(cell, way.to)) }
   }
 }
