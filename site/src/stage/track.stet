@@ -46,9 +46,9 @@ pub fn Track.path(self) -> Text {
 }
 
 // Going clockwise round a room, you come to a side's opening, then its far edge, then a corner.
-data Wall { before_opening: Point, after_opening: Point, corner: Point }
+data RoomSide { before_opening: Point, after_opening: Point, corner: Point }
 
-fn wall_on(side: Side, inset: F64) -> Wall {
+fn room_side(side: Side, inset: F64) -> RoomSide {
   (left, right) = (left_wall + inset, right_wall - inset)
   (top, bottom) = (ceiling + inset, floor - inset)
   (near, far, arch) = (shaft_left + inset, shaft_right - inset, lintel + inset)
@@ -59,7 +59,7 @@ fn wall_on(side: Side, inset: F64) -> Wall {
     :left => ((left, bottom), (left, arch), (left, top))
   }
 
-  Wall { before_opening: point(before), after_opening: point(after), corner: point(corner) }
+  RoomSide { before_opening: point(before), after_opening: point(after), corner: point(corner) }
 }
 
 fn point(pair: (F64, F64)) -> Point { Point { x: pair.0, y: pair.1 } }
@@ -85,15 +85,15 @@ pub fn crawl_along(layout: Layout, legs: [Leg], inset: F64) -> Crawl {
 // Returns the distance at which the leg is half done.
 fn follow_walls(edit track: Track, leg: Leg, exit: Side, inset: F64) -> F64 {
   Point { x, y } = corner_of(leg.cell)
-  track.go_to(wall_on(leg.entry, inset).after_opening.shifted(x, y))
+  track.go_to(room_side(leg.entry, inset).after_opening.shifted(x, y))
   start = track.length()
   var side = leg.entry
   loop {
-    track.go_to(wall_on(side, inset).corner.shifted(x, y))
+    track.go_to(room_side(side, inset).corner.shifted(x, y))
     side = side.clockwise
     if side == exit { break }
   }
 
-  track.go_to(wall_on(exit, inset).before_opening.shifted(x, y))
+  track.go_to(room_side(exit, inset).before_opening.shifted(x, y))
   (start + track.length()) / 2.0
 }

@@ -3,7 +3,7 @@ import ../rules/rating { tally_of }
 import ../rules/report { Report }
 import ../stage/script { Beat }
 import ../words/names { capitalized, place_phrase }
-import ./figures { Figures }
+import ./score { Score }
 import ./guests { PartyHeading }
 import ./sprites { KeyIcon }
 
@@ -31,6 +31,6 @@ pub view Commentary(report: Report, beat: Beat) {
   </section>
   <section class="panel" aria-label="The score so far">
     <PartyHeading day={report.day}/>
-    <Figures tally={@so_far} day={report.day}/>
+    <Score tally={@so_far} day={report.day}/>
   </section>
 }

@@ -1,7 +1,7 @@
 // What the desk clerk found on a dry run.
 import ../rules/report { Report }
 import ../words/reviews { explanation }
-import ./figures { Figures }
+import ./score { Score }
 import ./requests { Outcome }
 
 pub view DryRunNotes(report: Report) {
@@ -10,7 +10,7 @@ pub view DryRunNotes(report: Report) {
     if report.visit.snag is some(snag) {
       <p class="warning-note">"Stuck! {explanation(snag)}"</p>
     } else {
-      <Figures tally={report.tally} day={report.day}/>
+      <Score tally={report.tally} day={report.day}/>
     }
     <Outcome report={report}/>
   </section>

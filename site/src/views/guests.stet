@@ -3,7 +3,7 @@ import ../rules/calendar { Day }
 import ../words/parties { Guest, Hat, guests_on, party_blurb, party_name }
 
 // A guest faces right, and the origin is between their feet.
-pub view Figure(guest: Guest) {
+pub view Adventurer(guest: Guest) {
   <g stroke="#17121c" stroke-width="1.4" stroke-linejoin="round">
     <path d="M-4-5v5h3m5-5v5h3" fill="none" stroke-width="3"/>
     <rect x="-13" y="-20" width="8" height="11" rx="3" fill="#8a5f3c"/>
@@ -48,7 +48,7 @@ pub view PartyHeading(day: Day) {
     <svg viewBox="-36 -56 72 68" aria-hidden="true">
       for i, guest in @guests key i {
         <g transform="translate({i * 20 - (@guests.size - 1) * 10 + 1} 0)">
-          <Figure guest={guest}/>
+          <Adventurer guest={guest}/>
         </g>
       }
     </svg>

@@ -9,7 +9,7 @@ import ../stage/script { Beat, Script }
 import ../words/parties { guests_on }
 import ./fittings { Fittings }
 import ./footprints { Footprints }
-import ./guests { Figure }
+import ./guests { Adventurer }
 import ./rooms { Rooms }
 import ./sprites { Key, Slime }
 
@@ -56,7 +56,7 @@ pub view Cast(report: Report, script: Script, time: F64) {
         data-guest={i}
         transform="{now.guest_point(i).translation()} scale({if now.is_facing_left(i) { -1 } else { 1 }} 1)"
       >
-        <Figure guest={guest}/>
+        <Adventurer guest={guest}/>
       </g>
     }
   }

@@ -6,7 +6,7 @@ import ./names { card_name, listed, spot_phrase }
 const wall_rule = "A wall can't share with a door, or cut a room off from the lobby."
 
 pub fn hint(week: Week, held: Card?, has_spot: Bool) -> Text {
-  card = held else return hint_for_empty_hands(week)
+  card = held else return hint_with_no_card_held(week)
   if not has_spot {
     nowhere = "There's nowhere for this {card_name(card)} just now."
     return if card == :wall { "{nowhere} {wall_rule}" } else { nowhere }
@@ -21,7 +21,7 @@ pub fn hint(week: Week, held: Card?, has_spot: Bool) -> Text {
   }
 }
 
-fn hint_for_empty_hands(week: Week) -> Text {
+fn hint_with_no_card_held(week: Week) -> Text {
   if week.day == :monday and week.halls.size > 2 {
     return "You're the landlord, and guests love a loop. Pick a hall below, and join C3 to E2."
   }
