@@ -1,7 +1,5 @@
 // Watching the day that has just been played out. The review is settled before any of it is shown.
-import ../rules/deck { DealNumber }
 import ../stage/script { Script }
-import ./builder
 import ./play
 
 const fast_rate = 3.0
@@ -47,9 +45,8 @@ fn go_to(seconds: F64) {
   @position = if seconds < @duration { seconds } else { none }
 }
 
-pub fn open_up() {
-  builder.let_go()
-  if not play.make_move(:open) { return }
+// With reduced motion, the visit stays at its end until it's asked for.
+pub fn show_new_visit() {
   bring_into_view()
   if not Window.matches_media("(prefers-reduced-motion: reduce)") { start_over() }
 }
@@ -79,14 +76,3 @@ pub fn wind_to(seconds: F64) {
 pub fn skip() { @position = none }
 
 pub fn switch_speed() { @is_fast = not @is_fast }
-
-pub fn move_on() {
-  skip()
-  play.make_move(:move_on)
-}
-
-pub fn start_week(deal: DealNumber) -> Bool {
-  skip()
-  builder.let_go()
-  play.start_week(deal)
-}

@@ -4,8 +4,8 @@ import widgets/dialog
 import widgets/toasts
 import ../rules/deck { DealNumber, last_deal }
 import ../state/covers
+import ../state/days
 import ../state/play
-import ../state/playback
 import ../words/guide { boast, listing_for, most_stars, rosette_count }
 import ./sprites { Key, RosetteIcon, Slime }
 
@@ -72,7 +72,7 @@ view DealForm() {
   }
 
   fn start() {
-    if playback.start_week(@deal else return) {
+    if days.start_week(@deal else return) {
       @is_choosing_deal = false
     } else {
       Window.focus("keep-week")

@@ -5,6 +5,7 @@ import ../rules/grid { Side }
 import ../rules/piece { Card }
 import ../state/builder
 import ../state/covers
+import ../state/days
 import ../state/dry_run
 import ../state/play
 import ../state/playback
@@ -20,7 +21,7 @@ fn open_up(click: PointerEvent) {
     return
   }
 
-  playback.open_up()
+  days.let_guests_in()
   if playback.report is not none { Window.focus("play") }
 }
 

@@ -3,6 +3,7 @@ import icons { Icon }
 import ../rules/report { Report }
 import ../rules/week { good_review, walls_a_rosette }
 import ../state/builder
+import ../state/days
 import ../state/dry_run
 import ../state/play
 import ../state/playback
@@ -34,7 +35,7 @@ view Onward(report: Report) {
   <button
     class="primary"
     on.click={
-      playback.move_on()
+      days.move_on()
       if play.week.stage == :building { Window.focus("spots") }
     }
   >
