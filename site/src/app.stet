@@ -2,7 +2,7 @@ import page
 import widgets/toasts
 import ./state/commands
 import ./state/covers
-import ./state/playback
+import ./state/play
 import ./views/board { Board }
 import ./views/controls { Controls }
 import ./views/ending { NewWeekDialog }
@@ -25,15 +25,15 @@ task follow_scrolling {
 view Page() {
   <div
     class="game dark"
-    style.min-height={if playback.report is none { "{@scrolled_height}px" } else { none }}
+    style.min-height={if play.is_building { "{@scrolled_height}px" } else { none }}
     on.keydown={commands.hear(event)}
   >
     <Masthead/>
     <main on.pointerdown={covers.forget_press()}>
-      <div class="table" class.watching={playback.report is not none}>
+      <div class="table" class.watching={not play.is_building}>
         <Board/>
         <div class="tray">
-          if playback.report is none { <Hand/> } else { <Controls/> }
+          if play.is_building { <Hand/> } else { <Controls/> }
         </div>
       </div>
       <Sidebar/>

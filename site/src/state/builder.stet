@@ -4,6 +4,7 @@ import ../rules/dungeon { Dungeon }
 import ../rules/grid { Side, Spot }
 import ../rules/hall { Hall }
 import ../rules/piece { Card, Piece, put_down, spots_for }
+import ../rules/slime { spend_night }
 import ../words/hints { why_hall_stays }
 import ./play
 
@@ -18,7 +19,7 @@ var pointed_at: Spot? = none
 // would look as if nothing had happened. There's none until the mouse leaves or the hall is turned.
 var vacated: Spot? = none
 
-pub live hand = if play.week.stage == :building { play.week.hand() } else { List<Card>() }
+pub live hand = if play.is_building { play.week.hand() } else { List<Card>() }
 
 live grip = if @last_grip?.hand == @hand { @last_grip } else { none }
 pub live held = @grip?.card
@@ -40,6 +41,9 @@ pub live offered_spots = match @held {
 // The dungeon as it would be if the held card were put down where it's being held.
 pub live preview =
   previewed(play.week.dungeon, @held, if @pointed_at == @vacated { none } else { @pointed_at })
+
+// The night that would follow, which the trail, the forecast and the request all show.
+pub live night = spend_night(@preview.layout, @preview.keys)
 
 fn previewed(take dungeon: Dungeon, card: Card?, spot: Spot?) -> Dungeon {
   if (card, spot) is (some(placed), some(there)) {

@@ -13,6 +13,7 @@ live best = storage.slot("best", 0)
 
 pub live game = @saved.value
 pub live week = @game.week()
+pub live is_building = @week.stage == :building
 pub live best_stars = @best.value
 
 // This is the only way that the saved game changes. A tab that the browser has frozen misses what's

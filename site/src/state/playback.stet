@@ -4,7 +4,7 @@ import ./play
 
 const fast_rate = 3.0
 
-pub live report = if play.week.stage == :building { none } else { play.week.reports.last() }
+pub live report = if play.is_building { none } else { play.week.reports.last() }
 pub live script = @report.map(report => Script(report))
 pub live duration = @script?.duration() else 0.0
 

@@ -27,16 +27,8 @@ pub view Board() {
     >
       <RoomPaints/>
       <Landscape hour={@hour}/>
-      if playback.report is some(report) {
-        if playback.beat is some(beat) { <Setting report={report} beat={beat}/> }
-        if playback.script is some(script) {
-          <Cast report={report} script={script} time={playback.time}/>
-          if playback.is_at_end and report.visit.snag is some(snag) {
-            <Culprits snag={snag} script={script}/>
-          }
-        }
-      } else {
-        <Plan dungeon={builder.preview}>
+      if play.is_building {
+        <Plan dungeon={builder.preview} night={builder.night}>
           for cell in play.week.built_tonight.keys() key cell { <Scaffolding cell={cell}/> }
 
           // The clerk's footprints could run through a wall that's only being held there.
@@ -45,15 +37,23 @@ pub view Board() {
             <Footprints diary={report.diary}/>
           }
         </Plan>
+      } else if playback.report is some(report) {
+        if playback.beat is some(beat) { <Setting report={report} beat={beat}/> }
+        if playback.script is some(script) {
+          <Cast report={report} script={script} time={playback.time}/>
+          if playback.is_at_end and report.visit.snag is some(snag) {
+            <Culprits snag={snag} script={script}/>
+          }
+        }
       }
     </svg>
-    if playback.script is some(script) {
-      <Speech script={script} time={playback.time}/>
-    } else {
+    if play.is_building {
       <Spots/>
       if play.week.day == :monday {
         <p class="greeting">"I eat keys, and spit them out at the next drain."</p>
       }
+    } else if playback.script is some(script) {
+      <Speech script={script} time={playback.time}/>
     }
   </div>
 }

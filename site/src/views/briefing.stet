@@ -1,9 +1,9 @@
 // What the landlord needs to know while building: who is coming, and where the keys will be.
 import ../rules/calendar { Day, habit_on }
-import ../rules/dungeon { Dungeon }
 import ../rules/grid { Side }
 import ../rules/keys { Place }
-import ../rules/slime { spend_night }
+import ../rules/layout { Layout }
+import ../rules/slime { Night }
 import ../words/criteria { Criterion }
 import ../words/names { capitalized, place_phrase }
 import ./guests { PartyHeading }
@@ -17,12 +17,12 @@ table arrow(side: Side) -> Str {
   :left  => "←"
 }
 
-pub view Briefing(day: Day, dungeon: Dungeon) {
+pub view Briefing(day: Day, layout: Layout, night: Night) {
   <section class="panel" aria-label="The next guests">
     <p class="eyebrow">"Booked for {day.title}"</p>
     <PartyHeading day={day}/>
     <p class="eyebrow">"For a rosette, they ask"</p>
-    <TonightsRequest day={day} dungeon={dungeon}/>
+    <TonightsRequest day={day} layout={layout} night={night}/>
     <p class="habit">
       "They go to the nearest new room. In a tie, they pick one with loot in sight, or else try "
       for side in habit_on(day) {
@@ -42,14 +42,12 @@ pub view Briefing(day: Day, dungeon: Dungeon) {
   </section>
 }
 
-pub view Forecast(day: Day, dungeon: Dungeon) {
-  live at_dawn = spend_night(dungeon.layout, dungeon.keys).keys_at_dawn()
-
+pub view Forecast(day: Day, night: Night) {
   <section class="panel" aria-label="The keys">
     <p class="eyebrow">"Tonight's slime forecast"</p>
     <ul class="key-list">
       for emblem in day.emblems() {
-        (now, later) = (dungeon.keys.place(emblem), @at_dawn.place(emblem))
+        (now, later) = (night.keys[0].place(emblem), night.keys_at_dawn().place(emblem))
         <li class.alarming={later is not :floor(_)}>
           <KeyIcon emblem={emblem}/>
           <span><b>"{capitalized(emblem.name)} key"</b>" {outlook(now, later)}"</span>

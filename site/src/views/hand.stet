@@ -8,7 +8,6 @@ import ../state/covers
 import ../state/days
 import ../state/dry_run
 import ../state/play
-import ../state/playback
 import ../words/hints { hint }
 import ../words/names { capitalized, card_description, card_name }
 import ./footprints { Legend }
@@ -22,7 +21,7 @@ fn open_up(click: PointerEvent) {
   }
 
   days.let_guests_in()
-  if playback.report is not none { Window.focus("play") }
+  if not play.is_building { Window.focus("play") }
 }
 
 pub view Hand() {

@@ -1,7 +1,7 @@
 // The dungeon at dusk, with a forecast of where the slime will go and where it will leave each key.
 import ../rules/dungeon { Dungeon }
 import ../rules/keys { Emblem, Keys }
-import ../rules/slime { spend_night }
+import ../rules/slime { Night }
 import ../stage/geometry { Point, fan_out, key_on_floor, top_of_stairs }
 import ../stage/track { Track, crawl_along }
 import ./fittings { Fittings }
@@ -12,18 +12,16 @@ const trail_inset = 4.5
 const arrow_spacing = 85.0
 
 // Its children are drawn over the rooms, and under what's in them.
-pub view Plan(dungeon: Dungeon, children: view()) {
-  live night = spend_night(dungeon.layout, dungeon.keys)
-
+pub view Plan(dungeon: Dungeon, night: Night, children: view()) {
   <Rooms layout={dungeon.layout}/>
-  <Trail track={crawl_along(dungeon.layout, @night.legs, trail_inset).track}/>
+  <Trail track={crawl_along(dungeon.layout, night.legs, trail_inset).track}/>
   <g transform={top_of_stairs.shifted(70.0, 0.0).translation()}><Slime/></g>
   children()
   <Fittings dungeon={dungeon}/>
   for emblem in Emblem.all {
     :floor(cell) = dungeon.keys.place(emblem) else continue
     start = key_on_floor(dungeon.keys, emblem, cell)
-    end = landing_point(@night.keys_at_dawn(), emblem)
+    end = landing_point(night.keys_at_dawn(), emblem)
     <g data-key={emblem.name} transform={start.translation()}><Key emblem={emblem}/></g>
     if end != start {
       <g data-forecast={emblem.name} transform={end.translation()}>

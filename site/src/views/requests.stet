@@ -1,17 +1,17 @@
 // The parties' requests: tonight's, how one went, and the whole week's.
 import widgets/dialog
 import ../rules/calendar { Day, request_on }
-import ../rules/dungeon { Dungeon }
+import ../rules/layout { Layout }
 import ../rules/report { Report }
-import ../rules/slime { spend_night }
+import ../rules/slime { Night }
 import ../state/covers
 import ../words/parties { party_name }
 import ../words/requests { measure_name, outcome, progress, wish }
 import ./sprites { RosetteIcon }
 
-pub view TonightsRequest(day: Day, dungeon: Dungeon) {
+pub view TonightsRequest(day: Day, layout: Layout, night: Night) {
   live request = request_on(day)
-  live figure = @request.measure.figure(dungeon.layout, spend_night(dungeon.layout, dungeon.keys))
+  live figure = @request.measure.figure(layout, night)
 
   <div class="request">
     <p class="wish">"“{wish(day)}”"</p>

@@ -15,17 +15,18 @@ import ./review { Review }
 
 pub view Sidebar() {
   <aside>
-    match (playback.report, playback.beat) {
-      (_, _) if playback.is_at_end and play.week.stage == :over => <Ending/>
-      (some(report), _) if playback.is_at_end => {
+    if play.is_building {
+      if dry_run.report is some(report) { <DryRunNotes report={report}/> }
+      <Forecast day={play.week.day} night={builder.night}/>
+      <Briefing day={play.week.day} layout={builder.preview.layout} night={builder.night}/>
+    } else if (playback.report, playback.beat) is (some(report), some(beat)) {
+      if not playback.is_at_end {
+        <Commentary report={report} beat={beat}/>
+      } else if play.week.stage == :over {
+        <Ending/>
+      } else {
         <Review report={report}/>
         <div class="onward"><Onward report={report}/></div>
-      }
-      (some(report), some(beat)) => <Commentary report={report} beat={beat}/>
-      else => {
-        if dry_run.report is some(report) { <DryRunNotes report={report}/> }
-        <Forecast day={play.week.day} dungeon={builder.preview}/>
-        <Briefing day={play.week.day} dungeon={builder.preview}/>
       }
     }
   </aside>
@@ -36,7 +37,7 @@ view Onward(report: Report) {
     class="primary"
     on.click={
       days.move_on()
-      if play.week.stage == :building { Window.focus("spots") }
+      if play.is_building { Window.focus("spots") }
     }
   >
     if report.day.next() is some(tomorrow) {
