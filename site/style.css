@@ -23,9 +23,16 @@ html, body { background: #17121c }
 html:not(:has(dialog)) { overflow-y: scroll }
 .game { overflow-anchor: none }
 
-/* The map is as large as it can be with the header and the tray still in the window. */
 .game {
-  --map-width: clamp(700px, (100dvh - 214px) * 900 / 642, 1240px);
+  /* This is map_width / map_height, from src/stage/geometry.stet. */
+  --map-shape: 900 / 642;
+
+  /* The masthead is about 61px high and a tray with one row of cards 134px. The gap above the tray
+     and the padding below it take another 18px. */
+  --masthead-and-tray: 214px;
+
+  /* The map is as large as it can be with those still in the window. */
+  --map-width: clamp(700px, (100dvh - var(--masthead-and-tray)) * var(--map-shape), 1240px);
   --side-width: 340px;
   max-width: calc(var(--map-width) + var(--side-width) + 48px);
   margin-inline: auto;
@@ -39,8 +46,9 @@ html:not(:has(dialog)) { overflow-y: scroll }
 /* The tools hang from the map. The hint and the cards change size, so they're never above them. */
 .tray { display: grid; grid-template: "hint tools" auto "cards tools" 1fr / minmax(0, 1fr) auto; align-items: start; gap: 0 12px }
 
-/* During a visit, the map and the buttons below it fit in the window together. */
-.watching { --clearance: 120px; --fitting-width: calc((100dvh - var(--clearance)) * 900 / 642) }
+/* During a visit, the map and the buttons below it fit in the window together. The clearance is the
+   height that the map leaves for them. */
+.watching { --clearance: 120px; --fitting-width: calc((100dvh - var(--clearance)) * var(--map-shape)) }
 .watching .board { width: min(100%, var(--fitting-width)); margin-inline: auto }
 .watching :is(.board, .controls) { scroll-margin: 4px }
 
@@ -63,7 +71,16 @@ html:not(:has(dialog)) { overflow-y: scroll }
 
 /* A phone that's held sideways has no height to spare, so there the buttons go beside the map. */
 @media (orientation: landscape) and (max-height: 500px) {
-  .watching { --clearance: 8px; grid-template-columns: min(var(--fitting-width), max(350px, 100% - 170px)) minmax(0, 1fr) }
+  .watching {
+    /* Just the scroll margin is left, above the map and below it. */
+    --clearance: 8px;
+
+    /* That's 148px for "Watch again" on one line, the controls' padding and the gap beside the map.
+       The map gives up that much, so long as it keeps 350px. */
+    --controls-width: 170px;
+    grid-template-columns: min(var(--fitting-width), max(350px, 100% - var(--controls-width))) minmax(0, 1fr);
+  }
+
   .watching .board { align-self: start }
 }
 
