@@ -35,6 +35,12 @@ test "the rules give the week's requests, and what a rosette pays" {
   expect tab.has_text(css("dialog"), "Each rosette adds 2 walls to your hand")
 }
 
+test "the rules give the size of a hand" {
+  tab = open_tab("/")
+  tab.click("How to play")
+  expect tab.has_text(css("dialog"), "made up to three halls, or to four after 11 stars or more.")
+}
+
 test "the rules say how to pick up tonight's halls, and when that can't be done" {
   tab = open_tab("/")
   tab.click("How to play")

@@ -13,7 +13,8 @@ import ./report { Report, open_up }
 part week_claims
 
 // At four halls a day, the plot still has room on Sunday.
-const hand_size = 3
+pub const hand_size = 3
+pub const larger_hand_size = hand_size + 1
 
 // A review with this many stars brings in enough trade for one more hall in the next hand.
 pub const good_review = 11
@@ -56,7 +57,7 @@ pub type Week {
   // No wall stands that an earlier day's rosette didn't pay for.
   claim @dungeon.layout.walls.size <= 2 * rosettes_before(@day, @reports)
   // The deck has a full hand for each day that's to come.
-  claim @deck.size >= (hand_size + 1) * (Int(Day.sunday) - Int(@day))
+  claim @deck.size >= larger_hand_size * (Int(Day.sunday) - Int(@day))
 
 spec fn rosettes_before(day: Day, reports: [Report]) -> Int {
   reports.count(report => report.has_rosette and Int(report.day) < Int(day))
@@ -67,7 +68,7 @@ pub fn Week.new(number: DealNumber) -> Week {
   claim result.dry_runs_left == dry_runs_a_day and result.built_tonight.is_empty()
 
   var week = Week { dungeon: inherited_dungeon(), deck: shuffled_deck(number) }
-  draw_up_to(edit week.halls, edit week.deck, hand_size + 1)
+  draw_up_to(edit week.halls, edit week.deck, larger_hand_size)
   week
 }
 
@@ -239,5 +240,5 @@ fn Week.move_on(edit self) {
 
   was_good = @reports[Int(@day)].rating.total() >= good_review
   (@day, @stage, @dry_runs_left) = (tomorrow, :building, dry_runs_a_day)
-  draw_up_to(edit @halls, edit @deck, if was_good { hand_size + 1 } else { hand_size })
+  draw_up_to(edit @halls, edit @deck, if was_good { larger_hand_size } else { hand_size })
 }

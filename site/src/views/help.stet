@@ -2,9 +2,10 @@
 import widgets/dialog
 import widgets/shortcuts
 import ../rules/rating { easy_percent, longest_wait, percent_a_star }
-import ../rules/week { dry_runs_a_day, good_review, walls_a_rosette }
+import ../rules/week { dry_runs_a_day, good_review, hand_size, larger_hand_size, walls_a_rosette }
 import ../state/commands { tool_commands }
 import ../state/covers
+import ../words/names { in_words }
 import ./requests { WeeksRequests }
 
 pub view Help(on.close) {
@@ -66,7 +67,7 @@ pub view Help(on.close) {
       </li>
     </ul>
     <p>
-      "Anticipation and shortcuts each get one star, and another for every quarter of the day's target. A stuck visit gets 3 of the 15. Each evening your hand is made up to three halls, or to four after {good_review} stars or more."
+      "Anticipation and shortcuts each get one star, and another for every quarter of the day's target. A stuck visit gets 3 of the 15. Each evening your hand is made up to {in_words(hand_size)} halls, or to {in_words(larger_hand_size)} after {good_review} stars or more."
     </p>
     <h3>"Requests and rosettes"</h3>
     <p>

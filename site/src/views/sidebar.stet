@@ -1,12 +1,13 @@
 // What's beside the map, which depends on the time of day.
 import icons { Icon }
 import ../rules/report { Report }
-import ../rules/week { good_review, walls_a_rosette }
+import ../rules/week { good_review, hand_size, larger_hand_size, walls_a_rosette }
 import ../state/builder
 import ../state/days
 import ../state/dry_run
 import ../state/play
 import ../state/playback
+import ../words/names { in_words }
 import ./briefing { Briefing, Forecast }
 import ./commentary { Commentary }
 import ./dry_run_notes { DryRunNotes }
@@ -50,7 +51,7 @@ view Onward(report: Report) {
   if report.day.next() is not none {
     <p class="footnote">
       if report.rating.total() >= good_review {
-        "Word gets around! Your next hand has four halls, not three."
+        "Word gets around! Your next hand has {in_words(larger_hand_size)} halls, not {in_words(hand_size)}."
       } else {
         "A review of {good_review} stars or more earns an extra hall."
       }

@@ -13,6 +13,12 @@ pub fn listed(words: [Text]) -> Text {
   "{words[..words.size - 1].join(", ")} and {words[words.size - 1]}"
 }
 
+// A small number as a word, and any other in figures.
+pub fn in_words(number: Int) -> Text {
+  words = ["no", "one", "two", "three", "four", "five", "six", "seven", "eight", "nine"]
+  if words.get(number) is some(word) { word } else { "{number}" }
+}
+
 pub fn card_name(card: Card) -> Text {
   match card {
     :hall(hall) => hall.shape.name
@@ -48,3 +54,4 @@ pub fn place_phrase(place: Place) -> Text {
 }
 
 expect listed([]) == "" and listed(["a"]) == "a" and listed(["a", "b", "c"]) == "a, b and c"
+expect in_words(3) == "three" and in_words(9) == "nine" and in_words(10) == "10"
