@@ -19,10 +19,6 @@ h1, h2, h3 { font-family: var(--font-serif) }
 
 html, body { background: #17121c }
 
-/* As the page grows and shrinks, neither a scroll bar nor the browser's scrolling shifts the tools. */
-html:not(:has(dialog)) { overflow-y: scroll }
-.game { overflow-anchor: none }
-
 .game {
   /* This is map_width / map_height, from src/stage/geometry.stet. */
   --map-shape: 900 / 642;

@@ -1,4 +1,5 @@
 // A press that's made again, on the same key or in the same place, costs no evening and no week.
+// views/pressing_again.stet has the code that sees to it.
 import json
 import random
 import test_tabs { BoundingBox, BrowserTab, css, open_tab, role, wait }

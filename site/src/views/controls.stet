@@ -2,6 +2,7 @@
 import icons { Icon }
 import ../state/playback
 import ./footprints { Legend }
+import ./pressing_again { is_repeat }
 
 // The slider counts in tenths of a second, and its last stop is always the end.
 fn tenths(seconds: F64) -> Int { (seconds * 10.0).ceil().to_int_clamped(0, 1_000_000) }
@@ -29,7 +30,7 @@ pub view Controls() {
       <Icon name={icons.fast_forward}/>"Fast"
     </button>
     // This appears where "Open the dungeon" was, so it could get the end of a double click.
-    <button disabled={playback.is_at_end} on.click={if event.click_count < 2 { playback.skip() }}>
+    <button disabled={playback.is_at_end} on.click={if not is_repeat(event) { playback.skip() }}>
       <Icon name={icons.skip_forward}/>"Skip"
     </button>
     <p class="sr-only" role="status">

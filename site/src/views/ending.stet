@@ -1,12 +1,11 @@
 // The Guide's verdict at the end of the week, and starting another.
 import icons { Icon }
-import widgets/dialog
 import widgets/toasts
 import ../rules/deck { DealNumber, last_deal }
-import ../state/covers
 import ../state/days
 import ../state/play
 import ../words/guide { boast, listing_for, most_stars, rosette_count }
+import ./pressing_again { Dialog }
 import ./sprites { Key, RosetteIcon, Slime }
 
 var is_choosing_deal = false
@@ -50,13 +49,9 @@ pub view Ending() {
 
 pub view NewWeekDialog() {
   if @is_choosing_deal {
-    <dialog.Dialog
-      aria-label="Start a new week"
-      on.pointerdown={covers.note_press(event)}
-      on.close={@is_choosing_deal = false}
-    >
+    <Dialog aria-label="Start a new week" on.close={@is_choosing_deal = false}>
       <DealForm/>
-    </dialog.Dialog>
+    </Dialog>
   }
 }
 

@@ -28,9 +28,9 @@
 .tools button { padding-inline: 9px }
 .tools .primary { grid-column: 1 / -1 }
 
-/* "Open the dungeon" keeps to the right. sidebar.css says why. */
+/* "Open the dungeon" keeps to the right. pressing_again.css says why. */
 @media (max-width: 560px) {
-  .tools { grid-template-columns: 40% 1fr }
+  .tools { grid-template-columns: var(--onward-width) 1fr }
   .tools button { padding-inline: 2px }
   .tools .primary { grid-column: auto }
 }

@@ -1,28 +1,17 @@
 // The landlord's cards, and the buttons that go with building.
 import icons { Icon }
-import widgets/toasts
 import ../rules/grid { Side }
 import ../rules/piece { Card }
 import ../state/builder
-import ../state/covers
 import ../state/days
 import ../state/dry_run
 import ../state/play
 import ../words/hints { hint }
 import ../words/names { capitalized, card_description, card_name }
 import ./footprints { Legend }
+import ./pressing_again { OpenButton, is_by_keyboard }
 import ./rooms { Interior, Masonry }
 import ./sprites { Chest, Door, Key, Wall }
-
-fn open_up(click: PointerEvent) {
-  if covers.is_pressed_again(click) {
-    toasts.show("You'd just pressed there. To open the dungeon, press another part of its button.")
-    return
-  }
-
-  days.let_guests_in()
-  if not play.is_building { Window.focus("play") }
-}
 
 pub view Hand() {
   <div class="hint" role="status">
@@ -43,7 +32,7 @@ pub view Hand() {
           builder.choose(position)
 
           // A click that came from the keyboard takes the focus on to the map.
-          if event.click_count == 0 { Window.focus("spots") }
+          if is_by_keyboard(event) { Window.focus("spots") }
         }
       />
     }
@@ -59,11 +48,15 @@ pub view Hand() {
     <button disabled={not dry_run.is_available} on.click={dry_run.start()}>
       <Icon name={icons.footprints}/>"Dry run ({play.week.dry_runs_left})"
     </button>
-
-    // The page would take this for a press elsewhere, and forget the one that closed a cover.
-    <button class="primary" on.pointerdown={event.stop_propagation()} on.click={open_up(event)}>
+    <OpenButton
+      class="primary"
+      on.open={
+        days.let_guests_in()
+        if not play.is_building { Window.focus("play") }
+      }
+    >
       <Icon name={icons.door_open}/>"Open the dungeon"
-    </button>
+    </OpenButton>
   </div>
 }
 

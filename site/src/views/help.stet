@@ -1,20 +1,14 @@
 // The rules, for a player.
-import widgets/dialog
 import widgets/shortcuts
 import ../rules/rating { easy_percent, longest_wait, percent_a_star }
 import ../rules/week { dry_runs_a_day, good_review, hand_size, larger_hand_size, walls_a_rosette }
 import ../state/commands { tool_commands }
-import ../state/covers
 import ../words/names { in_words }
+import ./pressing_again { Dialog }
 import ./requests { WeeksRequests }
 
 pub view Help(on.close) {
-  <dialog.Dialog
-    class="help"
-    aria-label="How to play"
-    on.pointerdown={covers.note_press(event)}
-    on.close={on.close()}
-  >
+  <Dialog class="help" aria-label="How to play" on.close={on.close()}>
     <header>
       <h2>"How to play"</h2>
       <button on.click={on.close()}>"Close"</button>
@@ -102,5 +96,5 @@ pub view Help(on.close) {
       </p>
       <shortcuts.Sheet commands={tool_commands}/>
     </div>
-  </dialog.Dialog>
+  </Dialog>
 }

@@ -1,13 +1,12 @@
 // The title, and each day's stars and rosette so far, which open its page of the guest book.
 import icons { Icon }
-import widgets/dialog
 import ../rules/calendar { Day }
 import ../rules/report { Report }
-import ../state/covers
 import ../state/play
 import ../state/playback
 import ./ending { ask_for_new_week }
 import ./help { Help }
+import ./pressing_again { Dialog }
 import ./requests { RequestsDialog }
 import ./review { Review }
 import ./sprites { RosetteIcon, SlimeIcon }
@@ -65,14 +64,9 @@ pub view Masthead() {
   if @shows_requests { <RequestsDialog on.close={@shows_requests = false}/> }
   if @shows_help { <Help on.close={@shows_help = false}/> }
   if @being_read is some(report) {
-    <dialog.Dialog
-      class="guest-book"
-      aria-label="The guest book"
-      on.pointerdown={covers.note_press(event)}
-      on.close={@being_read = none}
-    >
+    <Dialog class="guest-book" aria-label="The guest book" on.close={@being_read = none}>
       <Review report={report}/>
       <button on.click={@being_read = none}>"Close"</button>
-    </dialog.Dialog>
+    </Dialog>
   }
 }

@@ -1,12 +1,11 @@
 // The parties' requests: tonight's, how one went, and the whole week's.
-import widgets/dialog
 import ../rules/calendar { Day, request_on }
 import ../rules/layout { Layout }
 import ../rules/report { Report }
 import ../rules/slime { Night }
-import ../state/covers
 import ../words/parties { party_name }
 import ../words/requests { measure_name, outcome, progress, wish }
+import ./pressing_again { Dialog }
 import ./sprites { RosetteIcon }
 
 pub view TonightsRequest(day: Day, layout: Layout, night: Night) {
@@ -41,16 +40,11 @@ pub view WeeksRequests() {
 }
 
 pub view RequestsDialog(on.close) {
-  <dialog.Dialog
-    class="bookings"
-    aria-label="The week's requests"
-    on.pointerdown={covers.note_press(event)}
-    on.close={on.close()}
-  >
+  <Dialog class="bookings" aria-label="The week's requests" on.close={on.close()}>
     <header>
       <h2>"The week's requests"</h2>
       <button on.click={on.close()}>"Close"</button>
     </header>
     <WeeksRequests/>
-  </dialog.Dialog>
+  </Dialog>
 }

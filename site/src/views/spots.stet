@@ -5,6 +5,7 @@ import ../stage/geometry { Point, alcove_in, map_height, map_width, middle_of, m
 import ../state/builder
 import ../state/play
 import ../words/names { card_name, spot_phrase }
+import ./pressing_again { is_by_keyboard, is_repeat }
 
 pub view Spots() {
   <div id="spots" class="spots" role="group" aria-label="Spots on the map" tabindex="-1">
@@ -33,8 +34,8 @@ view Handle(piece: Piece) {
     aria-label="Pick up the {card_name(piece.card)} {spot_phrase(piece.spot)}"
     on.click={
       // The second half of a double click would pick up what the first half put down.
-      if event.click_count > 1 { return }
-      builder.lift(piece, is_by_pointer: event.click_count > 0)
+      if is_repeat(event) { return }
+      builder.lift(piece, is_by_pointer: not is_by_keyboard(event))
       if builder.held is not none { Window.focus("spots") }
     }
   />
