@@ -1,30 +1,145 @@
 # The Slime Has the Key
 
-You're the landlord of a small dungeon that lives on good reviews, and you have a week of bookings.
+This is a puzzle game for the browser. You're the landlord of a small dungeon that lives on good
+reviews, and you have a week of bookings. Each evening you add halls, doors, keys and chests. At
+night a slime carries your keys off, and by day adventurers explore and rate the place.
 
-- **At dusk,** place the halls, doors, keys, chests and walls in your hand. Choose a card, and then
-  a spot on the map. A hall can be moved until you open, and the rest on any evening. You get three
-  dry runs.
-- **At night,** the slime follows the left-hand wall. It slips under doors, swallows keys and drops
-  them at the next drain. The map shows its trail, and where each key will end up.
-- **By day,** adventurers explore. They give up to five stars each for anticipation, shortcuts and
-  how little they had to backtrack, and a rosette if their request is met. You can pause the visit
-  and wind it back.
+It's written in Stet, whose pages are experimental, and has only been tried in Chromium. You need
+Node 22.15 or later, and Chromium for the tests.
 
-After Sunday, the Good Dungeon Guide gives its verdict. The game is saved in the browser, and a deal
-number gives a friend the same halls. "How to play", on the page, has the scoring and the keyboard.
-
-    stet run --watch    # serves it at http://127.0.0.1:8080
-    stet test           # needs Node 22.15 or later, and Chromium
+    stet run --watch    # serves the game at http://127.0.0.1:8080
+    stet test
     stet prove
     stet release        # writes the site to site/dist
 
-It's written in Stet, whose pages are experimental. It has only been tried in Chromium.
+## Your first evening
 
-## Requests and walls
+A first game is deal 1. Its rooms make a horseshoe, two halls short of a loop. The heart key lies
+behind its own door, but the forecast says "Heart key goes from E2 to the C3 drain."
 
-Each party has a request, which is a figure of that evening's dungeon and the night that follows.
-They give a rosette just when the figure is at least what they wanted and their visit isn't stuck.
+1. Choose the Straight, and press Turn once, so that it's open right and left. Choose the plot at
+   D3.
+2. Choose the first Bend, and press Turn once, so that it's open up and left. Choose the plot at E3.
+3. Press "Open the dungeon", and watch. The slime drops the key at C3. The guests find the door
+   locked, go round the loop, pick up the key, and unlock the door from behind.
+
+The review gives "15 of 15 stars" and says "Rosette earned!" Press "Build for Tuesday" to go on.
+
+## The rules
+
+Each subject ends with what's proved of it and what's only tested. The proofs cover site/src/rules,
+and suppose that memory doesn't run out. All that the page draws, says or offers is only tested.
+"How to play", on the page, also has the keyboard.
+
+### The week
+
+You build in the evening, and one press opens the dungeon. The day's review is settled at once,
+though you can pause the visit and wind it back. After Sunday, the Good Dungeon Guide gives its
+verdict. A week counts toward your best as soon as Sunday's guests come in.
+
+Each evening your hand is made up to three halls, or to four on Monday and after 11 stars or more.
+The same deal number always gives the same halls.
+
+It's proved that you can open on any evening, that the review is of that dungeon with that day's
+guests, that no move panics or changes a review, and that the deck lasts the week. Setting up a week
+and dealing are only tested.
+
+### Halls
+
+One doorway is enough to make a passage between two halls that are side by side. Every room can
+always be reached from the lobby, with doors taken as open, so no hall can be built or picked up,
+and no wall put up, if that would leave a room cut off.
+
+A hall wears scaffolding on the evening that it's built, and after that it never moves or turns.
+Until you open, you can pick it up for free by choosing its room with no card held. It's then held
+just as it stood, and any key, chest, door or wall in it or its doorways goes back to your hand, to
+be placed afresh. If other rooms depend on it, a notice names them instead.
+
+It's proved where the passages are, that no room is ever cut off, that the starting rooms and
+earlier evenings' halls never change, and that any of tonight's can be picked up unless a room
+depends on it. It's also proved that a hall goes only between the hand and the chosen plot, takes
+just its own pieces with it, and stays in the hand overnight. Each shape's doorways are only tested.
+So is that turning, building and dealing never alter, lose or double a hall.
+
+### Doors, keys and chests
+
+These can be moved on any evening. A door hangs in a passage of its own. A room holds one drain, key
+or chest, so only the slime can put a key at a drain. Each key is always in exactly one place: the
+floor, the slime or a pocket, which is yours until you place it. Every evening, the keys are back
+where you left them.
+
+The type `Keys` has one place for each key, so nothing else can be written. It's proved what a
+passage or a room may hold, that a night and a visit leave the dungeon as it was, and that a door or
+a key goes in the chosen spot and disturbs no other. For a chest, that last is only tested. So is
+that any of the three can be placed and picked up, and that none is lost or doubled.
+
+### Walls
+
+Each rosette adds two walls to your hand from the next evening on, and you needn't use them. A wall
+bricks up a passage that has no door, and can be moved on any evening. For the slime, the guests and
+a new door, that passage isn't there.
+
+It's proved that the walls standing and in hand total twice the rosettes of earlier days, and that a
+wall in hand is accepted just where there's no door and no room would be cut off. It's proved that
+it can be picked up again, that it disturbs no other, and that nobody goes through it.
+
+### The slime
+
+The slime makes one circuit before the guests come. It follows the left-hand wall, slips under
+doors, swallows each key that it passes, and drops them all at the next drain. A key that has no
+drain after it stays in the slime.
+
+All of that is proved, and so is that the slime always gets back to the stairs and that every
+review's night is that circuit. That the trail and the forecast match the night is only tested.
+
+### The guests
+
+Guests see one room ahead, even through a door, and choose routes using only rooms that they've
+seen. They make for the nearest room that they haven't been in, and for the lobby when there's none
+that they can reach. In a tie they pick a room with loot in sight, or else go by their party's order
+of directions. They pocket the keys in each room that they enter, and need a door's key to pass it.
+
+All of that is proved but the ties, which are only tested. It's also proved that every visit ends in
+the lobby within 1,260 steps, having tried every way that it could, and that its review has each
+step's room and keys, and whether it was retraced.
+
+### A stuck visit
+
+A visit is stuck if a door keeps the guests out of any room, so a door that they can walk round
+doesn't count. They leave politely, give 3 stars of 15, and name the door and key responsible.
+
+One door holds up another when, with just that one taken away, the guests would find the other's
+key. Of the doors that stopped them, the blame goes to the one that holds up most of the others. In
+a tie it goes to the door whose room they came to first, and then clockwise from up.
+
+It's proved that a door is named just when they missed a hall, that it really stopped them, and that
+its key is where the review says, out of their reach. It's proved that the choice holds up the most,
+and so is never a door that's only waiting for another. Those proofs reckon which keys the guests
+would find without a door. That they really would find them is only tested, and so are ties.
+
+### Stars
+
+Guests give up to five stars for each of three things. The first two get one star, and another for
+each quarter of the day's target in points.
+
+- **Anticipation** earns a point for each step from finding a door locked to opening it, or from
+  seeing a chest to reaching it. Only 10 steps of a wait count, and the review of a longer one says
+  so.
+- **Shortcuts** earn a point for each step saved by a new passage into a room that they've been in,
+  and a door doubles that.
+- **Backtracking** gets five stars if at most 20% of their steps are retraced, and one fewer for
+  each further 8% or part of it. The share is rounded down first, so 5 steps of 24 get five stars.
+
+It's proved that a stuck visit gets 3, that otherwise each gets five just when it meets its target,
+and that doing better never gets fewer. The targets are only tested. So are the points, the count of
+retraced steps and the stars in between, against a plain version of the whole visit in
+rules/plain_visit.tests.
+
+### Requests and rosettes
+
+Each party gives a rosette just when its figure is at least what it wanted and the visit isn't
+stuck. Rosettes count for nothing in the stars, the halls that are dealt or the best week. The
+booking shows tonight's figure, and "Requests" shows what the whole week wants.
 
 | Day | The figure | Wanted |
 |-|-|-|
@@ -36,187 +151,75 @@ They give a rosette just when the figure is at least what they wanted and their 
 | Saturday | Steps to the furthest room from the lobby, by the shortest way, with doors open | 10 |
 | Sunday | As on Monday | 4 |
 
-- Each rosette adds two walls to the hand from the next evening on. Using them is optional.
-- A wall bricks up a passage that has no door, and no door can hang where a wall stands. For the
-  slime and the guests, that passage isn't there.
-- A wall can't go where it would cut a room off from the lobby, with doors taken as open.
-- Like a door, a wall can be picked up or moved on any evening.
-- Rosettes count for nothing in the stars, the halls that are dealt or the best week.
-- The booking gives tonight's figure, and "Requests" in the menu gives the whole week's requests.
+When a rosette is given is proved. The table and the counting of each figure are only tested,
+against a plain version in rules/request.tests.
 
-## Tonight's halls
+### Dry runs and Undo
 
-- A hall that was built this evening wears scaffolding, and can be picked up until the dungeon
-  opens. With no card held, choose its room. The starting rooms and earlier halls never move or
-  turn.
-- It goes back to the hand and is held, turned as it stood, with its furnishings and its drain. Its
-  plot is bare earth again. That costs nothing, and Undo takes it back as one change.
-- A double click that builds a hall doesn't pick it up again.
-- A mouse that has just picked up a hall doesn't preview it on the same plot, until the mouse has
-  left or the hall is turned.
-- A hall can't be picked up while it's the only way to another room, with doors taken as open. It
-  keeps its scaffolding, and choosing it names the rooms that depend on it.
-- A key or a chest in the hall goes back to the hand with it, and so does any door or wall between
-  it and a neighbor. Undo puts them all back, but building the hall again doesn't.
-- A held hall is previewed on the plot that it's held over, by touch too, and the forecast follows
-  it. It isn't built, and opening gives no warning of that.
+You get three dry runs an evening, and each tells you how the visit would go. It shows again, for
+free, whenever that evening's dungeon looks as it did then, however often a hall was turned. Undo
+takes back the evening's latest change, and picking up a hall with its pieces is one change.
 
-## Settled rules and limits
+It's proved that a dry run costs one of the three and nothing else, and is kept until the guests
+come. Two halls are proved to count as the same just when their doorways, furnishings and drain are.
+It's proved that Undo removes that one move, and can't change the day, a review or the dry runs
+left. Comparing whole dungeons is only tested, and so is that Undo leaves the dungeon as it was.
 
-- One door holds up another when, with just that one taken away, the guests would find the other's
-  key, passing any other door only with its key. Of the doors that stopped them, the blame goes to
-  the one that holds up most of the others. In a tie it goes to the door whose room they came to
-  first, and then clockwise from up. It's worked out afresh for a saved game's reviews.
-- A dry run shows for the rest of the evening, whenever the same halls stand in the same places with
-  the same doorways, however often they were turned, and all else is as it was for that run.
-- Turn, Undo, "Dry run" and "Open the dungeon" are just under the map, and stay put whatever is
-  pressed while building. Opening takes one press, with no question. The button that goes on to the
-  next evening is never in line with it.
-- On opening, and on "Watch again", the whole map comes into view with Pause and Skip. On a phone
-  held sideways they're beside it, and it's at least 350 pixels wide if the window is 258 high.
-  While building, the map there keeps its full width, and the page scrolls.
-- Whenever "New week" warns that the dungeon will be filled in, the keyboard starts on Cancel, so
-  Enter again keeps the week. "Start digging" starts a new one, and so does Enter in the deal
-  number. A week that hasn't begun, or has had its verdict, gets no warning.
-- Backtracking is rounded down before it's judged, so 5 steps of 24, or 20.8%, meet a target of 20%.
-- A review that tells of a wait of more than 10 steps ends that sentence ", though only 10 count."
-- Saves have no versions, so **no change may alter a saved game's halls, stars, rosettes or dry
-  runs.** A game from before there were requests gains the rosettes and walls that it would have
-  earned.
-- If a saved game can't be read, the page starts deal 1 without a word, and keeps the old text in
-  the browser under "game.unread". A build from before walls can't read a game that has one.
-- An older build needn't read a newer save. One from before halls could be picked up skips that move
-  without a word, so it may show other halls and stars.
-- A browser that's killed may lose the last minute of play.
+### Pressing again
 
-## Where the brief was silent
+Pressing again in the same place, or on the same key, never spends an evening or wipes out a week.
 
-- A dialog or a notice can lie over "Open the dungeon". After the press that closes it, another
-  within 16 pixels of that place doesn't open the dungeon, and a notice says why. A press anywhere
-  else on the button does, and so does the keyboard.
-- The slime makes one whole circuit before the guests come. A key that has no drain after it stays
-  in the slime. Each evening, the keys go back to where the landlord left them.
-- A room holds one drain, key or chest, so only the slime can put a key at a drain.
-- One doorway is enough to join two rooms, so the dungeon can't be sealed by accident.
-- Guests see one room ahead, and doors have bars. A visit is stuck if a door keeps them out of any
-  room, and then gets 3 stars of 15. A locked door that they can walk round doesn't count.
-- While a wall is held over a passage, a dry run's footprints are put away and its notes stay.
-- A week counts toward the best as soon as Sunday's guests come in.
-- Tabs share one game. If a tab has missed another's moves, its next move isn't made: it catches up,
-  and says so.
+- The tools under the map stay put whatever is pressed while building, and the button that goes on
+  to the next evening is never in line with "Open the dungeon". A browser without the `scrollend`
+  event may move the tools if the page shrinks while it's scrolled to its end.
+- "Open the dungeon" refuses a press within 16 pixels of one that has just closed a dialog or a
+  notice, and says why. The rest of the button works, and so does the keyboard.
+- A double click doesn't pick up the hall that it built, or skip the visit that it opened.
+- When "New week" warns that the dungeon will be filled in, the keyboard starts on Cancel. "Start
+  digging" goes ahead, and so does Enter in the deal number. A week that hasn't begun, or has had
+  its verdict, gets no warning, so there Enter twice does start another.
 
-## The rules that it keeps
+All of this is only tested, in part by random presses in eleven windows.
 
-**Each key is always in exactly one place: the floor, the slime or a pocket.** The type `Keys` has
-one place for each key, so nothing else can be written. A key that hasn't been placed is in the
-landlord's pocket. It's proved that at night a key moves only by being swallowed in a room that the
-slime is in, or dropped at the next drain, and that by day it moves only into a guest's pocket, from
-the floor of the room that they've come to. The next evening, it's where the landlord left it. That
-the page draws it once, and there, is only tested.
+### The map
 
-**The slime is predictable.** It's proved that it leaves each room by the first opening along its
-left-hand wall, that it always gets back to the stairs, and that the night in every review is that
-circuit of that dungeon. Its circuit is worked out from the halls and walls alone. That the trail
-and the forecast on the page match the night is only tested.
+A held card is previewed on the spot that it's over, by touch too, and the forecast follows it. It
+isn't placed until you choose that spot, and opening gives no warning of that. A hall that the mouse
+has just picked up isn't previewed on its plot until the mouse leaves or the hall is turned. While a
+wall is previewed, a dry run's footprints are put away and its notes stay.
 
-**Adventurers choose routes using only rooms that they've seen.** They keep a chart, and choose a
-route afresh at every step. It's proved that the chart holds just the ways out of the rooms that
-they've stood in, and that the choice depends only on the chart, the keys in their pocket and the
-order in which that party tries directions. Every room on the route has been seen. It leads to the
-nearest new room that the chart lets them reach, or to the lobby if there's none. They never go
-through a wall, or through a door without its key. Which of two rooms they pick when both are as
-near is only tested.
+Opening and "Watch again" bring the whole map into view with Pause and Skip. On a phone held
+sideways those go beside the map, which is at least 350 pixels wide if the window is 258 high.
 
-**A visit that gets stuck ends politely, and names the door and key responsible.** It's proved that
-every visit ends, within 1,260 steps and without a panic, and that the party is then back in the
-lobby and has taken every way to a new room that it could. A door is named if, and only if, there's
-a hall that they didn't get into. It stands between a room that they reached and one that they
-didn't, and its key is where the report says, which is somewhere that they couldn't get it. It's
-never a door that's only waiting for another, and choosing among doors picks one that holds up the
-most. Those proofs reckon which keys the guests would find without a door, and don't send them in
-again. That they really would find those keys is only tested, by taking each door off its hinges in
-turn. Ties and the wording of the review are only tested too.
+All of this is only tested.
 
-**No wall ever cuts a room off from the lobby, and neither slime nor guest goes through one.** It's
-proved that every hall of every dungeon can be walked to from the lobby, with doors taken as open,
-and that no step of the slime's circuit or of a visit crosses a wall. The guests' chart has no way
-through one either. It's also proved that a wall in hand is accepted in the evening just when the
-passage has no door and no hall would be cut off. That those are the spots that the page offers is
-only tested.
+### Saved games
 
-**The walls standing and in hand always total twice the rosettes of earlier days.** That's proved of
-every week, with the number in hand never below zero, and the hand has a wall card just when that
-number is above zero. The count that's drawn on the card is only tested.
+The browser saves the deal, the moves and the evening's dry runs, and plays the moves again on
+loading. Saves have no versions, so **no change to the program may alter a saved game's halls,
+stars, rosettes or dry runs.** A game from before there were requests gains the rosettes and walls
+that it would have earned. An older build needn't read a newer save, and may misread one without a
+word.
 
-**A rosette is given just when its request is met on a visit that isn't stuck.** It's proved that a
-review has a rosette just when the day's figure, for that dungeon and its night, is at least what's
-wanted, and the guests got into every hall. The table of requests and the counting of each figure
-are only tested, against a separate, plain version in rules/request.tests.
+If a save can't be read, the page quietly starts deal 1, and keeps the old text under "game.unread".
+A browser that's killed may lose the last minute of play. Tabs share one game, and a tab that has
+missed another's moves catches up and says so, in place of making its next move.
 
-**Only tonight's halls ever move or turn, and no hall is lost or doubled.** It's proved that the
-starting rooms and the halls of earlier evenings never change. Building a hall takes it out of the
-hand and puts it on the bare plot that was chosen. It can then be picked up until the dungeon opens,
-unless it's the only way to another room, and goes back to the hand just as it stood. A new evening
-keeps the halls in hand. That a hall keeps its shape, furnishings and drain when it's turned or
-built is only tested. So are the scaffolding, which card is held, and that dealing loses or doubles
-no hall.
-
-**Pressing again in the same place, or on the same key, never spends an evening or wipes out a week
-that wasn't asked for.** That's only tested: by keyboard on the buttons of an evening and a review,
-by random presses in eleven windows, and where a dialog or a notice lies over "Open the dungeon". A
-browser without the `scrollend` event may move the tools down, if the page gets shorter while it's
-scrolled to its end.
-
-These are also proved:
-
-- **The dungeon.** There's a passage just where two halls are side by side, either has a doorway and
-  no wall stands. A door hangs in a passage of its own, and the landlord can't put a key or a chest
-  in a room that has a drain, a key or a chest.
-- **A review.** The landlord can open up on any evening, and the review that's added is of that
-  dungeon, with that day's guests. It records the visit's rooms and keys, step by step, and marks a
-  step as retraced just when they'd walked that passage before.
-- **The stars.** A stuck visit gets 3 of 15. Otherwise anticipation, shortcuts and backtracking each
-  get five just when they meet their target, and doing better never gets fewer. Backtracking is
-  judged as a percentage, rounded down.
-- **Moves.** No move panics, or changes a review. A key, a door or a wall that's put down goes in
-  the spot that was chosen, one that's picked up leaves the dungeon, and the other keys, doors and
-  walls stay put. A hall that's picked up takes with it just its own key, chest, doors and walls.
-  The deck lasts the week.
-- **Dry runs.** Each evening starts with three. A dry run uses up one, and changes nothing else in
-  the week. The saved game keeps a note of each, until the guests come.
-- **Undo.** It removes this evening's latest change from the saved moves, if there is one. Played
-  again, they come to the same day, with the same reviews and the same dry runs left. That the
-  dungeon is then as it was before is only tested.
-
-The proofs stop at site/src/rules, and suppose that memory doesn't run out. All of this is only
-tested:
-
-- The points, the count of retraced steps, and the stars between one and five. They're compared with
-  a separate, plain version of a visit on drawn dungeons, in rules/plain_visit.tests. So are the
-  routes.
-- Which doorways each shape of hall has, and which targets each day's guests have.
-- Setting up a week, which is tried for every deal, and dealing the cards.
-- That a card can be put on any spot that's offered, and a chest goes in the spot that was chosen.
-- That any door, key or chest can be picked up, and none is lost or doubled.
-- Telling whether a dungeon is one that has had a dry run. It's proved just that two halls count as
-  the same when their doorways, furnishings and drain are, and at no other time.
-- Reading and writing the saved game and the best week, playing in several tabs, the controls,
-  what's in view, and all that's drawn or said.
+It's proved that the saved moves give the week that was played. Storing them and sharing them are
+only tested, and the tests play through the real saves in rules/*.json.
 
 ## The code
 
 | In site/src | What it has |
 |-|-|
-| rules/ | The game, as plain functions with their claims. Start at week.stet and report.stet |
-| rules/proofs/ | The longer lemmas, such as why a party is never lost |
-| stage/ | Where things are on the map, and a day laid out in time |
-| words/ | The parties, requests, reviews and hints |
-| state/ | The saved game, the card that's held, the playback, and presses on dialogs |
-| views/ | The markup and drawings, each with its style sheet |
-
-A saved game is its deal, its moves and the evening's dry runs. The moves are played again on
-loading, so a change to the rules, the requests or the deck would change the games that people have
-saved. The .json files in rules/ are such games, which tests play through.
+| rules/ | The game is here, as plain functions with their claims. Start at week.stet and report.stet. |
+| rules/week_claims.stet | This spells out what's proved of every move, by the subjects above. |
+| rules/proofs/ | These are the longer lemmas, such as why a party is never lost. |
+| stage/ | This says where things are on the map, and lays a day out in time. |
+| words/ | These are the parties, requests, reviews and hints. |
+| state/ | This holds the saved game, the held card and the playback. |
+| views/ | These are the markup and drawings. A new dialog starts from `Dialog` in pressing_again.stet. |
+| *.tests | These are the page tests, which share steps.tests, devices.tests and saves.tests. |
 
 The page uses Stet's look, icons, dialogs, toasts and shortcuts. It leaves out these parts:
 

@@ -1,4 +1,5 @@
 import test_tabs { css, open_tab }
+import ./steps { choose, held, key_list, open_and_skip }
 
 with test_tabs
 
@@ -18,6 +19,26 @@ test "the key is drawn in E2, and its forecast at the drain in C3" {
   expect tab.attribute(css("[data-forecast=heart]"), "transform") == "translate(361.0 382.0)"
   expect tab.attribute(css("[data-door=heart]"), "transform") == "translate(510.0 178.0)"
   expect tab.attribute(css("[data-chest=E1]"), "transform") == "translate(601.0 200.0)"
+}
+
+test "the first evening plays as README.md shows it" {
+  tab = open_tab("/")
+  expect key_list(tab) == ["Heart key goes from E2 to the C3 drain."]
+  for (card, turned, plot) in [
+    ("Straight", "Straight, open right and left", "straight at D3"),
+    ("Bend", "Bend, open up and left", "bend at E3"),
+  ] {
+    choose(tab, card)
+    tab.click("Turn")
+    expect held(tab) == turned
+    tab.click("Put the {plot}")
+  }
+
+  open_and_skip(tab)
+  expect tab.texts(css(".total")) == ["15 of 15 stars"]
+  expect tab.has_text(css(".outcome"), "Rosette earned!")
+  tab.click("Build for Tuesday")
+  expect tab.is_visible("Booked for Tuesday")
 }
 
 test "the rules can be opened and closed" {
